@@ -1,0 +1,98 @@
+// Finds where a straight move is lowest over a rectangle of the deck. It uses whole numbers and
+// fractions, since rounding could lose a move that only clips a corner.
+import ./lengths { Coordinate, Length, max_length }
+
+pub data Point { x: Coordinate, y: Coordinate, z: Length }
+pub data Move { from: Point, to: Point }
+
+// A span and an area include their edges.
+pub data Span { low: Coordinate, high: Coordinate } where low <= high
+pub data Area { x: Span, y: Span }
+
+type Distance = Int where 0 <= it <= 2 * max_length
+
+// How much of a move is done, from 0 at its start to 1 at its end.
+pub data Fraction { part: Distance, whole: Distance } where part <= whole and whole > 0
+
+// The same for claims, which speak of every point on a move, so its numbers have no limit.
+pub spec data Progress { part: Int, whole: Int }
+
+pub spec fn Progress.is_on_move(self) -> Bool { 0 <= @part <= @whole and @whole > 0 }
+
+pub spec fn Fraction.progress(self) -> Progress { Progress { part: @part, whole: @whole } }
+
+// A coordinate of the head on its way between two values, multiplied by `t.whole`.
+pub spec fn scaled_position(from: Int, to: Int, t: Progress) -> Int {
+  from * t.whole + (to - from) * t.part
+}
+
+pub spec fn Span.has(self, from: Int, to: Int, t: Progress) -> Bool {
+  @low * t.whole <= scaled_position(from, to, t) <= @high * t.whole
+}
+
+pub spec fn Move.is_over(self, area: Area, t: Progress) -> Bool {
+  t.is_on_move() and area.x.has(@from.x, @to.x, t) and area.y.has(@from.y, @to.y, t)
+}
+
+// The part of a move between two fractions of it.
+data Stretch { enter: Fraction, leave: Fraction }
+
+spec fn is_in_order(a: Progress, b: Progress) -> Bool { a.part * b.whole <= b.part * a.whole }
+
+spec fn covers(stretch: Stretch?, t: Progress) -> Bool {
+  stretch is some(s) and is_in_order(s.enter.progress(), t) and is_in_order(t, s.leave.progress())
+}
+
+fn Fraction.is_before(self, other: Fraction) -> Bool { @part * other.whole < other.part * @whole }
+
+// Returns the part of a move during which one of its coordinates is inside a span.
+fn Span.stretch_inside(self, from: Coordinate, to: Coordinate) -> Stretch? {
+  claim every t: Progress {
+    if t.is_on_move() { covers(result, t) == @has(from, to, t) }
+  }
+
+  if max(from, to) < @low or min(from, to) > @high { return none }
+  if from == to {
+    return Stretch { enter: Fraction { part: 0, whole: 1 }, leave: Fraction { part: 1, whole: 1 } }
+  }
+
+  whole = (to - from).abs()
+  (near, far) = if from < to { (@low - from, @high - from) } else { (from - @high, from - @low) }
+  Stretch {
+    enter: Fraction { part: max(near, 0), whole },
+    leave: Fraction { part: min(far, whole), whole },
+  }
+}
+
+fn Stretch.overlap(self, other: Stretch) -> Stretch? {
+  claim every t: Progress {
+    if t.is_on_move() { covers(result, t) == (covers(self, t) and covers(other, t)) }
+  }
+
+  claim if result is some(s) { is_in_order(s.enter.progress(), s.leave.progress()) }
+
+  enter = if @enter.is_before(other.enter) { other.enter } else { @enter }
+  leave = if @leave.is_before(other.leave) { @leave } else { other.leave }
+  if leave.is_before(enter) { return none }
+  Stretch { enter, leave }
+}
+
+// Returns none if the move is never over the area. Of equally low points, it returns the first.
+pub fn Move.lowest_over(self, area: Area) -> Fraction? {
+  claim if result is some(lowest) { @is_over(area, lowest.progress()) }
+  claim every t: Progress {
+    if @is_over(area, t) {
+      result is some(lowest)
+        and if @to.z < @from.z {
+          is_in_order(t, lowest.progress())
+        } else {
+          is_in_order(lowest.progress(), t)
+        }
+    }
+  }
+
+  along_x = try area.x.stretch_inside(@from.x, @to.x)
+  along_y = try area.y.stretch_inside(@from.y, @to.y)
+  over = try along_x.overlap(along_y)
+  if @to.z < @from.z { over.leave } else { over.enter }
+}
