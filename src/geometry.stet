@@ -9,7 +9,7 @@ pub data Move { from: Point, to: Point }
 pub data Span { low: Coordinate, high: Coordinate } where low <= high
 pub data Area { x: Span, y: Span }
 
-type Distance = Int where 0 <= it <= 2 * max_length
+pub type Distance = Int where 0 <= it <= 2 * max_length
 
 // How much of a move is done, from 0 at its start to 1 at its end.
 pub data Fraction { part: Distance, whole: Distance } where part <= whole and whole > 0
@@ -32,6 +32,10 @@ pub spec fn Span.has(self, from: Int, to: Int, t: Progress) -> Bool {
 
 pub spec fn Move.is_over(self, area: Area, t: Progress) -> Bool {
   t.is_on_move() and area.x.has(@from.x, @to.x, t) and area.y.has(@from.y, @to.y, t)
+}
+
+pub spec fn Move.is_below(self, height: Int, t: Progress) -> Bool {
+  scaled_position(@from.z, @to.z, t) < height * t.whole
 }
 
 // The part of a move between two fractions of it.
@@ -95,4 +99,38 @@ pub fn Move.lowest_over(self, area: Area) -> Fraction? {
   along_y = try area.y.stretch_inside(@from.y, @to.y)
   over = try along_x.overlap(along_y)
   if @to.z < @from.z { over.leave } else { over.enter }
+}
+
+// Returns the move's lowest point over the area, if that's below `height`.
+pub fn Move.dip_below(self, height: Distance, area: Area) -> Fraction? {
+  claim if result is some(dip) {
+    @is_over(area, dip.progress()) and @is_below(height, dip.progress())
+  }
+
+  claim if result is none {
+    every t: Progress {
+      if @is_over(area, t) { not @is_below(height, t) }
+    }
+  }
+
+  lowest = try @lowest_over(area)
+  if (@to.z - @from.z) * lowest.part < (height - @from.z) * lowest.whole { return lowest }
+
+  prove every t: Progress {
+    if @is_over(area, t) { not @is_below(height, t) }
+  } by {
+    higher_points_clear(@to.z - @from.z, height - @from.z, lowest.progress(), t)
+  }
+
+  none
+}
+
+// If a move has gained the height that it needs at one point, it has at every point that's higher.
+proof fn higher_points_clear(rise: Int, needed: Int, low: Progress, high: Progress) {
+  require low.whole > 0, high.whole > 0, rise * low.part >= needed * low.whole
+  require if rise < 0 { is_in_order(high, low) } else { is_in_order(low, high) }
+  claim rise * high.part >= needed * high.whole
+
+  prove rise * low.part * high.whole >= needed * low.whole * high.whole
+  prove rise * high.part * low.whole >= rise * low.part * high.whole
 }

@@ -1,0 +1,61 @@
+import ./geometry { Area, Point, Span }
+import ./lengths { Coordinate }
+
+const margin = 5
+
+fn stack_at(slot: Str, x: Coordinate, top: Length) -> Stack {
+  area = Area { x: Span { low: x, high: x + 10 }, y: Span { low: 0, high: 10 } }
+  Stack { slot, area, labware: "plate", lids: 0, top }
+}
+
+const row: List<Stack> = [stack_at("A", 10, 60), stack_at("B", 40, 14), stack_at("C", 70, 30)]
+
+// A move along the middle of the row, between two pairs of x and z.
+fn along_row(from: (Coordinate, Length), to: (Coordinate, Length)) -> Move {
+  Move { from: Point { x: from.0, y: 5, z: from.1 }, to: Point { x: to.0, y: 5, z: to.1 } }
+}
+
+fn slots_hit(move: Move) -> Text { hits(move, row, margin).map(hit => hit.stack.slot).join(" ") }
+
+test "a move that's exactly the margin above a top passes, and one just below that doesn't" {
+  expect slots_hit(along_row((0, 65), (100, 65))) == ""
+  expect slots_hit(along_row((0, 64), (100, 64))) == "A"
+  expect slots_hit(along_row((0, 18), (100, 18))) == "A B C"
+}
+
+test "a sloping move is judged by its height over each stack, and not by its ends" {
+  expect slots_hit(along_row((0, 115), (100, 15))) == ""
+  expect slots_hit(along_row((0, 114), (100, 14))) == "C"
+  expect slots_hit(along_row((15, 65), (45, 19))) == "A"
+}
+
+test "an empty deck is never hit" {
+  expect hits(along_row((0, 0), (100, 0)), [], margin).is_empty()
+}
+
+type Small = Int where 0 <= it <= 6
+
+// With coordinates of 0 to 6, a move can only cross an edge at a multiple of a sixtieth of its
+// length. So trying each sixtieth gives the exact answer.
+test "a hit is what a walk along the move finds" (
+  from: [Small; 3],
+  to: [Small; 3],
+  top: Small,
+  gap: Small,
+) {
+  var is_hit = false
+  for step in 0..=60 {
+    x = from[0] * (60 - step) + to[0] * step
+    y = from[1] * (60 - step) + to[1] * step
+    z = from[2] * (60 - step) + to[2] * step
+    if 2 * 60 <= x <= 4 * 60 and 60 <= y <= 3 * 60 and z < (top + gap) * 60 { is_hit = true }
+  }
+
+  move = Move {
+    from: Point { x: from[0], y: from[1], z: from[2] },
+    to: Point { x: to[0], y: to[1], z: to[2] },
+  }
+
+  area = Area { x: Span { low: 2, high: 4 }, y: Span { low: 1, high: 3 } }
+  expect hits(move, [Stack { ..row[0], area, top }], gap).size == Int(is_hit)
+}
