@@ -1,6 +1,6 @@
 // Decides whether one move clears what stands on the deck.
 import ./deck { Stack }
-import ./geometry { Distance, Fraction, Move, Progress }
+import ./geometry { Distance, Fraction, Move, Point, Progress }
 import ./lengths { Length }
 
 // A stack that a move doesn't clear. `lowest` is where the move is lowest over it.
@@ -11,6 +11,18 @@ pub spec fn clears(move: Move, stack: Stack, margin: Int) -> Bool {
   every t: Progress {
     if move.is_over(stack.area, t) { not move.is_below(stack.top + margin, t) }
   }
+}
+
+// The same rule, for the head following the move's path across the deck at one height.
+pub spec fn clears_level(move: Move, height: Int, stack: Stack, margin: Int) -> Bool {
+  every t: Progress {
+    if move.is_over(stack.area, t) { height >= stack.top + margin }
+  }
+}
+
+// The same rule, for the head standing still.
+pub fn clears_at(point: Point, stack: Stack, margin: Length) -> Bool {
+  not stack.area.is_beneath(point) or point.z >= stack.top + margin
 }
 
 fn hit_on(move: Move, stack: Stack, margin: Length) -> Hit? {
@@ -35,4 +47,60 @@ pub fn hits(move: Move, stacks: [Stack], margin: Length) -> List<Hit> {
   }
 
   stacks.filter_map(stack => hit_on(move, stack, margin))
+}
+
+// Returns the lowest height at which the head can cross level between the ends of the move. That
+// also counts the stacks that a sloping move passes over without hitting them.
+pub fn travel_height(move: Move, stacks: [Stack], margin: Length) -> Distance {
+  claim every stack in stacks { clears_level(move, result, stack, margin) }
+  claim result == 0 or any stack in stacks { not clears_level(move, result - 1, stack, margin) }
+
+  var height: Distance = 0
+  for stack in stacks {
+    if move.lowest_over(stack.area) is not none { height = max(height, stack.top + margin) }
+  }
+
+  height
+}
+
+// The harm to rule out: someone takes the advice, and the head still hits something. If the ends of
+// a move are clear, so is going straight to the travel height, across, and straight to the end.
+pub proof fn the_detour_is_clear(move: Move, stacks: [Stack], margin: Length, height: Length) {
+  require height == travel_height(move, stacks, margin)
+
+  spec above_start = Point { ..move.from, z: height }
+  spec above_end = Point { ..move.to, z: height }
+  claim every stack in stacks {
+    clears(Move { from: above_start, to: above_end }, stack, margin)
+  }
+
+  claim every stack in stacks {
+    if clears_at(move.from, stack, margin) {
+      clears(Move { from: move.from, to: above_start }, stack, margin)
+    }
+  } by {
+    prove if move.is_over(stack.area, Progress { part: 0, whole: 1 }) {
+      height >= stack.top + margin
+    }
+
+    vertical_move_clears(Move { from: move.from, to: above_start }, stack, margin)
+  }
+
+  claim every stack in stacks {
+    if clears_at(move.to, stack, margin) {
+      clears(Move { from: above_end, to: move.to }, stack, margin)
+    }
+  } by {
+    prove if move.is_over(stack.area, Progress { part: 1, whole: 1 }) {
+      height >= stack.top + margin
+    }
+
+    vertical_move_clears(Move { from: above_end, to: move.to }, stack, margin)
+  }
+}
+
+proof fn vertical_move_clears(move: Move, stack: Stack, margin: Length) {
+  require move.from.x == move.to.x, move.from.y == move.to.y
+  require clears_at(move.from, stack, margin), clears_at(move.to, stack, margin)
+  claim clears(move, stack, margin)
 }

@@ -1,4 +1,4 @@
-import ./geometry { Area, Point, Span }
+import ./geometry { Area, Span }
 import ./lengths { Coordinate }
 
 const margin = 5
@@ -58,4 +58,15 @@ test "a hit is what a walk along the move finds" (
 
   area = Area { x: Span { low: 2, high: 4 }, y: Span { low: 1, high: 3 } }
   expect hits(move, [Stack { ..row[0], area, top }], gap).size == Int(is_hit)
+}
+
+test "the travel height is set by the tallest stack on the path" {
+  expect travel_height(along_row((0, 0), (100, 0)), row, margin) == 65
+  expect travel_height(along_row((21, 0), (100, 0)), row, margin) == 35
+  expect travel_height(along_row((21, 0), (39, 0)), row, margin) == 0
+}
+
+test "the travel height also clears a tall stack that the move itself passed over" {
+  move = along_row((0, 114), (100, 14))
+  expect slots_hit(move) == "C" and travel_height(move, row, margin) == 65
 }

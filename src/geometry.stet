@@ -9,6 +9,10 @@ pub data Move { from: Point, to: Point }
 pub data Span { low: Coordinate, high: Coordinate } where low <= high
 pub data Area { x: Span, y: Span }
 
+pub fn Area.is_beneath(self, point: Point) -> Bool {
+  @x.low <= point.x <= @x.high and @y.low <= point.y <= @y.high
+}
+
 pub type Distance = Int where 0 <= it <= 2 * max_length
 
 // How much of a move is done, from 0 at its start to 1 at its end.
