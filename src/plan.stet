@@ -1,0 +1,74 @@
+// Reads the lines of a run plan. README.md describes them.
+import ./geometry { Area, Point, Span }
+import ./lengths { Coordinate, Length, max_length, millimeters, read_millimeters }
+
+pub type Step =
+  | margin(Length)
+  | slot(name: Text, area: Area)
+  | labware(name: Text, slot: Text, height: Length)
+  | start(Point)
+  | move(Point)
+  | lid(slot: Text, height: Length)
+  | remove_lid(slot: Text)
+  | remove_lids(slot: Text)
+
+// Why a line can't be read or carried out, in words for the plan's author.
+pub data PlanError { message: Text }
+
+table Keyword | operands: Str {
+  margin      | "HEIGHT"
+  slot        | "NAME X Y WIDTH DEPTH"
+  labware     | "NAME SLOT HEIGHT"
+  start       | "X Y Z"
+  move        | "X Y Z"
+  lid         | "SLOT HEIGHT"
+  remove_lid  | "SLOT"
+  remove_lids | "SLOT"
+}
+
+fn read_number(word: Str, low: Int, high: Int) -> Int {
+  claim if succeeds { low <= result <= high }
+
+  if read_millimeters(word) is some(number) and low <= number <= high { return number }
+  range = "from {millimeters(low)} to {millimeters(high)}"
+  fail PlanError {
+    message: "expected millimeters {range}, with at most 3 decimals, but got {word}",
+  }
+}
+
+fn read_coordinate(word: Str) -> Coordinate { read_number(word, -max_length, max_length) }
+
+fn read_length(word: Str) -> Length { read_number(word, 0, max_length) }
+
+fn read_point(x: Str, y: Str, z: Str) -> Point {
+  Point { x: read_coordinate(x), y: read_coordinate(y), z: read_length(z) }
+}
+
+fn read_span(start: Str, size: Str) -> Span {
+  low = read_number(start, -max_length, max_length - 1)
+  Span { low, high: low + read_number(size, 1, max_length - low) }
+}
+
+// Returns none for a line that has only a comment, or nothing.
+pub fn read_step(line: [u8]) -> Step? {
+  text = line.cut('#').0.utf8() else fail PlanError { message: "the line isn't UTF-8" }
+  words = text.words().list()
+  first = try words.first()
+  keyword = Keyword.from_name(first) else {
+    known = Keyword.all.map(each => each.name).join(", ")
+    fail PlanError { message: "there's no step called {first} (the steps are {known})" }
+  }
+
+  match (keyword, words[1..]) {
+    (:margin, [height]) => :margin(read_length(height))
+    (:slot, [name, x, y, width, depth]) =>
+      :slot(name, Area { x: read_span(x, width), y: read_span(y, depth) })
+    (:labware, [name, slot, height]) => :labware(name, slot, read_length(height))
+    (:start, [x, y, z]) => :start(read_point(x, y, z))
+    (:move, [x, y, z]) => :move(read_point(x, y, z))
+    (:lid, [slot, height]) => :lid(slot, read_length(height))
+    (:remove_lid, [slot]) => :remove_lid(slot)
+    (:remove_lids, [slot]) => :remove_lids(slot)
+    else => fail PlanError { message: "expected {keyword.name} {keyword.operands}" }
+  }
+}

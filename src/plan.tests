@@ -1,0 +1,42 @@
+fn refusal(line: [u8]) -> Text {
+  _ = read_step(line) catch e { return e.message }
+  "accepted"
+}
+
+test "each kind of step is read" {
+  expect read_step("margin 2.5") == :margin(2500)
+  expect read_step("slot A1 -10 20 127.76 85.48") == :slot("A1", Area {
+    x: Span { low: -10_000, high: 117_760 },
+    y: Span { low: 20_000, high: 105_480 },
+  })
+
+  expect read_step("labware plate A1 14.4") == :labware("plate", "A1", 14_400)
+  expect read_step("start 1 2 3") == :start(Point { x: 1000, y: 2000, z: 3000 })
+  expect read_step("move -1 0.002 0") == :move(Point { x: -1000, y: 2, z: 0 })
+  expect read_step("lid A1 7") == :lid("A1", 7000)
+  expect read_step("remove_lid A1") == :remove_lid("A1")
+  expect read_step("remove_lids A1") == :remove_lids("A1")
+}
+
+test "comments and extra spaces are skipped" {
+  expect read_step(each("", " \t", "# move 1 2 3")) is none
+  expect read_step("\tlid   A1 7  # to keep the dust out") == :lid("A1", 7000)
+}
+
+test "a line that isn't a step is refused, and never skipped" {
+  expect refusal("mvoe 1 2 3").starts_with("there's no step called mvoe (the steps are margin, ")
+  expect refusal(each("move", "move 1 2", "move 1 2 3 4")) == "expected move X Y Z"
+  expect refusal([0xff]) == "the line isn't UTF-8"
+}
+
+test "a number that's out of range, or would have to be rounded, is refused" {
+  word = each("-0.001", "1000000.001", "1e999", "14.4001", "14,4", "NaN", "inf")
+  expect refusal("{each("margin", "lid A1", "labware plate A1", "move 0 0")} {word}")
+    == "expected millimeters from 0 to 1000000, with at most 3 decimals, but got {word}"
+}
+
+test "a slot has a size, and ends within range" {
+  expect refusal("slot A1 -1000000 -1000000 2000000 2000000") == "accepted"
+  expect refusal("slot A1 0 0 0 10").contains("from 0.001 to 1000000,")
+  expect refusal("slot A1 0 999999 10 2").contains("from 0.001 to 1,")
+}
