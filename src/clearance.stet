@@ -35,16 +35,20 @@ fn hit_on(move: Move, stack: Stack, margin: Length) -> Hit? {
   Hit { stack, needed_height, lowest: try move.dip_below(needed_height, stack.area) }
 }
 
-pub fn hits(move: Move, stacks: [Stack], margin: Length) -> List<Hit> {
-  claim every stack in stacks {
-    clears(move, stack, margin) or result.any(hit => hit.stack == stack)
+// The hits name each stack that the move doesn't clear and no other, with the height that it needs.
+pub spec fn are_the_hits(found: [Hit], move: Move, stacks: [Stack], margin: Int) -> Bool {
+  every stack in stacks {
+    clears(move, stack, margin) or any hit in found { hit.stack == stack }
   }
+    and every hit in found {
+      stacks.has(hit.stack)
+        and not clears(move, hit.stack, margin)
+        and hit.needed_height == hit.stack.top + margin
+    }
+}
 
-  claim every hit in result {
-    stacks.has(hit.stack)
-      and not clears(move, hit.stack, margin)
-      and hit.needed_height == hit.stack.top + margin
-  }
+pub fn hits(move: Move, stacks: [Stack], margin: Length) -> List<Hit> {
+  claim are_the_hits(result, move, stacks, margin)
 
   stacks.filter_map(stack => hit_on(move, stack, margin))
 }

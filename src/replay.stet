@@ -1,0 +1,88 @@
+// Carries out a plan's steps, in order, on one deck model that stays open throughout.
+import ./clearance { Hit, are_the_hits, clears, clears_level }
+import ./deck { Deck, DeckError, Stack }
+import ./geometry { Distance, Move, Point }
+import ./lengths { Length, max_length, millimeters }
+import ./plan { PlanError, Step }
+
+// A move that doesn't clear the deck.
+pub data Collision { move: Move, margin: Length, hits: List<Hit>, travel_height: Distance }
+
+pub type Replay { deck: Deck, margin: Length? = none, head: Point? = none }
+
+pub fn Replay.new() -> Replay { Replay { deck: Deck.new(max_length) } }
+
+// Returns the collision if the step is a move that has one. The replay can go on after that, from
+// the point where the move was meant to end.
+pub fn Replay.apply(edit self, step: Step) -> Collision? {
+  // Every move is judged, from where the last one ended, by the stacks that the model has now.
+  claim if succeeds and step is :move(to) {
+    old @head is some(from)
+      and @head == to
+      and @margin is some(margin)
+      and last Deck.stacks returned stacks
+      and is_right(result, Move { from, to }, stacks, margin)
+  }
+
+  // Nothing else moves the head, and the margin never changes.
+  claim if old @head is not none and step is not :move(_) { @head == old @head }
+  claim if old @margin is not none { @margin == old @margin }
+
+  match step {
+    :move(to) => return @move_to(to)
+    :margin(margin) => {
+      if @margin is not none { fail PlanError { message: "the margin is already set" } }
+      @margin = margin
+    }
+    :start(point) => {
+      if @head is not none { fail PlanError { message: "the head already has a start" } }
+      @head = point
+    }
+    :slot(name, area) => @deck.add_slot(name, area) catch e { fail refusal(e, name) }
+    :labware(name, slot, height) => @deck.place_labware(slot, name, height) catch e {
+      fail refusal(e, slot)
+    }
+    :lid(slot, height) => @deck.place_lid(slot, height) catch e { fail refusal(e, slot) }
+    :remove_lid(slot) => @deck.remove_top_lid(slot) catch e { fail refusal(e, slot) }
+    :remove_lids(slot) => @deck.remove_all_lids(slot) catch e { fail refusal(e, slot) }
+  }
+
+  none
+}
+
+spec fn is_right(verdict: Collision?, move: Move, stacks: [Stack], margin: Int) -> Bool {
+  match verdict {
+    none => every stack in stacks { clears(move, stack, margin) }
+    some(collision) => collision.move == move
+      and collision.margin == margin
+      and not collision.hits.is_empty()
+      and are_the_hits(collision.hits, move, stacks, margin)
+      and every stack in stacks { clears_level(move, collision.travel_height, stack, margin) }
+  }
+}
+
+fn Replay.move_to(edit self, to: Point) -> Collision? {
+  margin = @margin else fail PlanError { message: "a margin has to come before the first move" }
+  from = @head else fail PlanError { message: "a start has to come before the first move" }
+  @head = to
+
+  move = Move { from, to }
+  stacks = @deck.stacks()
+  hits = clearance.hits(move, stacks, margin)
+  if hits.is_empty() { return none }
+  Collision { move, margin, hits, travel_height: clearance.travel_height(move, stacks, margin) }
+}
+
+fn refusal(error: DeckError, slot: Str) -> PlanError {
+  message = match error {
+    :slot_name_taken => "there's already a slot called {slot}"
+    :overlaps_slot(other) => "slot {slot} overlaps slot {other}"
+    :no_such_slot => "there's no slot called {slot}"
+    :slot_occupied => "slot {slot} isn't empty"
+    :labware_name_taken => "other labware already has that name"
+    :too_tall => "the stack in slot {slot} would be over {millimeters(max_length)} mm tall"
+    :no_lid => "there's no lid in slot {slot}"
+  }
+
+  PlanError { message }
+}

@@ -1,0 +1,133 @@
+// These tests replay plans against the real model in C.
+
+// Slots A, B and C are in a row, and B has a 14 mm plate. The head starts to their left.
+const setup = """
+  margin 5
+  slot A 10 0 10 10
+  slot B 30 0 10 10
+  slot C 50 0 10 10
+  labware plate B 14
+  start 0 5 20
+  """
+
+// Returns each move's verdict, such as "clear", or "B=26 over 26" for a hit and a travel height.
+fn verdicts(lines: [Str]) -> List<Text> {
+  var replay = Replay.new(), found = List<Text>()
+  for line in lines {
+    step = plan.read_step(line) else panic("each line is a step")
+    collision = replay.apply(step)
+    if step is :move(_) { found.push(collision.map(verdict) else "clear") }
+  }
+
+  found
+}
+
+fn verdict(collision: Collision) -> Text {
+  needs = collision.hits.map(hit => "{hit.stack.slot}={millimeters(hit.needed_height)}")
+  "{needs.join(" ")} over {millimeters(collision.travel_height)}"
+}
+
+fn after_setup(steps: Str) -> Text {
+  verdicts(setup.lines() + steps.split(';').list()).join("; ") catch e { e.message }
+}
+
+test "a lid blocks the moves after it, and not those before" {
+  expect after_setup("move 70 5 20; lid B 7; move 0 5 20") == "clear; B=26 over 26"
+}
+
+test "a stack stops blocking as it's taken away" {
+  expect after_setup("lid A 8; lid A 9; move 70 5 20; remove_lid A; move 0 5 20")
+    == "A=22 over 22; clear"
+  expect after_setup("lid B 7; lid B 7; move 70 5 20; remove_lids B; move 0 5 20")
+    == "B=33 over 33; clear"
+}
+
+test "a move starts where the last was meant to end, even if that one collided" {
+  expect after_setup("move 45 5 1; move 70 5 1") == "B=19 over 19; clear"
+}
+
+test "a lid that's placed right under the head blocks its way out" {
+  expect after_setup("move 35 5 20; lid B 7; move 35 5 90") == "clear; B=26 over 26"
+}
+
+test "a move needs a margin and a start, and neither can be given twice" {
+  expect verdicts(["start 0 0 0", "move 1 1 1"]) fails PlanError {
+    message: "a margin has to come before the first move",
+  }
+
+  expect verdicts(["margin 5", "move 1 1 1"]) fails PlanError {
+    message: "a start has to come before the first move",
+  }
+
+  expect after_setup("margin 1") == "the margin is already set"
+  expect after_setup("start 70 5 20") == "the head already has a start"
+}
+
+test "what the model refuses is explained" {
+  expect after_setup("slot A 90 0 1 1") == "there's already a slot called A"
+  expect after_setup("slot D 35 5 1 1") == "slot D overlaps slot B"
+  expect after_setup("lid D 7") == "there's no slot called D"
+  expect after_setup("labware rack B 60") == "slot B isn't empty"
+  expect after_setup("labware plate A 14") == "other labware already has that name"
+  expect after_setup("lid B 1000000") == "the stack in slot B would be over 1000000 mm tall"
+  expect after_setup("remove_lid B") == "there's no lid in slot B"
+}
+
+table Place | left: Int | labware_height: Int? {
+  a         | 10        | none
+  b         | 30        | 14
+  c         | 50        | none
+}
+
+type LidHeight = Int where 1 <= it <= 9
+type Column = Int where 0 <= it <= 14
+type Altitude = Int where 0 <= it <= 40
+type Action = lid(Place, LidHeight) | remove_lid(Place) | remove_lids(Place) | go(Column, Altitude)
+
+// Works out a verdict by trying each whole x on the way, since the slots' edges are at whole x.
+fn modeled_verdict(lids: [List<Int>], from: (Int, Int), to: (Int, Int)) -> Text {
+  var needs = List<Text>(), travel_height = 0
+  for place in Place.all {
+    if place.labware_height is none and lids[Int(place)].is_empty() { continue }
+    needed = (place.labware_height else 0) + lids[Int(place)].sum() + 5
+    var is_hit = false
+    for x in max(place.left, min(from.0, to.0))..=min(place.left + 10, max(from.0, to.0)) {
+      travel_height = max(travel_height, needed)
+      done = (x - from.0).abs()
+      left = (to.0 - x).abs()
+      if from.1 * left + to.1 * done < needed * (done + left) { is_hit = true }
+      if from.0 == to.0 and min(from.1, to.1) < needed { is_hit = true }
+    }
+
+    if is_hit { needs.push("{place.name.upper_ascii()}={needed}") }
+  }
+
+  if needs.is_empty() { "clear" } else { "{needs.join(" ")} over {travel_height}" }
+}
+
+test "any run gets the verdicts of a simple model" (actions: List<Action>) {
+  var lids = List.filled(3, List<Int>()), head = (0, 20)
+  var steps: List<Text> = ["move 0 5 20"], expected: List<Text> = ["clear"]
+  for action in actions {
+    match action {
+      :lid(place, height) => {
+        lids[Int(place)].push(height)
+        steps.push("lid {place.name.upper_ascii()} {height}")
+      }
+      :remove_lid(place) => if lids[Int(place)].pop() is not none {
+        steps.push("remove_lid {place.name.upper_ascii()}")
+      }
+      :remove_lids(place) => if not lids[Int(place)].is_empty() {
+        lids[Int(place)].clear()
+        steps.push("remove_lids {place.name.upper_ascii()}")
+      }
+      :go(column, z) => {
+        expected.push(modeled_verdict(lids, head, (5 * column, z)))
+        head = (5 * column, z)
+        steps.push("move {5 * column} 5 {z}")
+      }
+    }
+  }
+
+  expect after_setup(steps.join(";")) == expected.join("; ")
+}
