@@ -1,0 +1,50 @@
+// Words a collision for the plan's author.
+import printf
+import ./clearance { Hit, clears_at }
+import ./deck { Stack }
+import ./geometry { Move }
+import ./lengths { millimeters }
+import ./replay { Collision }
+import ./vector { Vec3, position, position_along }
+
+pub fn collision_text(line_number: Int, collision: Collision) -> Text {
+  move = collision.move
+  ends = "from {position_text(position(move.from))} to {position_text(position(move.to))}"
+  var text = "line {line_number}: the move {ends} collides\n"
+  for hit in collision.hits.sorted_by(hit => F64(hit.lowest.part) / F64(hit.lowest.whole)) {
+    text.add(hit_text(move, hit))
+  }
+
+  text.add("  safe travel height: {millimeters(collision.travel_height)} mm\n")
+
+  // Traveling higher doesn't help an end of the move that's too low itself.
+  for (end, point) in [("start", move.from), ("end", move.to)] {
+    too_close = collision.hits.filter(hit => not clears_at(point, hit.stack, collision.margin))
+    if too_close.map(hit => hit.needed_height).max() is some(height) {
+      text.add("  the move's {end} is too low as well: raise it to {millimeters(height)} mm\n")
+    }
+  }
+
+  text
+}
+
+fn hit_text(move: Move, hit: Hit) -> Text {
+  name = printf.replace_control_chars(stack_name(hit.stack))
+  lowest = position_text(position_along(move, hit.lowest))
+  "  hits {name} at {lowest}: needs {millimeters(hit.needed_height)} mm\n"
+}
+
+fn stack_name(stack: Stack) -> Text {
+  lids = stack.lids.with_noun("lid", "lids")
+  match stack.labware {
+    none => "{lids} in slot {stack.slot}"
+    some(labware) if stack.lids == 0 => "{labware} in slot {stack.slot}"
+    some(labware) => "{labware} with {lids} in slot {stack.slot}"
+  }
+}
+
+// The height is rounded down, so that one that's just too low doesn't look high enough.
+fn position_text(at: Vec3) -> Text {
+  rounded = [at.x.round(), at.y.round(), at.z.floor()]
+  "({rounded.map(micrometers => millimeters(Int(micrometers))).join(", ")})"
+}

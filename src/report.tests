@@ -1,0 +1,51 @@
+import ./plan
+import ./replay { Replay }
+
+const row = [
+  "margin 5",
+  "slot A 10 0 10 10",
+  "slot B 20 0 10 10",
+  "slot C 50 0 10 10",
+  "labware plate A 14.4",
+  "labware rack B 30",
+]
+
+// Returns the lines of the reports for a plan that begins with the row above.
+fn reported(steps: Str) -> List<Text> {
+  var replay = Replay.new(), text = ""
+  for index, line in "{row.join(";")};{steps}".split(';').list() {
+    step = plan.read_step(line) else panic("each line is a step")
+    if replay.apply(step) is some(collision) { text.add(collision_text(index + 1, collision)) }
+  }
+
+  text.lines().map(line => Text(line))
+}
+
+test "hits are listed in the order that the head meets them" {
+  expect reported("lid A 7; lid C 7; lid C 7; start 70 5 18; move 0 5 18") == [
+    "line 11: the move from (70, 5, 18) to (0, 5, 18) collides",
+    "  hits 2 lids in slot C at (60, 5, 18): needs 19 mm",
+    "  hits rack in slot B at (30, 5, 18): needs 35 mm",
+    "  hits plate with 1 lid in slot A at (20, 5, 18): needs 26.4 mm",
+    "  safe travel height: 35 mm",
+  ]
+}
+
+test "a height that's short by less than a micrometer is shown as short" {
+  expect reported("start 15 -1 19.399; move 15 0.001 19.4")[1]
+    == "  hits plate in slot A at (15, 0, 19.399): needs 19.4 mm"
+}
+
+test "an end that's too low itself is pointed out" {
+  expect reported("start 15 5 19; move 40 5 90")[3..]
+    == ["  safe travel height: 35 mm", "  the move's start is too low as well: raise it to 19.4 mm"]
+
+  // This one ends on the edge between two slots, so the taller one counts.
+  expect reported("start 0 5 90; move 20 5 1")[3..]
+    == ["  safe travel height: 35 mm", "  the move's end is too low as well: raise it to 35 mm"]
+}
+
+test "a name can't send escapes to the terminal" {
+  expect reported("labware \u{1b}[2J C 9; start 40 5 0; move 70 5 0")[1]
+    == "  hits \u{fffd}[2J in slot C at (50, 5, 0): needs 14 mm"
+}
