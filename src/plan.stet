@@ -8,6 +8,8 @@ pub type Step =
   | labware(name: Text, slot: Text, height: Length)
   | start(Point)
   | move(Point)
+  | pick(labware: Text)
+  | dispense(labware: Text)
   | lid(slot: Text, height: Length)
   | remove_lid(slot: Text)
   | remove_lids(slot: Text)
@@ -21,6 +23,8 @@ table Keyword | operands: Str {
   labware     | "NAME SLOT HEIGHT"
   start       | "X Y Z"
   move        | "X Y Z"
+  pick        | "LABWARE"
+  dispense    | "LABWARE"
   lid         | "SLOT HEIGHT"
   remove_lid  | "SLOT"
   remove_lids | "SLOT"
@@ -66,6 +70,8 @@ pub fn read_step(line: [u8]) -> Step? {
     (:labware, [name, slot, height]) => :labware(name, slot, read_length(height))
     (:start, [x, y, z]) => :start(read_point(x, y, z))
     (:move, [x, y, z]) => :move(read_point(x, y, z))
+    (:pick, [labware]) => :pick(labware)
+    (:dispense, [labware]) => :dispense(labware)
     (:lid, [slot, height]) => :lid(slot, read_length(height))
     (:remove_lid, [slot]) => :remove_lid(slot)
     (:remove_lids, [slot]) => :remove_lids(slot)

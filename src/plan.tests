@@ -13,6 +13,8 @@ test "each kind of step is read" {
   expect read_step("labware plate A1 14.4") == :labware("plate", "A1", 14_400)
   expect read_step("start 1 2 3") == :start(Point { x: 1000, y: 2000, z: 3000 })
   expect read_step("move -1 0.002 0") == :move(Point { x: -1000, y: 2, z: 0 })
+  expect read_step("pick tips") == :pick("tips")
+  expect read_step("dispense plate") == :dispense("plate")
   expect read_step("lid A1 7") == :lid("A1", 7000)
   expect read_step("remove_lid A1") == :remove_lid("A1")
   expect read_step("remove_lids A1") == :remove_lids("A1")

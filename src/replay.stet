@@ -30,6 +30,7 @@ pub fn Replay.apply(edit self, step: Step) -> Collision? {
 
   match step {
     :move(to) => return @move_to(to)
+    :pick(labware) | :dispense(labware) => @check_reach(labware)
     :margin(margin) => {
       if @margin is not none { fail PlanError { message: "the margin is already set" } }
       @margin = margin
@@ -71,6 +72,19 @@ fn Replay.move_to(edit self, to: Point) -> Collision? {
   hits = clearance.hits(move, stacks, margin)
   if hits.is_empty() { return none }
   Collision { move, margin, hits, travel_height: clearance.travel_height(move, stacks, margin) }
+}
+
+// A pick or a dispense goes straight down into its labware and back, so it leaves the head and the
+// deck as they were. Anywhere else, or through a lid, that stroke would be a crash.
+fn Replay.check_reach(self, labware: Str) {
+  stacks = @deck.stacks()
+  stack = stacks.first_where(each => each.labware == labware)
+    else fail PlanError { message: "there's no labware called {labware}" }
+  if not (@head is some(head) and stack.area.is_beneath(head)) {
+    fail PlanError { message: "the head isn't over {labware}" }
+  }
+
+  if stack.lids > 0 { fail PlanError { message: "{labware} has a lid on it" } }
 }
 
 fn refusal(error: DeckError, slot: Str) -> PlanError {

@@ -73,6 +73,24 @@ test "what the model refuses is explained" {
   expect after_setup("remove_lid B") == "there's no lid in slot B"
 }
 
+test "a pick or a dispense leaves the head where it was" {
+  expect after_setup("move 35 5 20; {each("pick", "dispense")} plate; move 70 5 19")
+    == "clear; clear"
+}
+
+test "a pick or a dispense needs open labware under the head" {
+  use = each("pick", "dispense")
+  expect after_setup("{use} rack") == "there's no labware called rack"
+  expect after_setup(
+    "move {each("29.999 5", "40.001 5", "35 -0.001", "35 10.001")} 20; {use} plate"
+  ) == "the head isn't over plate"
+  expect after_setup("move 35 5 50; lid B 7; {use} plate") == "plate has a lid on it"
+  expect after_setup("move 35 5 50; lid B 7; remove_lid B; {use} plate") == "clear"
+  expect verdicts(["slot A 0 0 1 1", "labware plate A 1", "{use} plate"]) fails PlanError {
+    message: "the head isn't over plate",
+  }
+}
+
 table Place | left: Int | labware_height: Int? {
   a         | 10        | none
   b         | 30        | 14
