@@ -1,0 +1,32 @@
+#!/bin/sh
+# Runs $PROGRAM on a plan that's far longer than a real run: 100 slots, and 100,000 moves across
+# them, while a stack grows to 50,000 lids. The lids are 0.001 mm each, so only the last one blocks.
+set -eu
+
+awk 'BEGIN {
+  print "margin 5"
+  for (i = 0; i < 100; i++) {
+    print "slot s" i, 140 * (i % 10), 90 * int(i / 10), 127.76, 85.48
+    print "labware plate" i, "s" i, 14.4
+  }
+  print "start -10 -10 69.399"
+  for (i = 0; i < 50000; i++) {
+    print "move 1400 900 69.399"
+    print "lid s55 0.001"
+    print "move -10 -10 69.399"
+  }
+  print "remove_lids s55"
+  print "move 1400 900 69.399"
+}' > plan
+
+cat > expected <<'END'
+line 150202: the move from (1400, 900, 69.399) to (-10, -10, 69.399) collides
+  hits plate55 with 50,000 lids in slot s55 at (827.76, 530.682, 69.399): needs 69.4 mm
+  safe travel height: 69.4 mm
+100,001 moves checked: 1 would collide
+END
+
+code=0
+"$PROGRAM" plan > out || code=$?
+diff expected out
+test "$code" = 1
