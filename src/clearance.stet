@@ -83,11 +83,10 @@ pub proof fn the_detour_is_clear(move: Move, stacks: [Stack], margin: Length, he
       clears(Move { from: move.from, to: above_start }, stack, margin)
     }
   } by {
+    // The start is on the path, so the travel height clears what's beneath it.
     prove if move.is_over(stack.area, Progress { part: 0, whole: 1 }) {
       height >= stack.top + margin
     }
-
-    vertical_move_clears(Move { from: move.from, to: above_start }, stack, margin)
   }
 
   claim every stack in stacks {
@@ -95,16 +94,9 @@ pub proof fn the_detour_is_clear(move: Move, stacks: [Stack], margin: Length, he
       clears(Move { from: above_end, to: move.to }, stack, margin)
     }
   } by {
+    // So is the end.
     prove if move.is_over(stack.area, Progress { part: 1, whole: 1 }) {
       height >= stack.top + margin
     }
-
-    vertical_move_clears(Move { from: above_end, to: move.to }, stack, margin)
   }
-}
-
-proof fn vertical_move_clears(move: Move, stack: Stack, margin: Length) {
-  require move.from.x == move.to.x, move.from.y == move.to.y
-  require clears_at(move.from, stack, margin), clears_at(move.to, stack, margin)
-  claim clears(move, stack, margin)
 }

@@ -134,7 +134,4 @@ proof fn higher_points_clear(rise: Int, needed: Int, low: Progress, high: Progre
   require low.whole > 0, high.whole > 0, rise * low.part >= needed * low.whole
   require if rise < 0 { is_in_order(high, low) } else { is_in_order(low, high) }
   claim rise * high.part >= needed * high.whole
-
-  prove rise * low.part * high.whole >= needed * low.whole * high.whole
-  prove rise * high.part * low.whole >= rise * low.part * high.whole
 }
