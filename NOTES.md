@@ -17,3 +17,20 @@
 4. A lid counts from the step that places it, so a later lid never blocks an earlier move.
 5. A lid or a stack that was removed before a move no longer blocks it.
 6. A plan that wasn't checked to its end is never called clear.
+
+## Other rules
+- Labware and lids fill their slot's whole area, and a point on its edge counts as over it.
+- A move that's exactly the margin above a top passes.
+- The margin is vertical, and the bare deck needs none. A Z below the deck is refused.
+- Slots may share an edge, but may not overlap. No two slots, and no two pieces of labware, may share
+  a name. A name is one word, and its case matters.
+- Slots and labware may be added mid-run, and count from their line on.
+- Removing a lid from a slot that has none is a mistake in the plan, and so is building a stack over
+  a kilometer tall.
+- After a collision the check goes on, from where that move was meant to end.
+- A mistake in the plan, including a pick or a dispense that can't be done, stops the check. The
+  collisions before it are still printed, but there's no closing count.
+- A plan with no moves is refused, so that an empty file can't pass for a safe one.
+- A move's hits are listed in the order that the head meets them. Their positions are shown to the
+  micrometer, with Z rounded down.
+- If the report can't be written, the exit code is 2.
