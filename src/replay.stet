@@ -59,6 +59,9 @@ spec fn is_right(verdict: Collision?, move: Move, stacks: [Stack], margin: Int) 
       and not collision.hits.is_empty()
       and are_the_hits(collision.hits, move, stacks, margin)
       and every stack in stacks { clears_level(move, collision.travel_height, stack, margin) }
+      and any stack in stacks {
+        not clears_level(move, collision.travel_height - 1, stack, margin)
+      }
   }
 }
 
