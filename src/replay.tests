@@ -1,4 +1,6 @@
 // These tests replay plans against the real model in C.
+import ./model { Model }
+import ./runs { Grid }
 
 // Slots A, B and C are in a row, and B has a 14 mm plate. The head starts to their left.
 const setup = """
@@ -148,4 +150,25 @@ test "any run gets the verdicts of a simple model" (actions: List<Action>) {
   }
 
   expect after_setup(steps.join(";")) == expected.join("; ")
+}
+
+// The replay goes on after a mistake here, to show that a refused step changed nothing.
+test "a run on a changing deck agrees with the plain model at each step" (seed: u64, grid: Grid) {
+  var replay = Replay.new(), plain = Model {}
+  for step in runs.with_mistakes(seed, grid) {
+    if not plain.allows(step) {
+      expect replay.apply(step) fails PlanError { .. }
+      continue
+    }
+
+    collision = replay.apply(step)
+    if plain.apply(step) is some(expected) and not expected.strikes.is_empty() {
+      found = collision else panic("{expected.move} was passed, but it collides")
+      expect found.move == expected.move and found.travel_height == expected.travel_height
+      expect found.hits.map(hit => "{hit.stack.slot} {hit.stack.lids} {hit.needed_height}")
+        == expected.strikes.map(hit => "{hit.slot.name} {hit.slot.lids.size} {hit.needed_height}")
+    } else {
+      expect collision is none
+    }
+  }
 }

@@ -1,0 +1,126 @@
+// A slow, plain version of the checker, written from README.md and NOTES.md. It shares only types
+// with the program, so that one slip can't change both.
+import ./geometry { Area, Move, Point, Span }
+import ./plan { Step }
+
+const kilometer = 1_000_000_000
+
+pub data Slot { name: Text, area: Area, labware: (Text, Int)? = none, lids: List<Int> = [] }
+
+pub fn Slot.is_empty(self) -> Bool { @labware is none and @lids.is_empty() }
+
+pub fn Slot.holds(self, labware: Str) -> Bool { @labware is some((name, _)) and name == labware }
+
+fn Slot.top(self) -> Int { (@labware.map(labware => labware.1) else 0) + @lids.sum() }
+
+pub data Model { slots: List<Slot> = [], margin: Int? = none, head: Point? = none }
+
+fn Model.slot(self, name: Str) -> Slot? { @slots.first_where(slot => slot.name == name) }
+
+fn share_a_length(a: Span, b: Span) -> Bool { max(a.low, b.low) < min(a.high, b.high) }
+
+// Returns false for a step that would be a mistake in the plan.
+pub fn Model.allows(self, step: Step) -> Bool {
+  match step {
+    :margin(_) => @margin is none
+    :start(_) => @head is none
+    :move(_) => @margin is not none and @head is not none
+    :slot(name, area) => @slot(name) is none and not @slots.any(slot => {
+      share_a_length(slot.area.x, area.x) and share_a_length(slot.area.y, area.y)
+    })
+    :labware(labware, name, _) => @slot(name) is some(slot)
+      and slot.is_empty()
+      and not @slots.any(other => other.holds(labware))
+    :lid(name, height) => @slot(name) is some(slot) and slot.top() + height <= kilometer
+    :remove_lid(name) | :remove_lids(name) => @slot(name) is some(slot) and slot.lids.size > 0
+    :pick(labware) | :dispense(labware) => @head is some(head) and @slots.any(slot => {
+      slot.holds(labware)
+        and slot.lids.is_empty()
+        and not places_over(Move { from: head, to: head }, slot.area).is_empty()
+    })
+  }
+}
+
+// Takes a step that's allowed, and returns the verdict if it's a move.
+pub fn Model.apply(edit self, step: Step) -> Verdict? {
+  for edit slot in @slots {
+    match step {
+      :labware(labware, name, height) if name == slot.name => slot.labware = (labware, height)
+      :lid(name, height) if name == slot.name => slot.lids.push(height)
+      :remove_lid(name) if name == slot.name => _ = slot.lids.pop()
+      :remove_lids(name) if name == slot.name => slot.lids.clear()
+      else => {}
+    }
+  }
+
+  match step {
+    :margin(margin) => @margin = margin
+    :slot(name, area) => @slots.push(Slot { name, area })
+    :start(point) => @head = point
+    :move(to) => {
+      move = Move { from: @head else panic("a move has a start"), to }
+      @head = to
+      return @verdict(move)
+    }
+    else => {}
+  }
+
+  none
+}
+
+pub data Strike { slot: Slot, needed_height: Int }
+
+// A move is clear if it strikes nothing.
+pub data Verdict { move: Move, strikes: List<Strike>, travel_height: Int }
+
+fn Model.verdict(self, move: Move) -> Verdict {
+  var strikes = List<Strike>(), travel_height = 0
+  for slot in @slots.filter(slot => not slot.is_empty()) {
+    needed_height = slot.top() + (@margin else panic("a move has a margin"))
+    places = places_over(move, slot.area)
+    if not places.is_empty() { travel_height = max(travel_height, needed_height) }
+    if places.any(place => place.z < needed_height * place.whole) {
+      strikes.push(Strike { slot, needed_height })
+    }
+  }
+
+  Verdict { move, strikes, travel_height }
+}
+
+// Where the head is when `part / whole` of a move is done. Its x, y and z are multiplied by
+// `whole`.
+pub data Place { part: i128, whole: i128, x: i128, y: i128, z: i128 }
+
+// Returns the place where a coordinate that goes from one value to another is at `target`.
+fn place_where(move: Move, from: Int, to: Int, target: Int) -> Place? {
+  if from == to or target < min(from, to) or target > max(from, to) { return none }
+  done = i128((target - from).abs())
+  left = i128((to - target).abs())
+  Place {
+    part: done,
+    whole: done + left,
+    x: move.from.x * left + move.to.x * done,
+    y: move.from.y * left + move.to.y * done,
+    z: move.from.z * left + move.to.z * done,
+  }
+}
+
+// A straight move can only come over an area, or leave it, at one of its ends or on the line of an
+// edge. So this tries all six of those places, and returns the ones that are over the area.
+fn places_over(move: Move, area: Area) -> List<Place> {
+  places = [
+    place_where(move, 0, 1, 0),
+    place_where(move, 0, 1, 1),
+    place_where(move, move.from.x, move.to.x, area.x.low),
+    place_where(move, move.from.x, move.to.x, area.x.high),
+    place_where(move, move.from.y, move.to.y, area.y.low),
+    place_where(move, move.from.y, move.to.y, area.y.high),
+  ]
+
+  places.filter_map(place => place).filter(place => place.is_over(area))
+}
+
+fn Place.is_over(self, area: Area) -> Bool {
+  area.x.low * @whole <= @x <= area.x.high * @whole
+    and area.y.low * @whole <= @y <= area.y.high * @whole
+}
