@@ -31,6 +31,8 @@
 - A mistake in the plan, including a pick or a dispense that can't be done, stops the check. The
   collisions before it are still printed, but there's no closing count.
 - A plan with no moves is refused, so that an empty file can't pass for a safe one.
-- A move's hits are listed in the order that the head meets them. Their positions are shown to the
-  micrometer, with Z rounded down.
+- A move's hits are listed in the order that the head meets them. It meets a stack where it's first
+  over it and no higher than it needs to be. Stacks that it meets at once are in the order that their
+  slots were added.
+- A hit's position is shown to the micrometer, with Z rounded down.
 - If the report can't be written, the exit code is 2.

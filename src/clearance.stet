@@ -1,10 +1,11 @@
 // Decides whether one move clears what stands on the deck.
 import ./deck { Stack }
-import ./geometry { Distance, Fraction, Move, Point, Progress }
+import ./geometry { Distance, Fraction, Move, Point, Progress, is_in_order }
 import ./lengths { Length }
 
-// A stack that a move doesn't clear. `lowest` is where the move is lowest over it.
-pub data Hit { stack: Stack, needed_height: Distance, lowest: Fraction }
+// A stack that a move doesn't clear. The head comes down to the needed height over it, or reaches
+// it lower than that, at `met`. `lowest` is where the move is lowest over it.
+pub data Hit { stack: Stack, needed_height: Distance, met: Fraction, lowest: Fraction }
 
 // The rule: every point of the move that's over the stack is at least the margin above its top.
 pub spec fn clears(move: Move, stack: Stack, margin: Int) -> Bool {
@@ -25,17 +26,23 @@ pub fn clears_at(point: Point, stack: Stack, margin: Length) -> Bool {
   not stack.area.is_beneath(point) or point.z >= stack.top + margin
 }
 
+spec fn is_described(hit: Hit, move: Move, margin: Int) -> Bool {
+  hit.needed_height == hit.stack.top + margin
+    and move.first_meets(hit.needed_height, hit.stack.area, hit.met.progress())
+}
+
 fn hit_on(move: Move, stack: Stack, margin: Length) -> Hit? {
   claim (result is none) == clears(move, stack, margin)
-  claim if result is some(hit) {
-    hit.stack == stack and hit.needed_height == stack.top + margin
-  }
+  claim if result is some(hit) { hit.stack == stack and is_described(hit, move, margin) }
 
   needed_height = stack.top + margin
-  Hit { stack, needed_height, lowest: try move.dip_below(needed_height, stack.area) }
+  lowest = try move.dip_below(needed_height, stack.area)
+  met = move.meeting_with(needed_height, stack.area) else panic("a move meets what it dips into")
+  Hit { stack, needed_height, met, lowest }
 }
 
 // The hits name each stack that the move doesn't clear and no other, with the height that it needs.
+// None is repeated, and they're in the order that the head meets them.
 pub spec fn are_the_hits(found: [Hit], move: Move, stacks: [Stack], margin: Int) -> Bool {
   every stack in stacks {
     clears(move, stack, margin) or any hit in found { hit.stack == stack }
@@ -43,14 +50,20 @@ pub spec fn are_the_hits(found: [Hit], move: Move, stacks: [Stack], margin: Int)
     and every hit in found {
       stacks.has(hit.stack)
         and not clears(move, hit.stack, margin)
-        and hit.needed_height == hit.stack.top + margin
+        and is_described(hit, move, margin)
+    }
+    and found.size == stacks.count(stack => not clears(move, stack, margin))
+    and every i in 1..found.size {
+      is_in_order(found[i - 1].met.progress(), found[i].met.progress())
     }
 }
 
 pub fn hits(move: Move, stacks: [Stack], margin: Length) -> List<Hit> {
   claim are_the_hits(result, move, stacks, margin)
 
-  stacks.filter_map(stack => hit_on(move, stack, margin))
+  var found = stacks.filter_map(stack => hit_on(move, stack, margin))
+  found.sort_with((a, b) => a.met.is_before(b.met))
+  found
 }
 
 // Returns the lowest height at which the head can cross level between the ends of the move. That

@@ -42,16 +42,22 @@ pub spec fn Move.is_below(self, height: Int, t: Progress) -> Bool {
   scaled_position(@from.z, @to.z, t) < height * t.whole
 }
 
+pub spec fn Move.is_above(self, height: Int, t: Progress) -> Bool {
+  scaled_position(@from.z, @to.z, t) > height * t.whole
+}
+
 // The part of a move between two fractions of it.
 data Stretch { enter: Fraction, leave: Fraction }
 
-spec fn is_in_order(a: Progress, b: Progress) -> Bool { a.part * b.whole <= b.part * a.whole }
+pub spec fn is_in_order(a: Progress, b: Progress) -> Bool { a.part * b.whole <= b.part * a.whole }
 
 spec fn covers(stretch: Stretch?, t: Progress) -> Bool {
   stretch is some(s) and is_in_order(s.enter.progress(), t) and is_in_order(t, s.leave.progress())
 }
 
-fn Fraction.is_before(self, other: Fraction) -> Bool { @part * other.whole < other.part * @whole }
+pub fn Fraction.is_before(self, other: Fraction) -> Bool {
+  @part * other.whole < other.part * @whole
+}
 
 // Returns the part of a move during which one of its coordinates is inside a span.
 fn Span.stretch_inside(self, from: Coordinate, to: Coordinate) -> Stretch? {
@@ -127,6 +133,32 @@ pub fn Move.dip_below(self, height: Distance, area: Area) -> Fraction? {
   }
 
   none
+}
+
+// `first` is the earliest point of the move that's over the area and no higher than `height`.
+pub spec fn Move.first_meets(self, height: Int, area: Area, first: Progress) -> Bool {
+  @is_over(area, first) and not @is_above(height, first) and every t: Progress {
+    if @is_over(area, t) and not @is_above(height, t) { is_in_order(first, t) }
+  }
+}
+
+// Returns where the move first touches a box of this height on the area, if it ever does.
+pub fn Move.meeting_with(self, height: Distance, area: Area) -> Fraction? {
+  claim if result is some(first) { @first_meets(height, area, first.progress()) }
+  claim if result is none {
+    every t: Progress {
+      if @is_over(area, t) { @is_above(height, t) }
+    }
+  }
+
+  along_x = try area.x.stretch_inside(@from.x, @to.x)
+  along_y = try area.y.stretch_inside(@from.y, @to.y)
+  over = try along_x.overlap(along_y)
+
+  // No move goes higher than max_length, so the rest of a taller box makes no difference.
+  along_z = try Span { low: 0, high: min(height, max_length) }.stretch_inside(@from.z, @to.z)
+  inside = try over.overlap(along_z)
+  inside.enter
 }
 
 // If a move has gained the height that it needs at one point, it has at every point that's higher.

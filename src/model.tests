@@ -68,28 +68,38 @@ pub fn Model.apply(edit self, step: Step) -> Verdict? {
   none
 }
 
-pub data Strike { slot: Slot, needed_height: Int }
+pub data Strike { slot: Slot, needed_height: Int, met: Place }
 
-// A move is clear if it strikes nothing.
+// A move is clear if it strikes nothing. The strikes are in the order that the head meets them.
 pub data Verdict { move: Move, strikes: List<Strike>, travel_height: Int }
 
 fn Model.verdict(self, move: Move) -> Verdict {
   var strikes = List<Strike>(), travel_height = 0
   for slot in @slots.filter(slot => not slot.is_empty()) {
     needed_height = slot.top() + (@margin else panic("a move has a margin"))
-    places = places_over(move, slot.area)
+    var places = places_over(move, slot.area)
     if not places.is_empty() { travel_height = max(travel_height, needed_height) }
     if places.any(place => place.z < needed_height * place.whole) {
-      strikes.push(Strike { slot, needed_height })
+      // It meets the stack from the side, or else by coming down to the needed height.
+      if place_where(move, move.from.z, move.to.z, needed_height) is some(place) {
+        if place.is_over(slot.area) { places.push(place) }
+      }
+
+      places.sort_with(is_earlier)
+      met = places.filter(place => place.z <= needed_height * place.whole)[0]
+      strikes.push(Strike { slot, needed_height, met })
     }
   }
 
+  strikes.sort_with((a, b) => is_earlier(a.met, b.met))
   Verdict { move, strikes, travel_height }
 }
 
 // Where the head is when `part / whole` of a move is done. Its x, y and z are multiplied by
 // `whole`.
 pub data Place { part: i128, whole: i128, x: i128, y: i128, z: i128 }
+
+fn is_earlier(a: Place, b: Place) -> Bool { a.part * b.whole < b.part * a.whole }
 
 // Returns the place where a coordinate that goes from one value to another is at `target`.
 fn place_where(move: Move, from: Int, to: Int, target: Int) -> Place? {

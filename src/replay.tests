@@ -122,6 +122,7 @@ fn modeled_verdict(lids: [List<Int>], from: (Int, Int), to: (Int, Int)) -> Text 
     if is_hit { needs.push("{place.name.upper_ascii()}={needed}") }
   }
 
+  if to.0 < from.0 { needs.reverse() }
   if needs.is_empty() { "clear" } else { "{needs.join(" ")} over {travel_height}" }
 }
 

@@ -11,10 +11,7 @@ pub fn collision_text(line_number: Int, collision: Collision) -> Text {
   move = collision.move
   ends = "from {position_text(position(move.from))} to {position_text(position(move.to))}"
   var text = "line {line_number}: the move {ends} collides\n"
-  for hit in collision.hits.sorted_by(hit => F64(hit.lowest.part) / F64(hit.lowest.whole)) {
-    text.add(hit_text(move, hit))
-  }
-
+  for hit in collision.hits { text.add(hit_text(move, hit)) }
   text.add("  safe travel height: {millimeters(collision.travel_height)} mm\n")
 
   // Traveling higher doesn't help an end of the move that's too low itself.

@@ -31,6 +31,34 @@ test "hits are listed in the order that the head meets them" {
   ]
 }
 
+test "a falling move that ends on an edge meets the slot that it crossed first" {
+  expect reported("start 40 5 12; move 20 5 1")[1..=2] == [
+    "  hits rack in slot B at (20, 5, 1): needs 35 mm",
+    "  hits plate in slot A at (20, 5, 1): needs 19.4 mm",
+  ]
+}
+
+test "a move straight down on an edge meets the taller stack first" {
+  expect reported("start 20 5 90; move 20 5 1")[1..=2] == [
+    "  hits rack in slot B at (20, 5, 1): needs 35 mm",
+    "  hits plate in slot A at (20, 5, 1): needs 19.4 mm",
+  ]
+}
+
+test "a falling move along an edge meets a stack where it's first too low over it" {
+  beside = "slot D 0 10 100 10; labware tray D 5"
+  expect reported("{beside}; lid C 7; start 40 10 9; move 70 10 3")[1..=2] == [
+    "  hits tray in slot D at (70, 10, 3): needs 10 mm",
+    "  hits 1 lid in slot C at (60, 10, 5): needs 12 mm",
+  ]
+
+  // From higher up it's over the tray first, but isn't too low there until it has met the lid.
+  expect reported("{beside}; lid C 7; start 40 10 15; move 70 10 3")[1..=2] == [
+    "  hits 1 lid in slot C at (60, 10, 7): needs 12 mm",
+    "  hits tray in slot D at (70, 10, 3): needs 10 mm",
+  ]
+}
+
 test "a height that's short by less than a micrometer is shown as short" {
   expect reported("start 15 -1 19.399; move 15 0.001 19.4")[1]
     == "  hits plate in slot A at (15, 0, 19.399): needs 19.4 mm"
