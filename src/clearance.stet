@@ -29,6 +29,8 @@ pub fn clears_at(point: Point, stack: Stack, margin: Length) -> Bool {
 spec fn is_described(hit: Hit, move: Move, margin: Int) -> Bool {
   hit.needed_height == hit.stack.top + margin
     and move.first_meets(hit.needed_height, hit.stack.area, hit.met.progress())
+    and move.is_lowest_over(hit.stack.area, hit.lowest.progress())
+    and move.is_below(hit.needed_height, hit.lowest.progress())
 }
 
 fn hit_on(move: Move, stack: Stack, margin: Length) -> Hit? {
@@ -62,6 +64,10 @@ pub fn hits(move: Move, stacks: [Stack], margin: Length) -> List<Hit> {
   claim are_the_hits(result, move, stacks, margin)
 
   var found = stacks.filter_map(stack => hit_on(move, stack, margin))
+
+  // Counting before the sort keeps the proof quick.
+  prove found.size == stacks.count(stack => not clears(move, stack, margin))
+
   found.sort_with((a, b) => a.met.is_before(b.met))
   found
 }

@@ -46,6 +46,13 @@ pub spec fn Move.is_above(self, height: Int, t: Progress) -> Bool {
   scaled_position(@from.z, @to.z, t) > height * t.whole
 }
 
+// The height is rounded down, so that one that's just too low doesn't look high enough.
+pub fn Move.height_at(self, done: Fraction) -> Length {
+  claim not @is_below(result, done.progress()) and @is_below(result + 1, done.progress())
+
+  (@from.z * (done.whole - done.part) + @to.z * done.part) / done.whole
+}
+
 // The part of a move between two fractions of it.
 data Stretch { enter: Fraction, leave: Fraction }
 
@@ -111,10 +118,20 @@ pub fn Move.lowest_over(self, area: Area) -> Fraction? {
   if @to.z < @from.z { over.leave } else { over.enter }
 }
 
+// `lowest` is over the area, and no point of the move that's over the area is lower. Since the move
+// is straight, none of them is further downhill.
+pub spec fn Move.is_lowest_over(self, area: Area, lowest: Progress) -> Bool {
+  @is_over(area, lowest) and every t: Progress {
+    if @is_over(area, t) {
+      if @to.z < @from.z { is_in_order(t, lowest) } else { is_in_order(lowest, t) }
+    }
+  }
+}
+
 // Returns the move's lowest point over the area, if that's below `height`.
 pub fn Move.dip_below(self, height: Distance, area: Area) -> Fraction? {
   claim if result is some(dip) {
-    @is_over(area, dip.progress()) and @is_below(height, dip.progress())
+    @is_lowest_over(area, dip.progress()) and @is_below(height, dip.progress())
   }
 
   claim if result is none {

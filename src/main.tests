@@ -1,5 +1,8 @@
 // These tests run the real main, with the real model in C, on a simulated machine.
 import server/scenarios { CommandResult, run_command, start_command }
+import ./model { Model, Strike, Verdict }
+import ./printed { PrintedCollision, PrintedHit }
+import ./runs { Grid }
 
 const clear_plan = """
   # One plate, and one move over it.
@@ -75,5 +78,47 @@ test "a damaged plan gets a verdict or a message" (position: u16, new_byte: u8?)
     expect (outcome.exit_code == 0) == outcome.stdout.ends_with("all clear\n")
     expect (outcome.exit_code == 1) == outcome.stdout.ends_with("would collide\n")
     expect (outcome.exit_code == 2) == outcome.stderr.starts_with("deckcheck: ")
+  })
+}
+
+fn expect_hit(hit: PrintedHit, strike: Strike) {
+  slot = strike.slot
+  lids = if slot.lids.is_empty() { none } else { slot.lids.size.with_noun("lid", "lids") }
+  contents = [slot.labware.map(labware => labware.0), lids].filter_map(part => part).join(" with ")
+  expect hit.name == "{contents} in slot {slot.name}"
+  expect hit.needed_height == strike.needed_height
+
+  lowest = strike.lowest
+  expect hit.at.z == lowest.z / lowest.whole and hit.at.z < hit.needed_height
+  expect slot.area.is_beneath(hit.at)
+
+  // X and Y are floats, so one that's within a millionth of halfway may be rounded either way.
+  for (shown, exact) in [(hit.at.x, lowest.x), (hit.at.y, lowest.y)] {
+    expect (shown * lowest.whole - exact).abs() * 1_000_000 <= 500_001 * lowest.whole
+  }
+}
+
+fn expect_collision(collision: PrintedCollision, verdict: Verdict) {
+  expect collision.move == verdict.move and collision.travel_height == verdict.travel_height
+  expect collision.hits.size == verdict.strikes.size
+  for index, hit in collision.hits { expect_hit(hit, verdict.strikes[index]) }
+}
+
+test "a generated plan gets the plain model's report" (seed: u64, grid: Grid) with scenarios {
+  steps = runs.without_mistakes(seed, grid)
+  var plain = Model {}, moves = 0, expected = List<(Int, Verdict)>()
+  for index, step in steps {
+    verdict = plain.apply(step) else continue
+    moves += 1
+    if not verdict.strikes.is_empty() { expected.push((index + 1, verdict)) }
+  }
+
+  with_tool(() => {
+    outcome = run_command("", input: runs.plan_text(steps))
+    report = printed.read(outcome.stdout)
+    expect report.collisions.map(each => each.line_number) == expected.map(each => each.0)
+    for index, collision in report.collisions { expect_collision(collision, expected[index].1) }
+    expect report.moves_checked == if moves == 0 { none } else { moves }
+    expect outcome.exit_code == if moves == 0 { 2 } else { min(expected.size, 1) }
   })
 }

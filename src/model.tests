@@ -68,7 +68,7 @@ pub fn Model.apply(edit self, step: Step) -> Verdict? {
   none
 }
 
-pub data Strike { slot: Slot, needed_height: Int, met: Place }
+pub data Strike { slot: Slot, needed_height: Int, met: Place, lowest: Place }
 
 // A move is clear if it strikes nothing. The strikes are in the order that the head meets them.
 pub data Verdict { move: Move, strikes: List<Strike>, travel_height: Int }
@@ -87,7 +87,8 @@ fn Model.verdict(self, move: Move) -> Verdict {
 
       places.sort_with(is_earlier)
       met = places.filter(place => place.z <= needed_height * place.whole)[0]
-      strikes.push(Strike { slot, needed_height, met })
+      lowest = places.filter(place => not places.any(other => is_lower(other, place)))[0]
+      strikes.push(Strike { slot, needed_height, met, lowest })
     }
   }
 
@@ -100,6 +101,8 @@ fn Model.verdict(self, move: Move) -> Verdict {
 pub data Place { part: i128, whole: i128, x: i128, y: i128, z: i128 }
 
 fn is_earlier(a: Place, b: Place) -> Bool { a.part * b.whole < b.part * a.whole }
+
+fn is_lower(a: Place, b: Place) -> Bool { a.z * b.whole < b.z * a.whole }
 
 // Returns the place where a coordinate that goes from one value to another is at `target`.
 fn place_where(move: Move, from: Int, to: Int, target: Int) -> Place? {

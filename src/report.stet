@@ -40,8 +40,7 @@ fn stack_name(stack: Stack) -> Text {
   }
 }
 
-// The height is rounded down, so that one that's just too low doesn't look high enough.
 fn position_text(at: Vec3) -> Text {
-  rounded = [at.x.round(), at.y.round(), at.z.floor()]
+  rounded = [at.x.round(), at.y.round(), at.z.round()]
   "({rounded.map(micrometers => millimeters(Int(micrometers))).join(", ")})"
 }

@@ -64,6 +64,13 @@ test "a height that's short by less than a micrometer is shown as short" {
     == "  hits plate in slot A at (15, 0, 19.399): needs 19.4 mm"
 }
 
+// This one is short by less than a float can tell.
+test "the height on the longest move is still rounded down" {
+  far = "slot D 999999.999 20 0.001 10; lid D 99995; start -1000000 25 99999.999"
+  expect reported("{far}; move 1000000 25 100000")[1]
+    == "  hits 1 lid in slot D at (999999.999, 25, 99999.999): needs 100000 mm"
+}
+
 test "an end that's too low itself is pointed out" {
   expect reported("start 15 5 19; move 40 5 90")[3..]
     == ["  safe travel height: 35 mm", "  the move's start is too low as well: raise it to 19.4 mm"]

@@ -93,3 +93,42 @@ pub fn with_mistakes(seed: u64, grid: Grid) -> List<Step> {
 
   steps
 }
+
+pub fn without_mistakes(seed: u64, grid: Grid) -> List<Step> {
+  var plain = Model {}, steps = List<Step>()
+  for step in with_mistakes(seed, grid) {
+    if not plain.allows(step) { continue }
+    _ = plain.apply(step)
+    steps.push(step)
+  }
+
+  steps
+}
+
+fn in_millimeters(numbers: [Int]) -> Text {
+  numbers
+    .map(number => {
+      sign = if number < 0 { "-" } else { "" }
+      "{sign}{number.abs() / 1000}.{(number.abs() % 1000).zero_pad(3)}"
+    })
+    .join(" ")
+}
+
+fn line_for(step: Step) -> Text {
+  match step {
+    :margin(height) => "margin {in_millimeters([height])}"
+    :slot(name, Area { x, y }) =>
+      "slot {name} {in_millimeters([x.low, y.low, x.high - x.low, y.high - y.low])}"
+    :labware(name, slot, height) => "labware {name} {slot} {in_millimeters([height])}"
+    :start(point) => "start {in_millimeters([point.x, point.y, point.z])}"
+    :move(point) => "move {in_millimeters([point.x, point.y, point.z])}"
+    :pick(labware) => "pick {labware}"
+    :dispense(labware) => "dispense {labware}"
+    :lid(slot, height) => "lid {slot} {in_millimeters([height])}"
+    :remove_lid(slot) => "remove_lid {slot}"
+    :remove_lids(slot) => "remove_lids {slot}"
+  }
+}
+
+// Writes a plan that has one step on each line.
+pub fn plan_text(steps: [Step]) -> Text { steps.map(step => "{line_for(step)}\n").join("") }

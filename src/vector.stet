@@ -9,9 +9,11 @@ pub fn position(point: Point) -> Vec3 { Vec3 { x: F64(point.x), y: F64(point.y),
 
 fn direction(move: Move) -> Vec3 { position(move.to) - position(move.from) }
 
-// Dividing last keeps a position that's a whole number of micrometers from coming out just short.
+// The height is worked out in whole numbers, since on a long move a float could round one that's
+// too low up to the height that's needed.
 pub fn position_along(move: Move, done: Fraction) -> Vec3 {
-  position(move.from) + direction(move) * F64(done.part) / F64(done.whole)
+  along = position(move.from) + direction(move) * F64(done.part) / F64(done.whole)
+  Vec3 { ..along, z: F64(move.height_at(done)) }
 }
 
 test "a position along a move lies between its ends" {
