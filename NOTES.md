@@ -27,6 +27,8 @@
 - Slots and labware may be added mid-run, and count from their line on.
 - Removing a lid from a slot that has none is a mistake in the plan, and so is building a stack over
   a kilometer tall.
+- A stack that's within the margin of a kilometer needs a height that no plan can hold. The report
+  still gives it in full.
 - After a collision the check goes on, from where that move was meant to end.
 - A mistake in the plan, including a pick or a dispense that can't be done, stops the check. The
   collisions before it are still printed, but there's no closing count.

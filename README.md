@@ -14,7 +14,8 @@ together. It reads the plan that you name, or else standard input.
 
 Each hit shows where the head is lowest over that stack, and the height that it needs there. To use
 the safe travel height, go straight up or down to it, cross level, and go straight to the move's
-end. If the move's start or end is too low itself, the report says how high to raise that too.
+end. If the move's start or end is too low itself, the report says how high to raise that too. One
+move's end is the next one's start, so if that point is given two heights, use the higher.
 
 It exits with 0 if every move is clear, and with 1 if any would collide. If the plan can't be
 checked to its end, it says why, and exits with 2.

@@ -1,6 +1,6 @@
 // Decides whether one move clears what stands on the deck.
 import ./deck { Stack }
-import ./geometry { Distance, Fraction, Move, Point, Progress, is_in_order }
+import ./geometry { Area, Distance, Fraction, Move, Point, Progress, is_in_order }
 import ./lengths { Length }
 
 // A stack that a move doesn't clear. The head comes down to the needed height over it, or reaches
@@ -21,8 +21,14 @@ pub spec fn clears_level(move: Move, height: Int, stack: Stack, margin: Int) -> 
   }
 }
 
+spec fn standing_at(point: Point) -> Move { Move { from: point, to: point } }
+
 // The same rule, for the head standing still.
-pub fn clears_at(point: Point, stack: Stack, margin: Length) -> Bool {
+fn clears_at(point: Point, stack: Stack, margin: Length) -> Bool {
+  claim result == clears(standing_at(point), stack, margin)
+
+  prove standing_at(point).is_over(stack.area, Progress { part: 0, whole: 1 })
+    == stack.area.is_beneath(point)
   not stack.area.is_beneath(point) or point.z >= stack.top + margin
 }
 
@@ -86,6 +92,27 @@ pub fn travel_height(move: Move, stacks: [Stack], margin: Length) -> Distance {
   height
 }
 
+// A point that's clear isn't raised. Any other is raised just enough to clear what's beneath it.
+pub spec fn is_the_raise(raised: Distance?, point: Point, stacks: [Stack], margin: Int) -> Bool {
+  match raised {
+    none => every stack in stacks { clears(standing_at(point), stack, margin) }
+    some(height) => height > point.z
+      and every stack in stacks { clears_level(standing_at(point), height, stack, margin) }
+      and any stack in stacks {
+        not clears_level(standing_at(point), height - 1, stack, margin)
+      }
+  }
+}
+
+// Traveling higher doesn't help an end of a move that's too low itself. This returns the height to
+// raise such a point to, or none if it's clear where it is.
+pub fn raised_height(point: Point, stacks: [Stack], margin: Length) -> Distance? {
+  claim is_the_raise(result, point, stacks, margin)
+
+  if stacks.all(stack => clears_at(point, stack, margin)) { return none }
+  travel_height(Move { from: point, to: point }, stacks, margin)
+}
+
 // The harm to rule out: someone takes the advice, and the head still hits something. If the ends of
 // a move are clear, so is going straight to the travel height, across, and straight to the end.
 pub proof fn the_detour_is_clear(move: Move, stacks: [Stack], margin: Length, height: Length) {
@@ -118,4 +145,61 @@ pub proof fn the_detour_is_clear(move: Move, stacks: [Stack], margin: Length, he
       height >= stack.top + margin
     }
   }
+}
+
+// The same harm, for any move at all. Once its ends are raised as advised, the whole detour is
+// clear.
+pub proof fn the_advice_is_safe(
+  move: Move,
+  stacks: [Stack],
+  margin: Length,
+  start_z: Length,
+  height: Length,
+  end_z: Length,
+) {
+  require start_z == (raised_height(move.from, stacks, margin) else move.from.z)
+  require height == travel_height(move, stacks, margin)
+  require end_z == (raised_height(move.to, stacks, margin) else move.to.z)
+
+  spec above_start = Point { ..move.from, z: height }
+  spec above_end = Point { ..move.to, z: height }
+  claim every stack in stacks {
+    clears(Move { from: Point { ..move.from, z: start_z }, to: above_start }, stack, margin)
+      and clears(Move { from: above_start, to: above_end }, stack, margin)
+      and clears(Move { from: above_end, to: Point { ..move.to, z: end_z } }, stack, margin)
+  } by {
+    // Both ends are on the path, so the travel height clears what's beneath them.
+    prove move.is_over(stack.area, Progress { part: 0, whole: 1 })
+      == stack.area.is_beneath(move.from)
+    prove move.is_over(stack.area, Progress { part: 1, whole: 1 }) == stack.area.is_beneath(move.to)
+    standing_is_over(move.from, stack.area)
+    standing_is_over(move.to, stack.area)
+    upright_move_is_clear(move.from, start_z, height, stack, margin)
+    upright_move_is_clear(move.to, height, end_z, stack, margin)
+  }
+}
+
+proof fn standing_is_over(point: Point, area: Area) {
+  claim standing_at(point).is_over(area, Progress { part: 0, whole: 1 }) == area.is_beneath(point)
+}
+
+proof fn upright_move_is_clear(at: Point, from_z: Length, to_z: Length, stack: Stack, margin: Int) {
+  require if stack.area.is_beneath(at) { min(from_z, to_z) >= stack.top + margin }
+
+  spec upright = Move { from: Point { ..at, z: from_z }, to: Point { ..at, z: to_z } }
+  claim clears(upright, stack, margin)
+}
+
+// An end that's raised is also an end of the move before or after. That can't make it collide.
+pub proof fn raising_is_harmless(
+  move: Move,
+  stack: Stack,
+  margin: Length,
+  start_z: Length,
+  end_z: Length,
+) {
+  require clears(move, stack, margin), start_z >= move.from.z, end_z >= move.to.z
+
+  spec raised = Move { from: Point { ..move.from, z: start_z }, to: Point { ..move.to, z: end_z } }
+  claim clears(raised, stack, margin)
 }

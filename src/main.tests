@@ -1,7 +1,10 @@
 // These tests run the real main, with the real model in C, on a simulated machine.
 import server/scenarios { CommandResult, run_command, start_command }
+import ./geometry { Move, Point }
+import ./lengths { max_length }
 import ./model { Model, Strike, Verdict }
-import ./printed { PrintedCollision, PrintedHit }
+import ./plan { Step }
+import ./printed { PrintedCollision, PrintedHit, Report }
 import ./runs { Grid }
 
 const clear_plan = """
@@ -102,6 +105,8 @@ fn expect_collision(collision: PrintedCollision, verdict: Verdict) {
   expect collision.move == verdict.move and collision.travel_height == verdict.travel_height
   expect collision.hits.size == verdict.strikes.size
   for index, hit in collision.hits { expect_hit(hit, verdict.strikes[index]) }
+  expect collision.raised_start == verdict.raised_start
+  expect collision.raised_end == verdict.raised_end
 }
 
 test "a generated plan gets the plain model's report" (seed: u64, grid: Grid) with scenarios {
@@ -120,5 +125,75 @@ test "a generated plan gets the plain model's report" (seed: u64, grid: Grid) wi
     for index, collision in report.collisions { expect_collision(collision, expected[index].1) }
     expect report.moves_checked == if moves == 0 { none } else { moves }
     expect outcome.exit_code == if moves == 0 { 2 } else { min(expected.size, 1) }
+  })
+}
+
+// Rewrites a plan as its report says to. A colliding move becomes three: straight to the travel
+// height, across, and straight to its end. A start is raised in the step that took the head there.
+fn mended(steps: [Step], report: Report) -> List<Step> {
+  var plan = List<Step>(), last_arrival = 0
+  for index, step in steps {
+    if report.collisions.first_where(each => each.line_number == index + 1) is some(advice) {
+      Move { from, to } = advice.move
+      height = advice.travel_height else panic("a collision has a travel height")
+      if advice.raised_start is some(z) {
+        plan[last_arrival] = match plan[last_arrival] {
+          :move(point) => :move(Point { ..point, z: max(point.z, z) })  // It may be higher already.
+          else => :start(Point { ..from, z })
+        }
+      }
+
+      plan.push(:move(Point { ..from, z: height }))
+      plan.push(:move(Point { ..to, z: height }))
+      plan.push(:move(Point { ..to, z: advice.raised_end else to.z }))
+    } else {
+      plan.push(step)
+    }
+
+    if step is :start(_) | :move(_) { last_arrival = plan.size - 1 }
+  }
+
+  plan
+}
+
+// A plan can't hold a height of over a kilometer, so this leaves out the run from the first move
+// that's told to go that high.
+fn mendable_part(steps: [Step]) -> List<Step> {
+  var plain = Model {}
+  for index, step in steps {
+    verdict = plain.apply(step) else continue
+    if not verdict.strikes.is_empty() and verdict.travel_height > max_length {
+      return steps[..index]
+    }
+  }
+
+  steps
+}
+
+test "a plan that's mended as its report says is clear" (seed: u64, grid: Grid) with scenarios {
+  steps = mendable_part(runs.without_mistakes(seed, grid))
+  with_tool(() => {
+    report = printed.read(run_command("", input: runs.plan_text(steps)).stdout)
+    moves = (report.moves_checked else return) + 2 * report.collisions.size
+    expect run_command("", input: runs.plan_text(mended(steps, report)))
+      == CommandResult { stdout: "{moves.with_noun("move", "moves")} checked: all clear\n" }
+  })
+}
+
+test "a point between two moves can get a height from each" with scenarios {
+  with_tool(() => {
+    input = "{clear_plan}\nlid A 7\nmove 15 5 9\nremove_lid A\nmove 0 5 9"
+    report = printed.read(run_command("", input: input).stdout)
+    expect report.collisions.map(each => (each.raised_start, each.raised_end))
+      == [(none, 26_400), (19_400, none)]
+  })
+}
+
+test "a height that no plan can hold is still given in full" with scenarios {
+  with_tool(() => {
+    tower = "{clear_plan}\nlid A 999985.6\nmove 0 5 9"
+    report = printed.read(run_command("", input: tower).stdout)
+    expect report.collisions.map(each => each.travel_height) == [1_000_005_000]
+    expect run_command("", input: "{clear_plan}\nmove 30 5 1000005").exit_code == 2
   })
 }

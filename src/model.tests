@@ -11,6 +11,10 @@ pub fn Slot.is_empty(self) -> Bool { @labware is none and @lids.is_empty() }
 
 pub fn Slot.holds(self, labware: Str) -> Bool { @labware is some((name, _)) and name == labware }
 
+fn Slot.is_under(self, point: Point) -> Bool {
+  not places_over(Move { from: point, to: point }, @area).is_empty()
+}
+
 fn Slot.top(self) -> Int { (@labware.map(labware => labware.1) else 0) + @lids.sum() }
 
 pub data Model { slots: List<Slot> = [], margin: Int? = none, head: Point? = none }
@@ -34,9 +38,7 @@ pub fn Model.allows(self, step: Step) -> Bool {
     :lid(name, height) => @slot(name) is some(slot) and slot.top() + height <= kilometer
     :remove_lid(name) | :remove_lids(name) => @slot(name) is some(slot) and slot.lids.size > 0
     :pick(labware) | :dispense(labware) => @head is some(head) and @slots.any(slot => {
-      slot.holds(labware)
-        and slot.lids.is_empty()
-        and not places_over(Move { from: head, to: head }, slot.area).is_empty()
+      slot.holds(labware) and slot.lids.is_empty() and slot.is_under(head)
     })
   }
 }
@@ -71,12 +73,30 @@ pub fn Model.apply(edit self, step: Step) -> Verdict? {
 pub data Strike { slot: Slot, needed_height: Int, met: Place, lowest: Place }
 
 // A move is clear if it strikes nothing. The strikes are in the order that the head meets them.
-pub data Verdict { move: Move, strikes: List<Strike>, travel_height: Int }
+pub data Verdict {
+  move: Move,
+  strikes: List<Strike>,
+  travel_height: Int,
+  raised_start: Int?,
+  raised_end: Int?,
+}
+
+fn Model.needed_over(self, slot: Slot) -> Int {
+  slot.top() + (@margin else panic("a move has a margin"))
+}
+
+fn Model.raise_for(self, point: Point) -> Int? {
+  @slots
+    .filter(slot => not slot.is_empty() and slot.is_under(point))
+    .map(slot => @needed_over(slot))
+    .filter(height => height > point.z)
+    .max()
+}
 
 fn Model.verdict(self, move: Move) -> Verdict {
   var strikes = List<Strike>(), travel_height = 0
   for slot in @slots.filter(slot => not slot.is_empty()) {
-    needed_height = slot.top() + (@margin else panic("a move has a margin"))
+    needed_height = @needed_over(slot)
     var places = places_over(move, slot.area)
     if not places.is_empty() { travel_height = max(travel_height, needed_height) }
     if places.any(place => place.z < needed_height * place.whole) {
@@ -93,7 +113,8 @@ fn Model.verdict(self, move: Move) -> Verdict {
   }
 
   strikes.sort_with((a, b) => is_earlier(a.met, b.met))
-  Verdict { move, strikes, travel_height }
+  raised_start = @raise_for(move.from)
+  Verdict { move, strikes, travel_height, raised_start, raised_end: @raise_for(move.to) }
 }
 
 // Where the head is when `part / whole` of a move is done. Its x, y and z are multiplied by

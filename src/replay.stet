@@ -1,12 +1,18 @@
 // Carries out a plan's steps, in order, on one deck model that stays open throughout.
-import ./clearance { Hit, are_the_hits, clears, clears_level }
+import ./clearance { Hit, are_the_hits, clears, clears_level, is_the_raise }
 import ./deck { Deck, DeckError, Stack }
 import ./geometry { Distance, Move, Point }
 import ./lengths { Length, max_length, millimeters }
 import ./plan { PlanError, Step }
 
 // A move that doesn't clear the deck.
-pub data Collision { move: Move, margin: Length, hits: List<Hit>, travel_height: Distance }
+pub data Collision {
+  move: Move,
+  hits: List<Hit>,
+  travel_height: Distance,
+  raised_start: Distance?,  // These two are none unless that end of the move is too low itself.
+  raised_end: Distance?,
+}
 
 pub type Replay { deck: Deck, margin: Length? = none, head: Point? = none }
 
@@ -55,13 +61,14 @@ spec fn is_right(verdict: Collision?, move: Move, stacks: [Stack], margin: Int) 
   match verdict {
     none => every stack in stacks { clears(move, stack, margin) }
     some(collision) => collision.move == move
-      and collision.margin == margin
       and not collision.hits.is_empty()
       and are_the_hits(collision.hits, move, stacks, margin)
       and every stack in stacks { clears_level(move, collision.travel_height, stack, margin) }
       and any stack in stacks {
         not clears_level(move, collision.travel_height - 1, stack, margin)
       }
+      and is_the_raise(collision.raised_start, move.from, stacks, margin)
+      and is_the_raise(collision.raised_end, move.to, stacks, margin)
   }
 }
 
@@ -74,7 +81,13 @@ fn Replay.move_to(edit self, to: Point) -> Collision? {
   stacks = @deck.stacks()
   hits = clearance.hits(move, stacks, margin)
   if hits.is_empty() { return none }
-  Collision { move, margin, hits, travel_height: clearance.travel_height(move, stacks, margin) }
+  Collision {
+    move,
+    hits,
+    travel_height: clearance.travel_height(move, stacks, margin),
+    raised_start: clearance.raised_height(from, stacks, margin),
+    raised_end: clearance.raised_height(to, stacks, margin),
+  }
 }
 
 // A pick or a dispense goes straight down into its labware and back, so it leaves the head and the

@@ -1,6 +1,6 @@
 // Words a collision for the plan's author.
 import printf
-import ./clearance { Hit, clears_at }
+import ./clearance { Hit }
 import ./deck { Stack }
 import ./geometry { Move }
 import ./lengths { millimeters }
@@ -14,10 +14,8 @@ pub fn collision_text(line_number: Int, collision: Collision) -> Text {
   for hit in collision.hits { text.add(hit_text(move, hit)) }
   text.add("  safe travel height: {millimeters(collision.travel_height)} mm\n")
 
-  // Traveling higher doesn't help an end of the move that's too low itself.
-  for (end, point) in [("start", move.from), ("end", move.to)] {
-    too_close = collision.hits.filter(hit => not clears_at(point, hit.stack, collision.margin))
-    if too_close.map(hit => hit.needed_height).max() is some(height) {
+  for (end, raised) in [("start", collision.raised_start), ("end", collision.raised_end)] {
+    if raised is some(height) {
       text.add("  the move's {end} is too low as well: raise it to {millimeters(height)} mm\n")
     }
   }
