@@ -30,9 +30,36 @@ pub fn Replay.apply(edit self, step: Step) -> Collision? {
       and is_right(result, Move { from, to }, stacks, margin)
   }
 
-  // Nothing else moves the head, and the margin never changes.
+  claim if step is :move(_) {
+    succeeds == (old @head is not none and old @margin is not none)
+  }
+
+  claim if succeeds and step is not :move(_) { result is none }
+
+  // The start and the margin are the plan's own. Nothing else moves the head, and the margin never
+  // changes.
+  claim if succeeds and step is :start(point) { @head == point }
+  claim if succeeds and step is :margin(margin) { @margin == margin }
+  claim if step is not :start(_) | :move(_) { @head == old @head }
+  claim if step is not :margin(_) { @margin == old @margin }
   claim if old @head is not none and step is not :move(_) { @head == old @head }
   claim if old @margin is not none { @margin == old @margin }
+
+  // The model is told of each change to the deck, once, by the step that makes it, and of no other.
+  claim if succeeds { is_passed_on(step) }
+  claim changes_to_the_deck() <= 1
+  claim if step is :margin(_) | :start(_) | :move(_) | :pick(_) | :dispense(_) {
+    changes_to_the_deck() == 0
+  }
+
+  claim Deck.new never called
+
+  // The head never dips through a lid, or anywhere but into the labware that the step names.
+  claim if succeeds and step is :pick(labware) | :dispense(labware) {
+    @head is some(head) and last Deck.stacks returned stacks and any stack in stacks {
+      stack.labware == labware and stack.lids == 0 and stack.area.is_beneath(head)
+    }
+  }
 
   match step {
     :move(to) => return @move_to(to)
@@ -55,6 +82,25 @@ pub fn Replay.apply(edit self, step: Step) -> Collision? {
   }
 
   none
+}
+
+spec fn is_passed_on(step: Step) -> Bool {
+  match step {
+    :slot(name, area) => Deck.add_slot(_, name, area) returned _
+    :labware(name, slot, height) => Deck.place_labware(_, slot, name, height) returned _
+    :lid(slot, height) => Deck.place_lid(_, slot, height) returned _
+    :remove_lid(slot) => Deck.remove_top_lid(_, slot) returned _
+    :remove_lids(slot) => Deck.remove_all_lids(_, slot) returned _
+    :margin(_) | :start(_) | :move(_) | :pick(_) | :dispense(_) => true
+  }
+}
+
+spec fn changes_to_the_deck() -> Int {
+  Deck.add_slot.calls.size
+    + Deck.place_labware.calls.size
+    + Deck.place_lid.calls.size
+    + Deck.remove_top_lid.calls.size
+    + Deck.remove_all_lids.calls.size
 }
 
 spec fn is_right(verdict: Collision?, move: Move, stacks: [Stack], margin: Int) -> Bool {

@@ -72,7 +72,7 @@ test "what the model refuses is explained" {
   expect after_setup("labware rack B 60") == "slot B isn't empty"
   expect after_setup("labware plate A 14") == "other labware already has that name"
   expect after_setup("lid B 1000000") == "the stack in slot B would be over 1000000 mm tall"
-  expect after_setup("remove_lid B") == "there's no lid in slot B"
+  expect after_setup("{each("remove_lid", "remove_lids")} B") == "there's no lid in slot B"
 }
 
 test "a pick or a dispense leaves the head where it was" {
