@@ -18,17 +18,56 @@ Options is cli.Cli { plan as "PLAN" }
 
 data Tally { moves: Int = 0, collisions: Int = 0 }
 
+spec fn steps_read() -> Int {
+  plan.read_step.calls.count(call => call.result is some(some(_)))
+}
+
+spec fn moves_read() -> Int {
+  plan.read_step.calls.count(call => call.result is some(some(:move(_))))
+}
+
+spec fn collisions_found() -> Int {
+  Replay.apply.calls.count(call => call.result is some(some(_)))
+}
+
 // Prints each collision as it's found.
 fn check_plan(file: cli.File?) -> Tally {
+  // Lines and steps are passed on unchanged and in order, to one replay.
+  claim before plan.read_step(line) {
+    last io.Reader.read_line returned read and read is some(bytes) and bytes == line
+  }
+
+  claim before Replay.apply(_, step) { last plan.read_step returned read and read == step }
+  claim Replay.new.calls.size <= 1
+
+  // There's only a tally if the input was read to its end, and nothing was skipped or went wrong.
+  claim if succeeds {
+    last io.Reader.read_line returned none
+      and plan.read_step.calls.size == io.Reader.read_line.calls.size - 1
+      and Replay.apply.calls.size == steps_read()
+      and io.Reader.read_line never failed
+      and plan.read_step never failed
+      and Replay.apply never failed
+      and io.write_stdout never failed
+  }
+
+  claim if succeeds { result.moves == moves_read() and result.moves > 0 }
+  claim if succeeds { result.collisions == collisions_found() }
+
+  var input = io.reader_or_stdin(file?.path())
   var replay = Replay.new(), tally = Tally {}, line_number = 0
-  io.reader_or_stdin(file?.path()).each_line(line => {
-    line_number += 1
-    step = plan.read_step(line) else return
-    if step is :move(_) { tally.moves += 1 }
-    collision = replay.apply(step) else return
-    tally.collisions += 1
-    io.write_stdout(report.collision_text(line_number, collision))
-  }) catch PlanError(e) {
+  {
+    while input.read_line() is some(line) {
+      invariant tally.moves == moves_read()  // Stating this keeps the proof quick.
+
+      line_number += 1
+      step = plan.read_step(line) else continue
+      if step is :move(_) { tally.moves += 1 }
+      collision = replay.apply(step) else continue
+      tally.collisions += 1
+      io.write_stdout(report.collision_text(line_number, collision))
+    }
+  } catch PlanError(e) {
     fail PlanError { message: "line {line_number}: {e.message}" }
   }
 
@@ -38,6 +77,13 @@ fn check_plan(file: cli.File?) -> Tally {
 }
 
 fn run(options: Options) -> u8 {
+  claim check_plan.calls.size <= 1
+  claim if succeeds {
+    last check_plan(options.plan) returned checked and result == min(checked.collisions, 1)
+  }
+
+  claim if succeeds { io.write_stdout never failed }
+
   tally = check_plan(options.plan)
   verdict = if tally.collisions == 0 { "all clear" } else { "{tally.collisions} would collide" }
   io.write_stdout("{tally.moves.with_noun("move", "moves")} checked: {verdict}\n")
@@ -45,6 +91,10 @@ fn run(options: Options) -> u8 {
 }
 
 fn main() -> u8 {
+  // Once the command line is accepted, only a whole check can end with 0 or 1.
+  claim if run called { result == 2 or run returned result }
+  claim run called or cli.read failed _
+
   options = cli.read<Options>("deckcheck") catch e { return cli.report(e) }
   run(options) catch e {
     match e {

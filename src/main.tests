@@ -62,6 +62,26 @@ test "a plan that can't be checked to its end exits with 2, and gets no verdict"
   })
 }
 
+test "a second plan is refused, and never left unchecked" with scenarios {
+  with_tool(() => {
+    outcome = run_command("clear.plan clear.plan")
+    expect outcome.exit_code == 2 and outcome.stdout == ""
+  })
+}
+
+test "there's no verdict until the input ends" with scenarios {
+  with_tool(() => {
+    process = start_command("")
+    process.type_text("{clear_plan}\n")
+    expect process.wait_for_exit(1h) is none and process.stdout() == ""
+
+    process.type_text("lid A 7\nmove 0 5 19.4")
+    process.close_input()
+    expect process.wait_for_exit(1m) == 1
+    expect process.stdout() == "{lid_report}2 moves checked: 1 would collide\n"
+  })
+}
+
 test "a verdict that nobody could read isn't a success" with scenarios {
   with_tool(() => {
     process = start_command("clear.plan")
