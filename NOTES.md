@@ -9,6 +9,8 @@
   to them. Each is taken to go straight down from where the head is, and back up to the same point.
 - **Does the head carry the lids?** The spec lists lid placements apart from head moves, so placing
   or removing a lid is taken not to move the head. The path of whatever carries it isn't checked.
+- **Should a plan mark its end?** It has no closing step, so a plan that was cut off after a move
+  looks like a shorter plan, and can be called clear. Only the closing count of moves shows that.
 
 ## Rules that must always hold
 1. A move passes only if every point on it clears every labware top beneath it by the margin.
@@ -32,6 +34,8 @@
 - After a collision the check goes on, from where that move was meant to end.
 - A mistake in the plan, including a pick or a dispense that can't be done, stops the check. The
   collisions before it are still printed, but there's no closing count.
+- Lines end with LF or CR LF. A carriage return inside a line is refused, since it could hide a step
+  in a comment.
 - A plan with no moves is refused, so that an empty file can't pass for a safe one.
 - A move's hits are listed in the order that the head meets them. It meets a stack where it's first
   over it and no higher than it needs to be. Stacks that it meets at once are in the order that their

@@ -71,7 +71,7 @@ fn check_plan(file: cli.File?) -> Tally {
     fail PlanError { message: "line {line_number}: {e.message}" }
   }
 
-  // An empty file, or a pipe whose writer died, mustn't pass for a safe plan.
+  // An empty file, or a pipe that nothing was written to, mustn't pass for a safe plan.
   if tally.moves == 0 { fail PlanError { message: "the plan has no moves to check" } }
   tally
 }

@@ -90,6 +90,39 @@ test "a verdict that nobody could read isn't a success" with scenarios {
   })
 }
 
+// Returns how many moves a plan has and which lines collide, or none if it has a mistake or no
+// moves. Whatever an editor could show as a line counts as one here, and a move is counted by its
+// word.
+fn modeled_outcome(input: [u8]) -> (Int, List<Int>)? {
+  var plain = Model {}, moves = 0, colliding = List<Int>()
+  for index, line in input.split('\n').list() {
+    for part in line.split('\r') {
+      if part.words().first() == "move".bytes { moves += 1 }
+      step = (plan.read_step(part) catch _ { return none }) else continue
+      if not plain.allows(step) { return none }
+      if plain.apply(step) is some(verdict) and not verdict.strikes.is_empty() {
+        colliding.push(index + 1)
+      }
+    }
+  }
+
+  if moves == 0 { none } else { (moves, colliding) }
+}
+
+fn expect_whole_check(input: [u8]) {
+  outcome = run_command("", input: input)
+  report = printed.read(outcome.stdout)
+  has_stray_return = input.split('\n').any(line => line.trim().has('\r'))
+  if modeled_outcome(input) is some((moves, colliding)) and not has_stray_return {
+    expect report.moves_checked == moves
+    expect report.collisions.map(each => each.line_number) == colliding
+    expect outcome.exit_code == min(colliding.size, 1) and outcome.stderr == ""
+  } else {
+    expect report.moves_checked is none
+    expect outcome.exit_code == 2 and outcome.stderr.starts_with("deckcheck: ")
+  }
+}
+
 // Changes one byte of a plan, or cuts the plan off there.
 test "a damaged plan gets a verdict or a message" (position: u16, new_byte: u8?) with scenarios {
   var input = copy "{clear_plan}\nlid A 7\nlid A 7\nremove_lid A\nmove 0 5 9\nremove_lids A".bytes
@@ -101,6 +134,38 @@ test "a damaged plan gets a verdict or a message" (position: u16, new_byte: u8?)
     expect (outcome.exit_code == 0) == outcome.stdout.ends_with("all clear\n")
     expect (outcome.exit_code == 1) == outcome.stdout.ends_with("would collide\n")
     expect (outcome.exit_code == 2) == outcome.stderr.starts_with("deckcheck: ")
+    expect_whole_check(input)
+  })
+}
+
+// Only the last move collides, so a check that stops early or skips it would say that all is clear.
+const commented_plan = """
+  margin 5
+  slot A 10 0 10 10
+  start 0 5 9
+  move 30 5 9 #x
+
+  lid A 7 #x
+  move 0 5 9
+  """
+
+test "wherever a plan is damaged, a verdict counts every move in it" with scenarios {
+  set_time_limit(120s)
+  damage = each("", "\n", "\r", "#", " ", "\0", "\u{1a}")
+  with_tool(() => {
+    for index in 0..commented_plan.size {
+      expect_whole_check(commented_plan[..index] + damage + commented_plan[index + 1..])
+      expect_whole_check(commented_plan[..index] + damage)
+    }
+  })
+}
+
+test "a move can't hide in a comment that ends with a carriage return" with scenarios {
+  with_tool(() => {
+    expect run_command("", input: "{clear_plan} # over the plate\rmove 0 5 1\n") == CommandResult {
+      exit_code: 2,
+      stderr: "deckcheck: line 7: there's a carriage return inside the line\n",
+    }
   })
 }
 
@@ -215,5 +280,30 @@ test "a height that no plan can hold is still given in full" with scenarios {
     report = printed.read(run_command("", input: tower).stdout)
     expect report.collisions.map(each => each.travel_height) == [1_000_005_000]
     expect run_command("", input: "{clear_plan}\nmove 30 5 1000005").exit_code == 2
+  })
+}
+
+test "one mistake anywhere in a generated plan stops the check there" (
+  seed: u64,
+  grid: Grid,
+  choice: u8,
+) with scenarios {
+  var plain = Model {}, steps = List<Step>(), mistakes = List<(Int, Step)>()
+  for step in runs.with_mistakes(seed, grid) {
+    if plain.allows(step) {
+      _ = plain.apply(step)
+      steps.push(step)
+    } else {
+      mistakes.push((steps.size, step))
+    }
+  }
+
+  (index, mistake) = mistakes[Int(choice) % mistakes.size]
+  steps.insert(index, mistake)
+  with_tool(() => {
+    before = printed.read(run_command("", input: runs.plan_text(steps[..index])).stdout)
+    outcome = run_command("", input: runs.plan_text(steps))
+    expect printed.read(outcome.stdout) == Report { collisions: before.collisions }
+    expect outcome.exit_code == 2 and outcome.stderr.starts_with("deckcheck: line {index + 1}: ")
   })
 }

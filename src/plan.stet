@@ -55,6 +55,12 @@ fn read_span(start: Str, size: Str) -> Span {
 
 // Returns none for a line that has only a comment, or nothing.
 pub fn read_step(line: [u8]) -> Step? {
+  // An editor may show what follows as a line of its own, though here it could be part of a
+  // comment.
+  if line.trim().has('\r') {
+    fail PlanError { message: "there's a carriage return inside the line" }
+  }
+
   text = line.cut('#').0.utf8() else fail PlanError { message: "the line isn't UTF-8" }
   words = text.words().list()
   first = try words.first()
