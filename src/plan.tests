@@ -21,7 +21,7 @@ test "each kind of step is read" {
 }
 
 test "comments and extra spaces are skipped" {
-  expect read_step(each("", " \t", "# move 1 2 3")) is none
+  expect read_step(each("", " \t", "# move 1 2 3", "## a # b")) is none
   expect read_step(each("lid A1 7\r", "\rlid A1 7 # and a stray return\r")) == :lid("A1", 7000)
   expect read_step("\tlid   A1 7  # to keep the dust out") == :lid("A1", 7000)
 }
