@@ -24,8 +24,8 @@
 - Labware and lids fill their slot's whole area, and a point on its edge counts as over it.
 - A move that's exactly the margin above a top passes.
 - The margin is vertical, and the bare deck needs none. A Z below the deck is refused.
-- Slots may share an edge, but may not overlap. No two slots, and no two pieces of labware, may share
-  a name. A name is one word, and its case matters.
+- Slots may share an edge, but may not overlap. No two slots, and no two pieces of labware, may
+  share a name. A name is one word, and its case matters.
 - Slots and labware may be added mid-run, and count from their line on.
 - Removing a lid from a slot that has none is a mistake in the plan, and so is building a stack over
   a kilometer tall.
@@ -38,7 +38,7 @@
   in a comment.
 - A plan with no moves is refused, so that an empty file can't pass for a safe one.
 - A move's hits are listed in the order that the head meets them. It meets a stack where it's first
-  over it and no higher than it needs to be. Stacks that it meets at once are in the order that their
-  slots were added.
+  over it and no higher than it needs to be. Stacks that it meets at once are in the order that
+  their slots were added.
 - A hit's position is shown to the micrometer, with Z rounded down.
 - If the report can't be written, the exit code is 2.

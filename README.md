@@ -42,16 +42,40 @@ The head is treated as one point. NOTES.md has that and the other assumptions.
 ## What's proved
 These hold for each move that's replayed, given the stacks that the C model lists at that step:
 - The move passes if, and only if, every point on it clears every top beneath it by the margin.
-- Its hits are exactly the stacks that it doesn't clear, each with its top plus the margin as the
-  height that it needs.
-- The safe travel height clears the whole path, and no lower one does. If the move's ends are clear,
-  so are the ways up to that height and back down, for any height that a plan can hold.
-- It starts where the last move ended, and the margin never changes during a run.
+- Its hits are exactly the stacks that it doesn't clear, in the order that the head meets them. Each
+  has its top plus the margin as the height that it needs, and the move's lowest point over it.
+- The safe travel height clears the whole path, and no lower one does.
+- An end is raised if, and only if, it's too low itself, and by just enough. With the ends raised,
+  the ways up to the travel height, across and back down are all clear, for any heights that a plan
+  can hold. Raising an end never makes a clear move collide.
+- It starts at the plan's start or where the last move ended, and the plan's margin holds for the
+  whole run. Once those two are given, no move is refused.
+
+These hold for the run, given the step that each line is read as:
+- The C model is told of each slot, labware, lid and removal once, at its own step, with the plan's
+  names and numbers. Nothing else changes the deck.
+- A pick or a dispense is only accepted if the model lists its labware under the head, with no lid.
+- A check only exits with 0 or 1 if the input was read to its end, each step was replayed once and
+  in order, and nothing failed on the way. It's 0 if no move collided, and otherwise 1. The counts
+  of moves and collisions are right, and there's at least one move.
+
+The proofs stop at the C model, at the reading of a line, and at the text of the report.
 
 ## What's only tested
 The C model isn't proved. So it's only tested that it lists the right stacks: that a lid counts from
-the step that places it, and stops counting once it's removed. Generated runs compare that with a
-simple model, and the ranges of its answers are checked on every call.
+the step that places it, and stops counting once it's removed. The ranges of its answers are checked
+on every call.
 
-Also only tested: reading the plan, that a valid plan isn't refused, the checks on picks and
-dispenses, the report's wording and positions, its advice on raising an end, and the exit codes.
+Also only tested: reading a line, that valid steps other than moves aren't refused, and printing the
+report. That takes in its wording, its closing line, the positions as they're shown, and the order
+of hits that are met at once.
+
+Generated runs add slots and labware between moves in any direction, on decks from micrometers to
+kilometers wide. The tests use them and a plain version of the checker, in src/model.tests, to see
+that:
+- Each step is accepted or refused as it should be, and each line of the report is right.
+- A plan that's mended by following the printed report is then all clear.
+- A mistake stops the check at its line, with no verdict.
+
+Small plans are also damaged or cut off at each byte. Each has to get either no verdict, or one that
+counts every move that's left in it.
