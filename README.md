@@ -53,7 +53,7 @@ These hold for each move that's replayed, given the stacks that the C model list
 
 These hold for the run, given the step that each line is read as:
 - The C model is told of each slot, labware, lid and removal once, at its own step, with the plan's
-  names and numbers. Nothing else changes the deck.
+  names and numbers. No other step changes the deck.
 - A pick or a dispense is only accepted if the model lists its labware under the head, with no lid.
 - A check only exits with 0 or 1 if the input was read to its end, each step was replayed once and
   in order, and nothing failed on the way. It's 0 if no move collided, and otherwise 1. The counts
@@ -77,5 +77,5 @@ that:
 - A plan that's mended by following the printed report is then all clear.
 - A mistake stops the check at its line, with no verdict.
 
-Small plans are also damaged or cut off at each byte. Each has to get either no verdict, or one that
-counts every move that's left in it.
+A small plan is also damaged, and cut off, at each of its bytes. If what's left is a valid plan, its
+verdict has to count every move in it. Otherwise it has to get none.

@@ -174,7 +174,11 @@ pub proof fn the_advice_is_safe(
     prove move.is_over(stack.area, Progress { part: 1, whole: 1 }) == stack.area.is_beneath(move.to)
     standing_is_over(move.from, stack.area)
     standing_is_over(move.to, stack.area)
+
+    // The way up is then between two heights that are clear,
     upright_move_is_clear(move.from, start_z, height, stack, margin)
+
+    // and so is the way down.
     upright_move_is_clear(move.to, height, end_z, stack, margin)
   }
 }

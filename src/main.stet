@@ -32,12 +32,20 @@ spec fn collisions_found() -> Int {
 
 // Prints each collision as it's found.
 fn check_plan(file: cli.File?) -> Tally {
-  // Lines and steps are passed on unchanged and in order, to one replay.
+  // Lines and steps are passed on unchanged, once each and in order, to one replay.
   claim before plan.read_step(line) {
-    last io.Reader.read_line returned read and read is some(bytes) and bytes == line
+    last io.Reader.read_line returned read
+      and read is some(bytes)
+      and bytes == line
+      and plan.read_step.calls.size == io.Reader.read_line.calls.size - 1
   }
 
-  claim before Replay.apply(_, step) { last plan.read_step returned read and read == step }
+  claim before Replay.apply(_, step) {
+    last plan.read_step returned read
+      and read == step
+      and Replay.apply.calls.size == steps_read() - 1
+  }
+
   claim Replay.new.calls.size <= 1
 
   // There's only a tally if the input was read to its end, and nothing was skipped or went wrong.
