@@ -1,5 +1,7 @@
 // These tests run the real main, with the real model in C, on a simulated machine.
-import server/scenarios { CommandResult, run_command, start_command }
+import sim
+import tasks
+import server/scenarios { CommandResult, run_command, start_command, write_file }
 import ./geometry { Move, Point }
 import ./lengths { max_length }
 import ./model { Model, Strike, Verdict }
@@ -87,6 +89,37 @@ test "a verdict that nobody could read isn't a success" with scenarios {
     process = start_command("clear.plan")
     process.close_output()
     expect process.wait_for_exit(1m) == 2
+  })
+}
+
+// This is long enough that what comes before it and what comes after are read at different times.
+fn long_comment() -> Text { "# {"-".repeat(5000)}\n" }
+
+const most_file_operations = 16
+
+// Checks a file that has one plan, and saves another over it before the check's nth file operation.
+fn check_during_save(first: Str, second: Str, operation: Int) -> CommandResult {
+  write_file("run.plan", first)
+  (outcome, save) = sim.pause_at_file_operation(
+    operation,
+    1m,
+    () => run_command("run.plan"),
+    _ => {
+      _ = tasks.sleep(1s)
+      write_file("run.plan", second)
+    },
+  )
+
+  if operation == most_file_operations { expect save is none }  // So no operation was left out.
+  outcome
+}
+
+test "the start of one plan and the end of another aren't called clear" with scenarios {
+  ends_badly = "{clear_plan}\nlid A 0\n{long_comment()}move 0 5 18"
+  starts_badly = "{clear_plan}\nlid A 7\n{long_comment()}move 0 5 20"
+  with_tool(() => {
+    outcome = check_during_save(ends_badly, starts_badly, each(1..=most_file_operations))
+    expect outcome.exit_code != 0 and not outcome.stdout.contains("all clear")
   })
 }
 
