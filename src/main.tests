@@ -123,6 +123,27 @@ test "the start of one plan and the end of another aren't called clear" with sce
   })
 }
 
+// Every line is as long as every other, so that parts of two such plans fit together.
+fn padded_plan(steps: [Step]) -> Text {
+  runs.plan_text(steps).lines().map(line => "{line.pad_end(255)}\n").join("")
+}
+
+// The second plan has other heights, and may be shorter, as long or longer.
+test "a verdict is on one whole version of a file that changes" (seed: u64) with scenarios {
+  steps = runs.without_mistakes(seed, :bench)
+  lowered = steps.map(step => if step is :move(to) { :move(Point { ..to, z: 0 }) } else { step })
+  first = padded_plan(steps.first_items(40))
+  second = padded_plan(lowered.first_items(each(30, 40, 50)))
+  with_tool(() => {
+    whole_versions = [run_command("", input: first), run_command("", input: second)]
+    for operation in 1..=most_file_operations {
+      outcome = check_during_save(first, second, operation)
+      if whole_versions.has(outcome) { continue }
+      expect printed.read(outcome.stdout).moves_checked is none and outcome.exit_code == 2
+    }
+  })
+}
+
 // Returns how many moves a plan has and which lines collide, or none if it has a mistake or no
 // moves. Whatever an editor could show as a line counts as one here, and a move is counted by its
 // word.
