@@ -36,6 +36,8 @@
   collisions before it are still printed, but there's no closing count.
 - Lines end with LF or CR LF. A carriage return inside a line is refused, since it could hide a step
   in a comment.
+- If the plan's file is written to during the check, there's no verdict. That's judged by its size
+  and time. If another file is renamed over it, the verdict is on the one that was opened.
 - A plan with no moves is refused, so that an empty file can't pass for a safe one.
 - A move's hits are listed in the order that the head meets them. It meets a stack where it's first
   over it and no higher than it needs to be. Stacks that it meets at once are in the order that

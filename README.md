@@ -79,3 +79,6 @@ that:
 
 A small plan is also damaged, and cut off, at each of its bytes. If what's left is a valid plan, its
 verdict has to count every move in it. Otherwise it has to get none.
+
+A plan's file is saved over at each point of its check. The verdict has to be on one whole version
+of the plan, or there has to be none.

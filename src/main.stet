@@ -31,7 +31,7 @@ spec fn collisions_found() -> Int {
 }
 
 // Prints each collision as it's found.
-fn check_plan(file: cli.File?) -> Tally {
+fn check_plan(take input: io.Reader) -> Tally {
   // Lines and steps are passed on unchanged, once each and in order, to one replay.
   claim before plan.read_step(line) {
     last io.Reader.read_line returned read
@@ -62,7 +62,6 @@ fn check_plan(file: cli.File?) -> Tally {
   claim if succeeds { result.moves == moves_read() and result.moves > 0 }
   claim if succeeds { result.collisions == collisions_found() }
 
-  var input = io.reader_or_stdin(file?.path())
   var replay = Replay.new(), tally = Tally {}, line_number = 0
   {
     while input.read_line() is some(line) {
@@ -84,15 +83,31 @@ fn check_plan(file: cli.File?) -> Tally {
   tally
 }
 
-fn run(options: Options) -> u8 {
+// Checks the named file, or else standard input. A file is read a piece at a time, so if it changes
+// meanwhile, what was checked may be a plan that nobody wrote.
+fn check_input(named: cli.File?) -> Tally {
   claim check_plan.calls.size <= 1
+  claim if succeeds { last check_plan returned checked and result == checked }
+
+  file = match named {
+    some(name) => io.open(name.path())
+    none => io.open_stdin() else return check_plan(io.stdin())
+  }
+
+  // A pipe's time changes with each write.
+  if file.stat().kind is not :file { return check_plan(file.reader()) }
+  file.fail_if_changed(() => check_plan(file.reader()))
+}
+
+fn run(options: Options) -> u8 {
+  claim check_input.calls.size <= 1
   claim if succeeds {
-    last check_plan(options.plan) returned checked and result == min(checked.collisions, 1)
+    last check_input(options.plan) returned checked and result == min(checked.collisions, 1)
   }
 
   claim if succeeds { io.write_stdout never failed }
 
-  tally = check_plan(options.plan)
+  tally = check_input(options.plan)
   verdict = if tally.collisions == 0 { "all clear" } else { "{tally.collisions} would collide" }
   io.write_stdout("{tally.moves.with_noun("move", "moves")} checked: {verdict}\n")
   if tally.collisions == 0 { 0 } else { 1 }

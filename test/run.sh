@@ -38,6 +38,13 @@ END
 expect_exit 1 "$PROGRAM" < plan
 diff expected out
 
+# A named pipe is written to while it's read, and that isn't a change to the plan.
+mkfifo pipe
+{ head -n 3 plan; sleep 0.2; tail -n +4 plan; } > pipe &
+expect_exit 1 "$PROGRAM" pipe
+wait
+diff expected out
+
 expect_exit 2 "$PROGRAM" missing
 expect_text err 'no such file or folder'
 
