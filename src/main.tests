@@ -223,6 +223,16 @@ test "a move can't hide in a comment that ends with a carriage return" with scen
   })
 }
 
+test "a move can't hide in a comment that ends with a line separator" with scenarios {
+  with_tool(() => {
+    expect run_command("", input: "{clear_plan} # over the plate\u{2028}move 0 5 1\n")
+      == CommandResult {
+        exit_code: 2,
+        stderr: "deckcheck: line 7: there's a line separator (U+2028) inside the line\n",
+      }
+  })
+}
+
 fn expect_hit(hit: PrintedHit, strike: Strike) {
   slot = strike.slot
   lids = if slot.lids.is_empty() { none } else { slot.lids.size.with_noun("lid", "lids") }
