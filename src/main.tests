@@ -214,6 +214,22 @@ test "wherever a plan is damaged, a verdict counts every move in it" with scenar
   })
 }
 
+test "however a line is ended, the step after it is checked or there's no verdict" with scenarios {
+  line_breaks = model.all_characters().filter(model.ends_a_line)
+  with_tool(() => {
+    for index, byte in commented_plan.bytes {
+      if byte != '\n' { continue }
+      for line_break in line_breaks {
+        input = "{commented_plan[..index]}{line_break}{commented_plan[index + 1..]}"
+        outcome = run_command("", input: input)
+        expect outcome.exit_code == 2 and outcome.stdout == ""
+          or outcome.exit_code == 1
+            and outcome.stdout.ends_with("2 moves checked: 1 would collide\n")
+      }
+    }
+  })
+}
+
 test "a move can't hide in a comment that ends with a carriage return" with scenarios {
   with_tool(() => {
     expect run_command("", input: "{clear_plan} # over the plate\rmove 0 5 1\n") == CommandResult {

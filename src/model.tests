@@ -1,9 +1,24 @@
 // A slow, plain version of the checker, written from README.md and NOTES.md. It shares only types
 // with the program, so that one slip can't change both.
+import unicode
 import ./geometry { Area, Move, Point, Span }
 import ./plan { Step }
 
 const kilometer = 1_000_000_000
+
+// Unicode's white space either leaves a gap in a line, or ends it.
+pub fn ends_a_line(c: Char) -> Bool {
+  c.is_space() and c != '\t' and unicode.category(c) is not :space_separator
+}
+
+pub fn all_characters() -> List<Char> {
+  var characters = List<Char>()
+  for code in 0..=0x10ffff {
+    if Char.of(u32(code)) is some(c) { characters.push(c) }
+  }
+
+  characters
+}
 
 pub data Slot { name: Text, area: Area, labware: (Text, Int)? = none, lids: List<Int> = [] }
 

@@ -1,3 +1,5 @@
+import ./model
+
 fn refusal(line: [u8]) -> Text {
   _ = read_step(line) catch e { return e.message }
   "accepted"
@@ -24,6 +26,21 @@ test "comments and extra spaces are skipped" {
   expect read_step(each("", " \t", "# move 1 2 3", "## a # b")) is none
   expect read_step(each("lid A1 7\r", "\rlid A1 7 # and a stray return\r")) == :lid("A1", 7000)
   expect read_step("\tlid   A1 7  # to keep the dust out") == :lid("A1", 7000)
+}
+
+test "a comment can hold any character but one that ends a line" {
+  set_time_limit(120s)
+  for c in model.all_characters() {
+    if c == '\n' { continue }  // The input has already been split at these.
+    expect (refusal("# a{c}lid A1 7") == "accepted") == not model.ends_a_line(c)
+  }
+}
+
+test "a comment needn't be UTF-8, but can't hide a step that way" {
+  // In Windows-1252, these are a micro sign and an ellipsis.
+  comment = concat(["lid A1 7 # 50 ", [0xb5, 'l', 0x85], " or so"])
+  expect read_step(comment) == :lid("A1", 7000)
+  expect refusal(concat([comment, "\u{2028}lid A1 7"])) != "accepted"
 }
 
 test "a line that isn't a step is refused, and never skipped" {
