@@ -34,8 +34,8 @@
 - After a collision the check goes on, from where that move was meant to end.
 - A mistake in the plan, including a pick or a dispense that can't be done, stops the check. The
   collisions before it are still printed, but there's no closing count.
-- Lines end with LF or CR LF. A carriage return inside a line is refused, since it could hide a step
-  in a comment.
+- Lines end with LF or CR LF. Any other line break inside a line is refused, since it could hide a
+  step in a comment. Those are CR, vertical tab, form feed, U+0085, U+2028 and U+2029.
 - If the plan's file is written to during the check, there's no verdict. That's judged by its size
   and time. If another file is renamed over it, the verdict is on the one that was opened.
 - A plan with no moves is refused, so that an empty file can't pass for a safe one.

@@ -1,4 +1,5 @@
 // Reads the lines of a run plan. README.md describes them.
+import unicode
 import ./geometry { Area, Point, Span }
 import ./lengths { Coordinate, Length, max_length, millimeters, read_millimeters }
 
@@ -53,12 +54,25 @@ fn read_span(start: Str, size: Str) -> Span {
   Span { low, high: low + read_number(size, 1, max_length - low) }
 }
 
+// Unicode's line breaks, apart from the line feed that a plan's lines end with.
+table line_break_name(c: Char) -> Str? {
+  '\u{b}'    => "vertical tab"
+  '\u{c}'    => "form feed"
+  '\r'       => "carriage return"
+  '\u{85}'   => "next-line character (U+0085)"
+  '\u{2028}' => "line separator (U+2028)"
+  '\u{2029}' => "paragraph separator (U+2029)"
+  else       => none
+}
+
 // Returns none for a line that has only a comment, or nothing.
 pub fn read_step(line: [u8]) -> Step? {
-  // An editor may show what follows as a line of its own, though here it could be part of a
-  // comment.
-  if line.trim().has('\r') {
-    fail PlanError { message: "there's a carriage return inside the line" }
+  // An editor may show what follows a line break as a line of its own, though here it could be part
+  // of a comment.
+  for c in unicode.trim(line.utf8_lossy()).chars {
+    if line_break_name(c) is some(name) {
+      fail PlanError { message: "there's a {name} inside the line" }
+    }
   }
 
   text = line.cut('#').0.utf8() else fail PlanError { message: "the line isn't UTF-8" }
