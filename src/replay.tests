@@ -93,6 +93,14 @@ test "a pick or a dispense needs open labware under the head" {
   }
 }
 
+test "a pick or a dispense on an edge doesn't go through the stack next door" {
+  use = each("pick", "dispense")
+  on_the_edge = "slot D 40 0 10 10; move 0 5 80; move 40 5 80"
+  expect after_setup("{on_the_edge}; {each("lid D 60", "labware rack D 60")}; {use} plate")
+    == "the head is on the edge of slot D, which isn't empty"
+  expect after_setup("{on_the_edge}; lid D 60; remove_lid D; {use} plate") == "clear; clear"
+}
+
 table Place | left: Int | labware_height: Int? {
   a         | 10        | none
   b         | 30        | 14
