@@ -52,9 +52,10 @@ pub fn Model.allows(self, step: Step) -> Bool {
       and not @slots.any(other => other.holds(labware))
     :lid(name, height) => @slot(name) is some(slot) and slot.top() + height <= kilometer
     :remove_lid(name) | :remove_lids(name) => @slot(name) is some(slot) and slot.lids.size > 0
-    :pick(labware) | :dispense(labware) => @head is some(head) and @slots.any(slot => {
-      slot.holds(labware) and slot.lids.is_empty() and slot.is_under(head)
-    })
+    :pick(labware) | :dispense(labware) => @head is some(head)
+      and @slots.filter(slot => not slot.is_empty() and slot.is_under(head)) is [slot]
+      and slot.holds(labware)
+      and slot.lids.is_empty()
   }
 }
 

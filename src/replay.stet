@@ -61,6 +61,12 @@ pub fn Replay.apply(edit self, step: Step) -> Collision? {
     }
   }
 
+  claim if succeeds and step is :pick(labware) | :dispense(labware) {
+    @head is some(head) and last Deck.stacks returned stacks and every stack in stacks {
+      if stack.area.is_beneath(head) { stack.labware == labware and stack.lids == 0 }
+    }
+  }
+
   match step {
     :move(to) => return @move_to(to)
     :pick(labware) | :dispense(labware) => @check_reach(labware)
