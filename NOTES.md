@@ -21,7 +21,8 @@
 6. A plan that wasn't checked to its end is never called clear.
 
 ## Other rules
-- Labware and lids fill their slot's whole area, and a point on its edge counts as over it.
+- Labware and lids fill their slot's whole area, and a point on its edge counts as over it. So a
+  pick or a dispense is refused on an edge that's shared with a slot that isn't empty.
 - A move that's exactly the margin above a top passes.
 - The margin is vertical, and the bare deck needs none. A Z below the deck is refused.
 - Slots may share an edge, but may not overlap. No two slots, and no two pieces of labware, may

@@ -32,7 +32,7 @@ end of its tip if it has one.
 | `labware NAME SLOT HEIGHT` | Puts labware in an empty slot. |
 | `start X Y Z` | Says where the head begins. Give it once, before the first move. |
 | `move X Y Z` | Moves the head there in a straight line. |
-| `pick LABWARE`, `dispense LABWARE` | Dips into the labware, which has to be under the head with no lid on it. |
+| `pick LABWARE`, `dispense LABWARE` | Dips into the labware, which has to have no lid on it, and be the only thing under the head. |
 | `lid SLOT HEIGHT` | Adds a lid on top of whatever is in the slot, and raises its top by HEIGHT. |
 | `remove_lid SLOT` | Takes off the top lid. |
 | `remove_lids SLOT` | Takes off the whole stack of lids, and leaves any labware. |
@@ -54,7 +54,8 @@ These hold for each move that's replayed, given the stacks that the C model list
 These hold for the run, given the step that each line is read as:
 - The C model is told of each slot, labware, lid and removal once, at its own step, with the plan's
   names and numbers. No other step changes the deck.
-- A pick or a dispense is only accepted if the model lists its labware under the head, with no lid.
+- A pick or a dispense is only accepted if the model lists its labware under the head, with no lid,
+  and nothing else there.
 - A check only exits with 0 or 1 if the input was read to its end, each step was replayed once and
   in order, and nothing failed on the way. It's 0 if no move collided, and otherwise 1. The counts
   of moves and collisions are right, and there's at least one move.

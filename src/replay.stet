@@ -56,15 +56,12 @@ pub fn Replay.apply(edit self, step: Step) -> Collision? {
 
   // The head never dips through a lid, or anywhere but into the labware that the step names.
   claim if succeeds and step is :pick(labware) | :dispense(labware) {
-    @head is some(head) and last Deck.stacks returned stacks and any stack in stacks {
-      stack.labware == labware and stack.lids == 0 and stack.area.is_beneath(head)
-    }
-  }
-
-  claim if succeeds and step is :pick(labware) | :dispense(labware) {
-    @head is some(head) and last Deck.stacks returned stacks and every stack in stacks {
-      if stack.area.is_beneath(head) { stack.labware == labware and stack.lids == 0 }
-    }
+    @head is some(head)
+      and last Deck.stacks returned stacks
+      and any stack in stacks { stack.area.is_beneath(head) }
+      and every stack in stacks {
+        if stack.area.is_beneath(head) { stack.labware == labware and stack.lids == 0 }
+      }
   }
 
   match step {
@@ -148,11 +145,14 @@ fn Replay.check_reach(self, labware: Str) {
   stacks = @deck.stacks()
   stack = stacks.first_where(each => each.labware == labware)
     else fail PlanError { message: "there's no labware called {labware}" }
-  if not (@head is some(head) and stack.area.is_beneath(head)) {
-    fail PlanError { message: "the head isn't over {labware}" }
-  }
-
+  beneath = stacks.filter(each => @head is some(head) and each.area.is_beneath(head))
+  if not beneath.has(stack) { fail PlanError { message: "the head isn't over {labware}" } }
   if stack.lids > 0 { fail PlanError { message: "{labware} has a lid on it" } }
+
+  // An edge that two slots share is over both of them.
+  if beneath.first_where(each => each != stack) is some(neighbor) {
+    fail PlanError { message: "the head is on the edge of slot {neighbor.slot}, which isn't empty" }
+  }
 }
 
 fn refusal(error: DeckError, slot: Str) -> PlanError {
