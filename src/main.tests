@@ -39,6 +39,21 @@ test "a clear plan exits with 0, from a file or from standard input" with scenar
   })
 }
 
+const assay_plan: [u8] = embed "../examples/assay.plan"
+
+test "the example plan gets the report that README.md shows" with scenarios {
+  expected = """
+    line 19: the move from (340, 40, 70) to (60, 40, 70) collides
+      hits 3 lids in slot A2 at (267.76, 40, 70): needs 77 mm
+      safe travel height: 77 mm
+    3 moves checked: 1 would collide
+
+    """
+  with_tool(() => {
+    expect run_command("", input: assay_plan) == CommandResult { exit_code: 1, stdout: expected }
+  })
+}
+
 test "a collision exits with 1, even if the moves after it are clear" with scenarios {
   with_tool(() => {
     expect run_command("", input: "{clear_plan}\nlid A 7\nmove 0 5 19.4\nmove 0 5 50\n")
