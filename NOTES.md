@@ -7,8 +7,12 @@
 - **What's the margin?** The spec gives no number, so each plan has to state its own.
 - **Are picks and dispenses moves?** They have to go below a labware top, so the margin can't apply
   to them. Each is taken to go straight down from where the head is, and back up to the same point.
+  So a pick doesn't lower Z by the new tip's length, and the plan's heights have to allow for that.
 - **Does the head carry the lids?** The spec lists lid placements apart from head moves, so placing
   or removing a lid is taken not to move the head. The path of whatever carries it isn't checked.
+- **May a lid be placed where the head is standing?** The spec only asks about moves, so a lid or
+  labware that reaches up to the head is only reported by the next move. If it's removed before
+  then, or no move follows, the plan is called clear. It could be refused as a mistake instead.
 - **Should a plan mark its end?** It has no closing step, so a plan that was cut off after a move
   looks like a shorter plan, and can be called clear. Only the closing count of moves shows that.
 

@@ -18,7 +18,8 @@ end. If the move's start or end is too low itself, the report says how high to r
 move's end is the next one's start, so if that point is given two heights, use the higher.
 
 It exits with 0 if every move is clear, and with 1 if any would collide. If the plan can't be
-checked to its end, it says why, and exits with 2.
+checked to its end, it says why, and exits with 2. If the C model's process is lost while it's still
+needed, the code is 101, and there's no verdict either.
 
 ## Plans
 A plan has one step on each line, and `#` begins a comment. Numbers are millimeters, with at most 3
@@ -60,7 +61,8 @@ These hold for the run, given the step that each line is read as:
   in order, and nothing failed on the way. It's 0 if no move collided, and otherwise 1. The counts
   of moves and collisions are right, and there's at least one move.
 
-The proofs stop at the C model, at the reading of a line, and at the text of the report.
+The proofs stop at the C model, at the plan's file and the reading of a line, and at the text of the
+report.
 
 ## What's only tested
 The C model isn't proved. So it's only tested that it lists the right stacks: that a lid counts from
