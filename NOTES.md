@@ -1,20 +1,9 @@
 # Notes
 
 ## Open questions about the spec
-- **How wide is the head?** The spec speaks of the points of a line, so the head is one point: the
-  lowest that it reaches, with any tip that it carries. A wide or multichannel head could still
-  touch labware that's beside its path.
-- **What's the margin?** The spec gives no number, so each plan has to state its own.
-- **Are picks and dispenses moves?** They have to go below a labware top, so the margin can't apply
-  to them. Each is taken to go straight down from where the head is, and back up to the same point.
-  So a pick doesn't lower Z by the new tip's length, and the plan's heights have to allow for that.
-- **Does the head carry the lids?** The spec lists lid placements apart from head moves, so placing
-  or removing a lid is taken not to move the head. The path of whatever carries it isn't checked.
 - **May a lid be placed where the head is standing?** The spec only asks about moves, so a lid or
   labware that reaches up to the head is only reported by the next move. If it's removed before
   then, or no move follows, the plan is called clear. It could be refused as a mistake instead.
-- **Should a plan mark its end?** It has no closing step, so a plan that was cut off after a move
-  looks like a shorter plan, and can be called clear. Only the closing count of moves shows that.
 
 ## Rules that must always hold
 1. A move passes only if every point on it clears every labware top beneath it by the margin.
@@ -25,6 +14,12 @@
 6. A plan that wasn't checked to its end is never called clear.
 
 ## Other rules
+- The head is one point: the lowest that it reaches, with any tip that it carries. A wide or
+  multichannel head could still touch labware that's beside its path.
+- A pick or a dispense goes straight down from where the head is, and back up to the same point. The
+  margin doesn't apply to that stroke. A pick doesn't change Z, so the plan's heights have to allow
+  for the new tip's length.
+- Placing or removing a lid doesn't move the head. The path of whatever carries it isn't checked.
 - Labware and lids fill their slot's whole area, and a point on its edge counts as over it. So a
   pick or a dispense is refused on an edge that's shared with a slot that isn't empty.
 - A move that's exactly the margin above a top passes.

@@ -28,7 +28,7 @@ end of its tip if it has one.
 
 | Step | What it does |
 |-|-|
-| `margin HEIGHT` | Sets the gap to keep above every top. Give it once, before the first move. |
+| `margin HEIGHT` | Sets the gap to keep above every top. Each plan states its own, once, before the first move. |
 | `slot NAME X Y WIDTH DEPTH` | Adds a slot that covers X to X + WIDTH, and Y to Y + DEPTH. |
 | `labware NAME SLOT HEIGHT` | Puts labware in an empty slot. |
 | `start X Y Z` | Says where the head begins. Give it once, before the first move. |
@@ -38,7 +38,10 @@ end of its tip if it has one.
 | `remove_lid SLOT` | Takes off the top lid. |
 | `remove_lids SLOT` | Takes off the whole stack of lids, and leaves any labware. |
 
-The head is treated as one point. NOTES.md has that and the other assumptions.
+A plan needs no closing step, so one that's cut off can be a valid shorter plan, and be called clear.
+The closing count shows how many moves were checked.
+
+The head is treated as one point. NOTES.md has that and the other limits.
 
 ## What's proved
 These hold for each move that's replayed, given the stacks that the C model lists at that step:
