@@ -61,6 +61,23 @@ test "a collision exits with 1, even if the moves after it are clear" with scena
   })
 }
 
+test "counts of a thousand or more have no commas" with scenarios {
+  lids = "lid A 1\n".repeat(1000)
+  moves = "move 0 0 1\n".repeat(999)
+  input = "margin 5\nslot A 1 0 9 9\n{lids}start 0 0 1\n{moves}move 1 0 1\n"
+  expected = """
+    line 2003: the move from (0, 0, 1) to (1, 0, 1) collides
+      hits 1000 lids in slot A at (1, 0, 1): needs 1005 mm
+      safe travel height: 1005 mm
+      the move's end is too low as well: raise it to 1005 mm
+    1000 moves checked: 1 would collide
+
+    """
+  with_tool(() => {
+    expect run_command("", input: input) == CommandResult { exit_code: 1, stdout: expected }
+  })
+}
+
 test "a plan that can't be checked to its end exits with 2, and gets no verdict" with scenarios {
   with_tool(() => {
     expect run_command("", input: "{clear_plan}\nmove 0 5")
