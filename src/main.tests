@@ -78,6 +78,19 @@ test "counts of a thousand or more have no commas" with scenarios {
   })
 }
 
+test "every count in a report is right, and in plain digits" with scenarios {
+  count = each(1, 2, 999, 1000, 1200)
+  lids = "lid A 1\n".repeat(count)
+  moves = "move 5 5 0\n".repeat(count)
+  with_tool(() => {
+    input = "margin 5\nslot A 0 0 9 9\n{lids}start 5 5 0\n{moves}"
+    report = printed.read(run_command("", input: input).stdout)
+    expect report.moves_checked == count and report.collisions.size == count
+    expect report.collisions[count - 1].line_number == 2 * count + 3
+    expect report.collisions[count - 1].hits[0].name == "{printed.amount(count, "lid")} in slot A"
+  })
+}
+
 test "a plan that can't be checked to its end exits with 2, and gets no verdict" with scenarios {
   with_tool(() => {
     expect run_command("", input: "{clear_plan}\nmove 0 5")
@@ -283,7 +296,7 @@ test "a move can't hide in a comment that ends with a line separator" with scena
 
 fn expect_hit(hit: PrintedHit, strike: Strike) {
   slot = strike.slot
-  lids = if slot.lids.is_empty() { none } else { slot.lids.size.with_noun("lid", "lids") }
+  lids = if slot.lids.is_empty() { none } else { printed.amount(slot.lids.size, "lid") }
   contents = [slot.labware.map(labware => labware.0), lids].filter_map(part => part).join(" with ")
   expect hit.name == "{contents} in slot {slot.name}"
   expect hit.needed_height == strike.needed_height
@@ -373,7 +386,7 @@ test "a plan that's mended as its report says is clear" (seed: u64, grid: Grid) 
     report = printed.read(run_command("", input: runs.plan_text(steps)).stdout)
     moves = (report.moves_checked else return) + 2 * report.collisions.size
     expect run_command("", input: runs.plan_text(mended(steps, report)))
-      == CommandResult { stdout: "{moves.with_noun("move", "moves")} checked: all clear\n" }
+      == CommandResult { stdout: "{printed.amount(moves, "move")} checked: all clear\n" }
   })
 }
 

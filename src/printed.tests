@@ -33,7 +33,12 @@ fn blanks(line: Str, pattern: Str) -> List<Text>? {
 fn number(text: Str) -> Int { read_millimeters(text) else panic("{text} isn't a length") }
 
 fn count(text: Str) -> Int {
-  text.replace(",", "").to_int() else panic("{text} isn't a count")
+  Int(text.parse_digits(10) else panic("{text} isn't plain digits"))
+}
+
+// How a count of something has to be written.
+pub fn amount(number: Int, noun: Str) -> Text {
+  if number == 1 { "1 {noun}" } else { "{number} {noun}s" }
 }
 
 fn point(text: Str) -> Point {
@@ -68,7 +73,7 @@ pub fn read(output: Str) -> Report {
       moves = count(line.cut(' ').0)
       collisions = report.collisions.size
       verdict = if collisions == 0 { "all clear" } else { "{collisions} would collide" }
-      expect line == "{moves.with_noun("move", "moves")} checked: {verdict}"
+      expect line == "{amount(moves, "move")} checked: {verdict}"
       report.moves_checked = moves
     }
   }

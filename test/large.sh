@@ -21,9 +21,9 @@ awk 'BEGIN {
 
 cat > expected <<'END'
 line 150202: the move from (1400, 900, 69.399) to (-10, -10, 69.399) collides
-  hits plate55 with 50,000 lids in slot s55 at (827.76, 530.682, 69.399): needs 69.4 mm
+  hits plate55 with 50000 lids in slot s55 at (827.76, 530.682, 69.399): needs 69.4 mm
   safe travel height: 69.4 mm
-100,001 moves checked: 1 would collide
+100001 moves checked: 1 would collide
 END
 
 code=0
