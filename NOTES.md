@@ -42,5 +42,6 @@
 - A move's hits are listed in the order that the head meets them. It meets a stack where it's first
   over it and no higher than it needs to be. Stacks that it meets at once are in the order that
   their slots were added.
+- Every count in the report is in plain digits, with no commas.
 - A hit's position is shown to the micrometer, with Z rounded down.
 - If the report can't be written, the exit code is 2.

@@ -109,7 +109,7 @@ fn run(options: Options) -> u8 {
 
   tally = check_input(options.plan)
   verdict = if tally.collisions == 0 { "all clear" } else { "{tally.collisions} would collide" }
-  io.write_stdout("{tally.moves.with_noun("move", "moves")} checked: {verdict}\n")
+  io.write_stdout("{report.count_text(tally.moves, "move")} checked: {verdict}\n")
   if tally.collisions == 0 { 0 } else { 1 }
 }
 

@@ -30,12 +30,17 @@ fn hit_text(move: Move, hit: Hit) -> Text {
 }
 
 fn stack_name(stack: Stack) -> Text {
-  lids = stack.lids.with_noun("lid", "lids")
+  lids = count_text(stack.lids, "lid")
   match stack.labware {
     none => "{lids} in slot {stack.slot}"
     some(labware) if stack.lids == 0 => "{labware} in slot {stack.slot}"
     some(labware) => "{labware} with {lids} in slot {stack.slot}"
   }
+}
+
+// Counts are in plain digits, so this can't use with_noun, which adds commas.
+pub fn count_text(count: Int, noun: Str) -> Text {
+  "{count} {noun}{if count == 1 { "" } else { "s" }}"
 }
 
 fn position_text(at: Vec3) -> Text {
