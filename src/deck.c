@@ -67,6 +67,7 @@ static int64_t top_of(const Slot *slot) {
   return slot->lid_count > 0 ? slot->lid_tops[slot->lid_count - 1] : slot->labware_top;
 }
 
+// The names in the result are the deck's own. No call changes or frees one while the deck is open.
 static Stack stack_in(const Slot *slot) {
   return (Stack){
     .slot = slot->name,
@@ -109,7 +110,7 @@ static StetOutcome deck_Deck_add_slot(Deck *self, Text name, Area area, StetOutc
   return ok();
 }
 
-static StetOutcome deck_Deck_place_labware(Deck *self, Text slot_name, Text labware, int64_t height, StetOutcome ok(void)) {
+static StetOutcome deck_Deck_place_labware(Deck *self, Text slot_name, Text labware, int64_t height, StetOutcome ok(Stack)) {
   Slot *slot = find_slot(self, slot_name);
   if (!slot) return refuse(DeckError_no_such_slot);
   if (is_occupied(slot)) return refuse(DeckError_slot_occupied);
@@ -118,10 +119,10 @@ static StetOutcome deck_Deck_place_labware(Deck *self, Text slot_name, Text labw
 
   slot->labware = (TextOrNone){.is_some = true, .value = copy_name(labware)};
   slot->labware_top = height;
-  return ok();
+  return ok(stack_in(slot));
 }
 
-static StetOutcome deck_Deck_place_lid(Deck *self, Text slot_name, int64_t height, StetOutcome ok(void)) {
+static StetOutcome deck_Deck_place_lid(Deck *self, Text slot_name, int64_t height, StetOutcome ok(Stack)) {
   Slot *slot = find_slot(self, slot_name);
   if (!slot) return refuse(DeckError_no_such_slot);
   int64_t below = top_of(slot);
@@ -129,7 +130,7 @@ static StetOutcome deck_Deck_place_lid(Deck *self, Text slot_name, int64_t heigh
 
   slot->lid_tops = with_room(slot->lid_tops, slot->lid_count, &slot->lid_capacity, sizeof *slot->lid_tops);
   slot->lid_tops[slot->lid_count++] = below + height;
-  return ok();
+  return ok(stack_in(slot));
 }
 
 static StetOutcome deck_Deck_remove_top_lid(Deck *self, Text slot_name, StetOutcome ok(void)) {
@@ -150,7 +151,6 @@ static StetOutcome deck_Deck_remove_all_lids(Deck *self, Text slot_name, StetOut
   return ok();
 }
 
-// The names in the result are the deck's own. No call changes or frees one while the deck is open.
 static StackList deck_Deck_stacks(Deck *self) {
   StackList stacks = {0};
   for (size_t i = 0; i < self->slot_count; i++) {

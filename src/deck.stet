@@ -21,8 +21,11 @@ pub port DeckModel {
   // Returns a deck with no slots, on which no stack may be taller than `max_top`.
   Deck.new(max_top: Length) -> Deck
   Deck.add_slot(edit self, slot: Str, area: Area) fails DeckError
-  Deck.place_labware(edit self, slot: Str, labware: Str, height: Length) fails DeckError
-  Deck.place_lid(edit self, slot: Str, height: Length) fails DeckError
+
+  // These two return what then stands in the slot.
+  Deck.place_labware(edit self, slot: Str, labware: Str, height: Length) -> Stack fails DeckError
+  Deck.place_lid(edit self, slot: Str, height: Length) -> Stack fails DeckError
+
   Deck.remove_top_lid(edit self, slot: Str) fails DeckError
   Deck.remove_all_lids(edit self, slot: Str) fails DeckError
 

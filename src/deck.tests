@@ -18,9 +18,9 @@ fn tops(deck: Deck) -> List<Int> { deck.stacks().map(stack => Int(stack.top)) }
 
 test "lids pile up on labware, and come off from the top" {
   var deck = two_slots()
-  deck.place_labware("B", "plate", 14)
-  deck.place_lid("B", 7)
-  deck.place_lid("B", 3)
+  _ = deck.place_labware("B", "plate", 14)
+  _ = deck.place_lid("B", 7)
+  _ = deck.place_lid("B", 3)
   expect deck.stacks()
     == [Stack { slot: "B", area: square_at(10, 0), labware: "plate", lids: 2, top: 24 }]
 
@@ -32,14 +32,24 @@ test "lids pile up on labware, and come off from the top" {
 
 test "a stack of lids on the bare deck leaves its slot empty again" {
   var deck = two_slots()
-  for _ in 0..100 { deck.place_lid("A", 7) }
+  for _ in 0..100 { _ = deck.place_lid("A", 7) }
   expect deck.stacks()
     == [Stack { slot: "A", area: square_at(0, 0), labware: none, lids: 100, top: 700 }]
 
   deck.remove_all_lids("A")
   expect deck.stacks().is_empty()
-  deck.place_labware("A", "plate", 14)
+  _ = deck.place_labware("A", "plate", 14)
   expect tops(deck) == [14]
+}
+
+test "a placement returns its own slot's stack, as it then stands" {
+  var deck = two_slots()
+  lid = Stack { slot: "B", area: square_at(10, 0), labware: none, lids: 1, top: 7 }
+  plate = Stack { slot: "A", area: square_at(0, 0), labware: "plate", lids: 0, top: 14 }
+  expect deck.place_lid("B", 7) == lid
+  expect deck.place_labware("A", "plate", 14) == plate
+  expect deck.place_lid("A", 3) == Stack { ..plate, lids: 1, top: 17 }
+  expect deck.place_lid("B", 0) == Stack { ..lid, lids: 2 }
 }
 
 test "slots may touch, but can't overlap or share a name" {
@@ -53,7 +63,7 @@ test "slots may touch, but can't overlap or share a name" {
 
 test "a refused change leaves the deck as it was" {
   var deck = two_slots()
-  deck.place_labware("A", "plate", 14)
+  _ = deck.place_labware("A", "plate", 14)
   expect deck.place_labware("C", "rack", 60) fails :no_such_slot
   expect deck.place_lid("C", 7) fails :no_such_slot
   expect deck.remove_top_lid("C") fails :no_such_slot
@@ -66,14 +76,14 @@ test "a refused change leaves the deck as it was" {
   expect deck.place_lid("A", 987) fails :too_tall
   expect tops(deck) == [14]
 
-  deck.place_lid("B", 1000)
+  _ = deck.place_lid("B", 1000)
   expect deck.place_labware("B", "rack", 60) fails :slot_occupied
   expect tops(deck) == [14, 1000]
 }
 
 test "two decks are kept apart" {
   var first = two_slots(), second = two_slots()
-  first.place_lid("A", 7)
-  second.place_lid("A", 3)
+  _ = first.place_lid("A", 7)
+  _ = second.place_lid("A", 3)
   expect tops(first) == [7] and tops(second) == [3]
 }

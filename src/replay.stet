@@ -76,10 +76,10 @@ pub fn Replay.apply(edit self, step: Step) -> Collision? {
       @head = point
     }
     :slot(name, area) => @deck.add_slot(name, area) catch e { fail refusal(e, name) }
-    :labware(name, slot, height) => @deck.place_labware(slot, name, height) catch e {
+    :labware(name, slot, height) => _ = @deck.place_labware(slot, name, height) catch e {
       fail refusal(e, slot)
     }
-    :lid(slot, height) => @deck.place_lid(slot, height) catch e { fail refusal(e, slot) }
+    :lid(slot, height) => _ = @deck.place_lid(slot, height) catch e { fail refusal(e, slot) }
     :remove_lid(slot) => @deck.remove_top_lid(slot) catch e { fail refusal(e, slot) }
     :remove_lids(slot) => @deck.remove_all_lids(slot) catch e { fail refusal(e, slot) }
   }
