@@ -61,6 +61,32 @@ test "a collision exits with 1, even if the moves after it are clear" with scena
   })
 }
 
+const covered_plate = """
+  margin 5
+  slot A1 0 0 128 86
+  labware plate A1 14.4
+  start 200 40 20
+  move 60 40 20
+  dispense plate
+  lid A1 9
+  """
+
+const covered_plate_report = """
+  line 7: the placement collides with the head
+    hits plate with 1 lid in slot A1 at (60, 40, 20): needs 28.4 mm
+
+  """
+
+test "a lid that's put down on the head collides, even if no move meets it" with scenarios {
+  (rest, moves) = each(("", "1 move"), ("remove_lid A1\nmove 200 40 20", "2 moves"))
+  closing = "{moves} checked: 0 would collide; 1 placement would collide with the head\n"
+  with_tool(() => {
+    write_file("run.plan", "{covered_plate}\n{rest}")
+    expect run_command("run.plan")
+      == CommandResult { exit_code: 1, stdout: covered_plate_report + closing }
+  })
+}
+
 test "counts of a thousand or more have no commas" with scenarios {
   lids = "lid A 1\n".repeat(1000)
   moves = "move 0 0 1\n".repeat(999)
