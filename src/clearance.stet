@@ -21,7 +21,7 @@ pub spec fn clears_level(move: Move, height: Int, stack: Stack, margin: Int) -> 
   }
 }
 
-spec fn standing_at(point: Point) -> Move { Move { from: point, to: point } }
+pub spec fn standing_at(point: Point) -> Move { Move { from: point, to: point } }
 
 // The same rule, for the head standing still.
 fn clears_at(point: Point, stack: Stack, margin: Length) -> Bool {

@@ -364,6 +364,19 @@ test "a generated plan gets the plain model's report" (seed: u64, grid: Grid) wi
   })
 }
 
+test "a plan with clear moves is only clear if nothing is placed on the head" (
+  seed: u64,
+  grid: Grid,
+) with scenarios {
+  (steps, crowdings) = runs.with_clear_moves(seed, grid, most: each(0, 1))
+  has_moves = steps.any(step => step is :move(_))
+  with_tool(() => {
+    outcome = run_command("", input: runs.plan_text(steps))
+    expect outcome.exit_code == if has_moves { crowdings } else { 2 }
+    expect outcome.stdout.contains("all clear") == (has_moves and crowdings == 0)
+  })
+}
+
 // Rewrites a plan as its report says to. A colliding move becomes three: straight to the travel
 // height, across, and straight to its end. A start is raised in the step that took the head there.
 fn mended(steps: [Step], report: Report) -> List<Step> {

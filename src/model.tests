@@ -86,6 +86,18 @@ pub fn Model.apply(edit self, step: Step) -> Verdict? {
   none
 }
 
+pub data Crowding { slot: Slot, head: Point, needed_height: Int }
+
+// For a step that has just been taken: says whether it put something too close under the head.
+pub fn Model.crowding(self, step: Step) -> Crowding? {
+  (:lid(name, _) | :labware(_, name, _)) = step else return none
+  slot = try @slot(name)
+  head = try @head
+  needed_height = slot.top() + (@margin else 0)
+  if not slot.is_under(head) or head.z >= needed_height { return none }
+  Crowding { slot, head, needed_height }
+}
+
 pub data Strike { slot: Slot, needed_height: Int, met: Place, lowest: Place }
 
 // A move is clear if it strikes nothing. The strikes are in the order that the head meets them.

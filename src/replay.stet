@@ -1,5 +1,5 @@
 // Carries out a plan's steps, in order, on one deck model that stays open throughout.
-import ./clearance { Hit, are_the_hits, clears, clears_level, is_the_raise }
+import ./clearance { Hit, are_the_hits, clears, clears_level, is_the_raise, standing_at }
 import ./deck { Deck, DeckError, Stack }
 import ./geometry { Distance, Move, Point }
 import ./lengths { Length, max_length, millimeters }
@@ -35,6 +35,13 @@ pub fn Replay.apply(edit self, step: Step) -> Collision? {
   }
 
   claim if succeeds and step is not :move(_) { result is none }
+
+  // Whatever is put on the deck collides just if the head then doesn't clear the stack that it
+  // made.
+  claim if succeeds {
+    every Deck.place_labware returned stack { (result is none) == @is_clear_of(stack) }
+      and every Deck.place_lid returned stack { (result is none) == @is_clear_of(stack) }
+  }
 
   // The start and the margin are the plan's own. Nothing else moves the head, and the margin never
   // changes.
@@ -85,6 +92,11 @@ pub fn Replay.apply(edit self, step: Step) -> Collision? {
   }
 
   none
+}
+
+// Before the start there's no head, and before the margin is given it counts as 0.
+spec fn Replay.is_clear_of(self, stack: Stack) -> Bool {
+  if @head is some(head) { clears(standing_at(head), stack, @margin else 0) } else { true }
 }
 
 spec fn is_passed_on(step: Step) -> Bool {

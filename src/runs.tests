@@ -105,6 +105,26 @@ pub fn without_mistakes(seed: u64, grid: Grid) -> List<Step> {
   steps
 }
 
+// Returns a run in which no move collides, and the first `most` placements that collide are the
+// only ones. Also returns how many of those it has.
+pub fn with_clear_moves(seed: u64, grid: Grid, most: Int) -> (List<Step>, Int) {
+  var plain = Model {}, steps = List<Step>(), crowdings = 0
+  for step in with_mistakes(seed, grid) {
+    if not plain.allows(step) { continue }
+    var next = copy plain
+    if next.apply(step) is some(verdict) and not verdict.strikes.is_empty() { continue }
+    if next.crowding(step) is not none {
+      if crowdings == most { continue }
+      crowdings += 1
+    }
+
+    plain = next
+    steps.push(step)
+  }
+
+  (steps, crowdings)
+}
+
 fn in_millimeters(numbers: [Int]) -> Text {
   numbers
     .map(number => {
