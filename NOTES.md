@@ -1,9 +1,8 @@
 # Notes
 
 ## Open questions about the spec
-- **May a lid be placed where the head is standing?** The spec only asks about moves, so a lid or
-  labware that reaches up to the head is only reported by the next move. If it's removed before
-  then, or no move follows, the plan is called clear. It could be refused as a mistake instead.
+- **May the head start inside a stack of lids?** A `start` isn't a placement, so it's only judged as
+  the beginning of the first move. If the lids are removed before then, the plan is called clear.
 
 ## Rules that must always hold
 1. A move passes only if every point on it clears every labware top beneath it by the margin.
@@ -12,6 +11,9 @@
 4. A lid counts from the step that places it, so a later lid never blocks an earlier move.
 5. A lid or a stack that was removed before a move no longer blocks it.
 6. A plan that wasn't checked to its end is never called clear.
+7. A plan is never called clear if a lid or labware is placed under the head without leaving the
+   margin, whatever follows it.
+8. A placement that leaves the margin, or isn't under the head, is never reported.
 
 ## Other rules
 - The head is one point: the lowest that it reaches, with any tip that it carries. A wide or
@@ -22,7 +24,7 @@
 - Placing or removing a lid doesn't move the head. The path of whatever carries it isn't checked.
 - Labware and lids fill their slot's whole area, and a point on its edge counts as over it. So a
   pick or a dispense is refused on an edge that's shared with a slot that isn't empty.
-- A move that's exactly the margin above a top passes.
+- A move or a placement that leaves exactly the margin passes.
 - The margin is vertical, and the bare deck needs none. A Z below the deck is refused.
 - Slots may share an edge, but may not overlap. No two slots, and no two pieces of labware, may
   share a name. A name is one word, and its case matters.
@@ -31,7 +33,8 @@
   a kilometer tall.
 - A stack that's within the margin of a kilometer needs a height that no plan can hold. The report
   still gives it in full.
-- After a collision the check goes on, from where that move was meant to end.
+- After a collision the check goes on, from where that move was meant to end. A placement that
+  collides is still made, and the head stays where it is, so the next move may hit that stack too.
 - A mistake in the plan, including a pick or a dispense that can't be done, stops the check. The
   collisions before it are still printed, but there's no closing count.
 - Lines end with LF or CR LF. Any other line break inside a line is refused, since it could hide a

@@ -1,7 +1,7 @@
 # deckcheck
 Checks a liquid-handling robot's run plan before the run starts. It replays the plan against a model
 of the deck, written in C, and reports each straight-line head move that doesn't clear the labware
-and lids beneath it by the margin.
+and lids beneath it by the margin. It also reports each lid or labware that's put down on the head.
 
 Build it with `stet release -o out/deckcheck`, which needs a C compiler. Keep the files in out/
 together. It reads the plan that you name, or else standard input.
@@ -17,9 +17,18 @@ the safe travel height, go straight up or down to it, cross level, and go straig
 end. If the move's start or end is too low itself, the report says how high to raise that too. One
 move's end is the next one's start, so if that point is given two heights, use the higher.
 
-It exits with 0 if every move is clear, and with 1 if any would collide. If the plan can't be
-checked to its end, it says why, and exits with 2. If the C model's process is lost while it's still
-needed, the code is 101, and there's no verdict either.
+A `lid` or a `labware` step is a placement. It collides if the head is over that slot, edges
+included, and is lower than the slot's new top plus the margin. No other slot is judged. Nothing
+collides before `start`, and until the margin is given, it counts as 0. Placements are reported in
+plan order among the moves, with the head's position, and are counted apart from them:
+
+    line 7: the placement collides with the head
+      hits plate with 1 lid in slot A1 at (60, 40, 20): needs 28.4 mm
+    1 move checked: 0 would collide; 1 placement would collide with the head
+
+It exits with 0 if every move and placement is clear, and with 1 if any would collide. If the plan
+can't be checked to its end, it says why, and exits with 2. If the C model's process is lost while
+it's still needed, the code is 101, and there's no verdict either.
 
 ## Plans
 A plan has one step on each line, and `#` begins a comment. Numbers are millimeters, with at most 3
@@ -55,22 +64,27 @@ These hold for each move that's replayed, given the stacks that the C model list
 - It starts at the plan's start or where the last move ended, and the plan's margin holds for the
   whole run. Once those two are given, no move is refused.
 
+These hold for each placement that's replayed, given the stack that the C model says it made:
+- It collides if, and only if, the head is over that stack and doesn't clear it by the margin.
+- Its collision has that stack, the head's position, and the top plus the margin as the height that
+  it needs. The head stays where it is.
+
 These hold for the run, given the step that each line is read as:
 - The C model is told of each slot, labware, lid and removal once, at its own step, with the plan's
   names and numbers. No other step changes the deck.
 - A pick or a dispense is only accepted if the model lists its labware under the head, with no lid,
   and nothing else there.
 - A check only exits with 0 or 1 if the input was read to its end, each step was replayed once and
-  in order, and nothing failed on the way. It's 0 if no move collided, and otherwise 1. The counts
-  of moves and collisions are right, and there's at least one move.
+  in order, and nothing failed on the way. It's 0 if no move or placement collided, and otherwise 1.
+  The counts of moves and of each kind of collision are right, and there's at least one move.
 
 The proofs stop at the C model, at the plan's file and the reading of a line, and at the text of the
 report.
 
 ## What's only tested
-The C model isn't proved. So it's only tested that it lists the right stacks: that a lid counts from
-the step that places it, and stops counting once it's removed. The ranges of its answers are checked
-on every call.
+The C model isn't proved. So it's only tested that it gives the right stacks, for a move and for a
+placement: that a lid counts from the step that places it, and stops counting once it's removed. The
+ranges of its answers are checked on every call.
 
 Also only tested: reading a line, that valid steps other than moves aren't refused, and printing the
 report. That takes in its wording, its closing line, the positions as they're shown, and the order
@@ -80,6 +94,7 @@ Generated runs add slots and labware between moves in any direction, on decks fr
 kilometers wide. The tests use them and a plain version of the checker, in src/model.tests, to see
 that:
 - Each step is accepted or refused as it should be, and each line of the report is right.
+- A plan whose moves are all clear exits with 1 if a placement collides, and otherwise with 0.
 - A plan that's mended by following the printed report is then all clear.
 - A mistake stops the check at its line, with no verdict.
 

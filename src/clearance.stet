@@ -24,7 +24,7 @@ pub spec fn clears_level(move: Move, height: Int, stack: Stack, margin: Int) -> 
 pub spec fn standing_at(point: Point) -> Move { Move { from: point, to: point } }
 
 // The same rule, for the head standing still.
-fn clears_at(point: Point, stack: Stack, margin: Length) -> Bool {
+pub fn clears_at(point: Point, stack: Stack, margin: Length) -> Bool {
   claim result == clears(standing_at(point), stack, margin)
 
   prove standing_at(point).is_over(stack.area, Progress { part: 0, whole: 1 })

@@ -1,6 +1,6 @@
 // deckcheck [PLAN]
 //
-// Replays a run plan, and prints each move that would collide.
+// Replays a run plan, and prints each move or placement that would collide.
 import cli
 import io
 import system
@@ -8,15 +8,28 @@ import ./plan { PlanError }
 import ./replay { Replay }
 import ./report
 
-// Checks that each head move in a run plan clears the deck. Exits with 0 if they all do, with 1 if
-// any would collide, and with 2 if the plan can't be checked to its end.
+// Checks that each head move in a run plan clears the deck, and that no lid or labware is put down
+// on the head. Exits with 0 if all is clear, with 1 if anything would collide, and with 2 if the
+// plan can't be checked to its end.
 data Options {
   plan: cli.File?,  // the run plan, which is read from standard input if this is left out
 }
 
 Options is cli.Cli { plan as "PLAN" }
 
-data Tally { moves: Int = 0, collisions: Int = 0 }
+data Tally { moves: Int = 0, colliding_moves: Int = 0, colliding_placements: Int = 0 }
+
+fn Tally.is_clear(self) -> Bool { @colliding_moves == 0 and @colliding_placements == 0 }
+
+fn Tally.closing_line(self) -> Text {
+  var verdict = if @is_clear() { "all clear" } else { "{@colliding_moves} would collide" }
+  if @colliding_placements > 0 {
+    placements = report.count_text(@colliding_placements, "placement")
+    verdict.add("; {placements} would collide with the head")
+  }
+
+  "{report.count_text(@moves, "move")} checked: {verdict}\n"
+}
 
 spec fn steps_read() -> Int {
   plan.read_step.calls.count(call => call.result is some(some(_)))
@@ -26,8 +39,12 @@ spec fn moves_read() -> Int {
   plan.read_step.calls.count(call => call.result is some(some(:move(_))))
 }
 
-spec fn collisions_found() -> Int {
-  Replay.apply.calls.count(call => call.result is some(some(_)))
+spec fn colliding_moves_found() -> Int {
+  Replay.apply.calls.count(call => call.result is some(some(:move(_))))
+}
+
+spec fn colliding_placements_found() -> Int {
+  Replay.apply.calls.count(call => call.result is some(some(:placement(_))))
 }
 
 // Prints each collision as it's found.
@@ -60,7 +77,8 @@ fn check_plan(take input: io.Reader) -> Tally {
   }
 
   claim if succeeds { result.moves == moves_read() and result.moves > 0 }
-  claim if succeeds { result.collisions == collisions_found() }
+  claim if succeeds { result.colliding_moves == colliding_moves_found() }
+  claim if succeeds { result.colliding_placements == colliding_placements_found() }
 
   var replay = Replay.new(), tally = Tally {}, line_number = 0
   {
@@ -71,7 +89,11 @@ fn check_plan(take input: io.Reader) -> Tally {
       step = plan.read_step(line) else continue
       if step is :move(_) { tally.moves += 1 }
       collision = replay.apply(step) else continue
-      tally.collisions += 1
+      match collision {
+        :move(_) => tally.colliding_moves += 1
+        :placement(_) => tally.colliding_placements += 1
+      }
+
       io.write_stdout(report.collision_text(line_number, collision))
     }
   } catch PlanError(e) {
@@ -102,15 +124,15 @@ fn check_input(named: cli.File?) -> Tally {
 fn run(options: Options) -> u8 {
   claim check_input.calls.size <= 1
   claim if succeeds {
-    last check_input(options.plan) returned checked and result == min(checked.collisions, 1)
+    last check_input(options.plan) returned checked
+      and result == min(checked.colliding_moves + checked.colliding_placements, 1)
   }
 
   claim if succeeds { io.write_stdout never failed }
 
   tally = check_input(options.plan)
-  verdict = if tally.collisions == 0 { "all clear" } else { "{tally.collisions} would collide" }
-  io.write_stdout("{report.count_text(tally.moves, "move")} checked: {verdict}\n")
-  if tally.collisions == 0 { 0 } else { 1 }
+  io.write_stdout(tally.closing_line())
+  if tally.is_clear() { 0 } else { 1 }
 }
 
 fn main() -> u8 {

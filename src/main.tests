@@ -3,10 +3,10 @@ import sim
 import tasks
 import server/scenarios { CommandResult, run_command, start_command, write_file }
 import ./geometry { Move, Point }
-import ./lengths { max_length }
-import ./model { Model, Strike, Verdict }
+import ./lengths { Length, max_length }
+import ./model { Crowding, Model, Slot, Strike, Verdict }
 import ./plan { Step }
-import ./printed { PrintedCollision, PrintedHit, Report }
+import ./printed { PrintedCollision, PrintedHit, PrintedPlacement, Report }
 import ./runs { Grid }
 
 const clear_plan = """
@@ -215,11 +215,11 @@ test "a verdict is on one whole version of a file that changes" (seed: u64) with
   })
 }
 
-// Returns how many moves a plan has and which lines collide, or none if it has a mistake or no
-// moves. Whatever an editor could show as a line counts as one here, and a move is counted by its
-// word.
-fn modeled_outcome(input: [u8]) -> (Int, List<Int>)? {
-  var plain = Model {}, moves = 0, colliding = List<Int>()
+// Returns how many moves a plan has and which moves and placements collide, by their lines, or none
+// if it has a mistake or no moves. Whatever an editor could show as a line counts as one here, and
+// a move is counted by its word.
+fn modeled_outcome(input: [u8]) -> (Int, List<Int>, List<Int>)? {
+  var plain = Model {}, moves = 0, colliding = List<Int>(), crowding = List<Int>()
   for index, line in input.split('\n').list() {
     for part in line.split('\r') {
       if part.words().first() == "move".bytes { moves += 1 }
@@ -228,20 +228,23 @@ fn modeled_outcome(input: [u8]) -> (Int, List<Int>)? {
       if plain.apply(step) is some(verdict) and not verdict.strikes.is_empty() {
         colliding.push(index + 1)
       }
+
+      if plain.crowding(step) is not none { crowding.push(index + 1) }
     }
   }
 
-  if moves == 0 { none } else { (moves, colliding) }
+  if moves == 0 { none } else { (moves, colliding, crowding) }
 }
 
 fn expect_whole_check(input: [u8]) {
   outcome = run_command("", input: input)
   report = printed.read(outcome.stdout)
   has_stray_return = input.split('\n').any(line => line.trim().has('\r'))
-  if modeled_outcome(input) is some((moves, colliding)) and not has_stray_return {
+  if modeled_outcome(input) is some((moves, colliding, crowding)) and not has_stray_return {
     expect report.moves_checked == moves
     expect report.collisions.map(each => each.line_number) == colliding
-    expect outcome.exit_code == min(colliding.size, 1) and outcome.stderr == ""
+    expect report.placements.map(each => each.line_number) == crowding
+    expect outcome.exit_code == min(colliding.size + crowding.size, 1) and outcome.stderr == ""
   } else {
     expect report.moves_checked is none
     expect outcome.exit_code == 2 and outcome.stderr.starts_with("deckcheck: ")
@@ -257,7 +260,8 @@ test "a damaged plan gets a verdict or a message" (position: u16, new_byte: u8?)
     outcome = run_command("", input: input)
     expect outcome.exit_code is 0 | 1 | 2
     expect (outcome.exit_code == 0) == outcome.stdout.ends_with("all clear\n")
-    expect (outcome.exit_code == 1) == outcome.stdout.ends_with("would collide\n")
+    endings = ["would collide\n", "would collide with the head\n"]
+    expect (outcome.exit_code == 1) == endings.any(ending => outcome.stdout.ends_with(ending))
     expect (outcome.exit_code == 2) == outcome.stderr.starts_with("deckcheck: ")
     expect_whole_check(input)
   })
@@ -320,11 +324,15 @@ test "a move can't hide in a comment that ends with a line separator" with scena
   })
 }
 
-fn expect_hit(hit: PrintedHit, strike: Strike) {
-  slot = strike.slot
+fn stack_name(slot: Slot) -> Text {
   lids = if slot.lids.is_empty() { none } else { printed.amount(slot.lids.size, "lid") }
   contents = [slot.labware.map(labware => labware.0), lids].filter_map(part => part).join(" with ")
-  expect hit.name == "{contents} in slot {slot.name}"
+  "{contents} in slot {slot.name}"
+}
+
+fn expect_hit(hit: PrintedHit, strike: Strike) {
+  slot = strike.slot
+  expect hit.name == stack_name(slot)
   expect hit.needed_height == strike.needed_height
 
   lowest = strike.lowest
@@ -348,10 +356,15 @@ fn expect_collision(collision: PrintedCollision, verdict: Verdict) {
 test "a generated plan gets the plain model's report" (seed: u64, grid: Grid) with scenarios {
   steps = runs.without_mistakes(seed, grid)
   var plain = Model {}, moves = 0, expected = List<(Int, Verdict)>()
+  var placements = List<PrintedPlacement>()
   for index, step in steps {
-    verdict = plain.apply(step) else continue
-    moves += 1
-    if not verdict.strikes.is_empty() { expected.push((index + 1, verdict)) }
+    if plain.apply(step) is some(verdict) {
+      moves += 1
+      if not verdict.strikes.is_empty() { expected.push((index + 1, verdict)) }
+    } else if plain.crowding(step) is some(Crowding { slot, head, needed_height }) {
+      hit = PrintedHit { name: stack_name(slot), at: head, needed_height }
+      placements.push(PrintedPlacement { line_number: index + 1, hit })
+    }
   }
 
   with_tool(() => {
@@ -359,8 +372,9 @@ test "a generated plan gets the plain model's report" (seed: u64, grid: Grid) wi
     report = printed.read(outcome.stdout)
     expect report.collisions.map(each => each.line_number) == expected.map(each => each.0)
     for index, collision in report.collisions { expect_collision(collision, expected[index].1) }
+    expect report.placements == placements
     expect report.moves_checked == if moves == 0 { none } else { moves }
-    expect outcome.exit_code == if moves == 0 { 2 } else { min(expected.size, 1) }
+    expect outcome.exit_code == if moves == 0 { 2 } else { min(expected.size + placements.size, 1) }
   })
 }
 
@@ -377,26 +391,34 @@ test "a plan with clear moves is only clear if nothing is placed on the head" (
   })
 }
 
+// Takes a step that puts the head somewhere. It may be higher already.
+fn raised(arrival: Step, z: Length) -> Step {
+  match arrival {
+    :move(point) => :move(Point { ..point, z: max(point.z, z) })
+    :start(point) => :start(Point { ..point, z: max(point.z, z) })
+    else => panic("only a start or a move takes the head somewhere")
+  }
+}
+
 // Rewrites a plan as its report says to. A colliding move becomes three: straight to the travel
-// height, across, and straight to its end. A start is raised in the step that took the head there.
+// height, across, and straight to its end. A move's start, or the head over a placement, is raised
+// in the step that took the head there.
 fn mended(steps: [Step], report: Report) -> List<Step> {
   var plan = List<Step>(), last_arrival = 0
   for index, step in steps {
     if report.collisions.first_where(each => each.line_number == index + 1) is some(advice) {
       Move { from, to } = advice.move
       height = advice.travel_height else panic("a collision has a travel height")
-      if advice.raised_start is some(z) {
-        plan[last_arrival] = match plan[last_arrival] {
-          :move(point) => :move(Point { ..point, z: max(point.z, z) })  // It may be higher already.
-          else => :start(Point { ..from, z })
-        }
-      }
-
+      if advice.raised_start is some(z) { plan[last_arrival] = raised(plan[last_arrival], z) }
       plan.push(:move(Point { ..from, z: height }))
       plan.push(:move(Point { ..to, z: height }))
       plan.push(:move(Point { ..to, z: advice.raised_end else to.z }))
     } else {
       plan.push(step)
+    }
+
+    if report.placements.first_where(each => each.line_number == index + 1) is some(placement) {
+      plan[last_arrival] = raised(plan[last_arrival], placement.hit.needed_height)
     }
 
     if step is :start(_) | :move(_) { last_arrival = plan.size - 1 }
@@ -405,15 +427,17 @@ fn mended(steps: [Step], report: Report) -> List<Step> {
   plan
 }
 
-// A plan can't hold a height of over a kilometer, so this leaves out the run from the first move
-// that's told to go that high.
+// A plan can't hold a height of over a kilometer, so this leaves out the run from the first step
+// that needs the head to go that high.
 fn mendable_part(steps: [Step]) -> List<Step> {
   var plain = Model {}
   for index, step in steps {
-    verdict = plain.apply(step) else continue
-    if not verdict.strikes.is_empty() and verdict.travel_height > max_length {
-      return steps[..index]
+    needed = match plain.apply(step) {
+      some(verdict) if not verdict.strikes.is_empty() => verdict.travel_height
+      else => plain.crowding(step)?.needed_height else 0
     }
+
+    if needed > max_length { return steps[..index] }
   }
 
   steps
@@ -467,7 +491,7 @@ test "one mistake anywhere in a generated plan stops the check there" (
   with_tool(() => {
     before = printed.read(run_command("", input: runs.plan_text(steps[..index])).stdout)
     outcome = run_command("", input: runs.plan_text(steps))
-    expect printed.read(outcome.stdout) == Report { collisions: before.collisions }
+    expect printed.read(outcome.stdout) == Report { ..before, moves_checked: none }
     expect outcome.exit_code == 2 and outcome.stderr.starts_with("deckcheck: line {index + 1}: ")
   })
 }

@@ -14,8 +14,13 @@ pub data PrintedCollision {
   raised_end: Int? = none,
 }
 
-// `moves_checked` is none if there's no closing count.
-pub data Report { collisions: List<PrintedCollision> = [], moves_checked: Int? = none }
+pub data PrintedPlacement { line_number: Int, hit: PrintedHit }
+
+pub data Report {
+  collisions: List<PrintedCollision> = [],  // These are the moves that collide.
+  placements: List<PrintedPlacement> = [],
+  moves_checked: Int? = none,  // This is none if there's no closing count.
+}
 
 // Returns the text that stands for each `*` of the pattern, or none if the line doesn't fit it.
 fn blanks(line: Str, pattern: Str) -> List<Text>? {
@@ -46,9 +51,14 @@ fn point(text: Str) -> Point {
   Point { x: number(x), y: number(y), z: number(z) }
 }
 
+fn read_hit(line: Str) -> PrintedHit? {
+  some([name, at, height]) = blanks(line, "  hits * at (*): needs * mm") else return none
+  PrintedHit { name, at: point(at), needed_height: number(height) }
+}
+
 fn PrintedCollision.read_detail(edit self, line: Str) {
-  if blanks(line, "  hits * at (*): needs * mm") is some([name, at, height]) {
-    @hits.push(PrintedHit { name, at: point(at), needed_height: number(height) })
+  if read_hit(line) is some(hit) {
+    @hits.push(hit)
   } else if blanks(line, "  safe travel height: * mm") is some([height]) {
     @travel_height = number(height)
   } else if blanks(line, "  the move's start is too low as well: raise it to * mm") is some([z]) {
@@ -60,23 +70,46 @@ fn PrintedCollision.read_detail(edit self, line: Str) {
   }
 }
 
-pub fn read(output: Str) -> Report {
-  var report = Report {}
+fn Report.verdict(self) -> Text {
+  match (@collisions.size, @placements.size) {
+    (0, 0) => "all clear"
+    (moves, 0) => "{moves} would collide"
+    (moves, placements) =>
+      "{moves} would collide; {amount(placements, "placement")} would collide with the head"
+  }
+}
+
+// Returns each line that isn't indented, with the indented ones that follow it.
+fn paragraphs(output: Str) -> List<(Text, List<Text>)> {
+  var found = List<(Text, List<Text>)>()
   for line in output.lines() {
+    if line.starts_with(" ") { found[found.size - 1].1.push(line) } else { found.push((line, [])) }
+  }
+
+  found
+}
+
+pub fn read(output: Str) -> Report {
+  var report = Report {}, line_numbers = List<Int>()
+  for (line, details) in paragraphs(output) {
     expect report.moves_checked is none
     if blanks(line, "line *: the move from (*) to (*) collides") is some([at, from, to]) {
       move = Move { from: point(from), to: point(to) }
-      report.collisions.push(PrintedCollision { line_number: count(at), move })
-    } else if line.starts_with(" ") {
-      report.collisions[report.collisions.size - 1].read_detail(line)
+      var collision = PrintedCollision { line_number: count(at), move }
+      for detail in details { collision.read_detail(detail) }
+      report.collisions.push(collision)
+      line_numbers.push(count(at))
+    } else if blanks(line, "line *: the placement collides with the head") is some([at]) {
+      [some(hit)] = details.map(detail => read_hit(detail)) else panic("a placement has one hit")
+      report.placements.push(PrintedPlacement { line_number: count(at), hit })
+      line_numbers.push(count(at))
     } else {
       moves = count(line.cut(' ').0)
-      collisions = report.collisions.size
-      verdict = if collisions == 0 { "all clear" } else { "{collisions} would collide" }
-      expect line == "{amount(moves, "move")} checked: {verdict}"
+      expect line == "{amount(moves, "move")} checked: {report.verdict()}" and details.is_empty()
       report.moves_checked = moves
     }
   }
 
+  expect line_numbers.is_sorted()
   report
 }

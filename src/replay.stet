@@ -1,12 +1,14 @@
 // Carries out a plan's steps, in order, on one deck model that stays open throughout.
-import ./clearance { Hit, are_the_hits, clears, clears_level, is_the_raise, standing_at }
+import ./clearance { Hit, are_the_hits, clears, clears_at, clears_level, is_the_raise, standing_at }
 import ./deck { Deck, DeckError, Stack }
 import ./geometry { Distance, Move, Point }
 import ./lengths { Length, max_length, millimeters }
 import ./plan { PlanError, Step }
 
+pub type Collision = move(MoveCollision) | placement(PlacementCollision)
+
 // A move that doesn't clear the deck.
-pub data Collision {
+pub data MoveCollision {
   move: Move,
   hits: List<Hit>,
   travel_height: Distance,
@@ -14,12 +16,16 @@ pub data Collision {
   raised_end: Distance?,
 }
 
+// A lid or labware that's put down under the head without leaving the margin. The stack includes
+// it.
+pub data PlacementCollision { head: Point, stack: Stack, needed_height: Distance }
+
 pub type Replay { deck: Deck, margin: Length? = none, head: Point? = none }
 
 pub fn Replay.new() -> Replay { Replay { deck: Deck.new(max_length) } }
 
-// Returns the collision if the step is a move that has one. The replay can go on after that, from
-// the point where the move was meant to end.
+// Returns the collision if the step is a move or a placement that has one. The replay can go on
+// after that, as if the step had gone as planned.
 pub fn Replay.apply(edit self, step: Step) -> Collision? {
   // Every move is judged, from where the last one ended, by the stacks that the model has now.
   claim if succeeds and step is :move(to) {
@@ -34,13 +40,18 @@ pub fn Replay.apply(edit self, step: Step) -> Collision? {
     succeeds == (old @head is not none and old @margin is not none)
   }
 
-  claim if succeeds and step is not :move(_) { result is none }
+  claim if succeeds and step is not :move(_) | :labware(_, _, _) | :lid(_, _) { result is none }
 
   // Whatever is put on the deck collides just if the head then doesn't clear the stack that it
   // made.
   claim if succeeds {
     every Deck.place_labware returned stack { (result is none) == @is_clear_of(stack) }
       and every Deck.place_lid returned stack { (result is none) == @is_clear_of(stack) }
+  }
+
+  claim if succeeds and result is some(collision) {
+    every Deck.place_labware returned stack { @is_described(collision, stack) }
+      and every Deck.place_lid returned stack { @is_described(collision, stack) }
   }
 
   // The start and the margin are the plan's own. Nothing else moves the head, and the margin never
@@ -83,10 +94,14 @@ pub fn Replay.apply(edit self, step: Step) -> Collision? {
       @head = point
     }
     :slot(name, area) => @deck.add_slot(name, area) catch e { fail refusal(e, name) }
-    :labware(name, slot, height) => _ = @deck.place_labware(slot, name, height) catch e {
-      fail refusal(e, slot)
+    :labware(name, slot, height) => {
+      stack = @deck.place_labware(slot, name, height) catch e { fail refusal(e, slot) }
+      return @check_placement(stack)
     }
-    :lid(slot, height) => _ = @deck.place_lid(slot, height) catch e { fail refusal(e, slot) }
+    :lid(slot, height) => {
+      stack = @deck.place_lid(slot, height) catch e { fail refusal(e, slot) }
+      return @check_placement(stack)
+    }
     :remove_lid(slot) => @deck.remove_top_lid(slot) catch e { fail refusal(e, slot) }
     :remove_lids(slot) => @deck.remove_all_lids(slot) catch e { fail refusal(e, slot) }
   }
@@ -97,6 +112,13 @@ pub fn Replay.apply(edit self, step: Step) -> Collision? {
 // Before the start there's no head, and before the margin is given it counts as 0.
 spec fn Replay.is_clear_of(self, stack: Stack) -> Bool {
   if @head is some(head) { clears(standing_at(head), stack, @margin else 0) } else { true }
+}
+
+spec fn Replay.is_described(self, collision: Collision, stack: Stack) -> Bool {
+  collision is :placement(placed)
+    and @head == placed.head
+    and placed.stack == stack
+    and placed.needed_height == stack.top + (@margin else 0)
 }
 
 spec fn is_passed_on(step: Step) -> Bool {
@@ -121,7 +143,8 @@ spec fn changes_to_the_deck() -> Int {
 spec fn is_right(verdict: Collision?, move: Move, stacks: [Stack], margin: Int) -> Bool {
   match verdict {
     none => every stack in stacks { clears(move, stack, margin) }
-    some(collision) => collision.move == move
+    some(:placement(_)) => false
+    some(:move(collision)) => collision.move == move
       and not collision.hits.is_empty()
       and are_the_hits(collision.hits, move, stacks, margin)
       and every stack in stacks { clears_level(move, collision.travel_height, stack, margin) }
@@ -142,13 +165,21 @@ fn Replay.move_to(edit self, to: Point) -> Collision? {
   stacks = @deck.stacks()
   hits = clearance.hits(move, stacks, margin)
   if hits.is_empty() { return none }
-  Collision {
+  :move(MoveCollision {
     move,
     hits,
     travel_height: clearance.travel_height(move, stacks, margin),
     raised_start: clearance.raised_height(from, stacks, margin),
     raised_end: clearance.raised_height(to, stacks, margin),
-  }
+  })
+}
+
+// `stack` is what stands in the slot after the placement.
+fn Replay.check_placement(self, stack: Stack) -> Collision? {
+  head = try @head
+  margin = @margin else 0
+  if clears_at(head, stack, margin) { return none }
+  :placement(PlacementCollision { head, stack, needed_height: stack.top + margin })
 }
 
 // A pick or a dispense goes straight down into its labware and back, so it leaves the head and the

@@ -12,21 +12,27 @@ const setup = """
   start 0 5 20
   """
 
-// Returns each move's verdict, such as "clear", or "B=26 over 26" for a hit and a travel height.
+// Returns each move's verdict, such as "clear", or "B=26 over 26" for a hit and a travel height. A
+// placement only has one if it collides, such as "placed B=26".
 fn verdicts(lines: [Str]) -> List<Text> {
   var replay = Replay.new(), found = List<Text>()
   for line in lines {
     step = plan.read_step(line) else panic("each line is a step")
     collision = replay.apply(step)
-    if step is :move(_) { found.push(collision.map(verdict) else "clear") }
+    if step is :move(_) or collision is not none { found.push(collision.map(verdict) else "clear") }
   }
 
   found
 }
 
 fn verdict(collision: Collision) -> Text {
-  needs = collision.hits.map(hit => "{hit.stack.slot}={millimeters(hit.needed_height)}")
-  "{needs.join(" ")} over {millimeters(collision.travel_height)}"
+  match collision {
+    :move(moved) => {
+      needs = moved.hits.map(hit => "{hit.stack.slot}={millimeters(hit.needed_height)}")
+      "{needs.join(" ")} over {millimeters(moved.travel_height)}"
+    }
+    :placement(placed) => "placed {placed.stack.slot}={millimeters(placed.needed_height)}"
+  }
 }
 
 fn after_setup(steps: Str) -> Text {
@@ -48,8 +54,8 @@ test "a move starts where the last was meant to end, even if that one collided" 
   expect after_setup("move 45 5 1; move 70 5 1") == "B=19 over 19; clear"
 }
 
-test "a lid that's placed right under the head blocks its way out" {
-  expect after_setup("move 35 5 20; lid B 7; move 35 5 90") == "clear; B=26 over 26"
+test "a lid that's placed right under the head collides, and also blocks its way out" {
+  expect after_setup("move 35 5 20; lid B 7; move 35 5 90") == "clear; placed B=26; B=26 over 26"
 }
 
 test "a move needs a margin and a start, and neither can be given twice" {
@@ -142,6 +148,10 @@ test "any run gets the verdicts of a simple model" (actions: List<Action>) {
       :lid(place, height) => {
         lids[Int(place)].push(height)
         steps.push("lid {place.name.upper_ascii()} {height}")
+        needed = (place.labware_height else 0) + lids[Int(place)].sum() + 5
+        if place.left <= head.0 <= place.left + 10 and head.1 < needed {
+          expected.push("placed {place.name.upper_ascii()}={needed}")
+        }
       }
       :remove_lid(place) => if lids[Int(place)].pop() is not none {
         steps.push("remove_lid {place.name.upper_ascii()}")
@@ -172,10 +182,14 @@ test "a run on a changing deck agrees with the plain model at each step" (seed: 
 
     collision = replay.apply(step)
     if plain.apply(step) is some(expected) and not expected.strikes.is_empty() {
-      found = collision else panic("{expected.move} was passed, but it collides")
+      some(:move(found)) = collision else panic("{expected.move} was passed, but it collides")
       expect found.move == expected.move and found.travel_height == expected.travel_height
       expect found.hits.map(hit => "{hit.stack.slot} {hit.stack.lids} {hit.needed_height}")
         == expected.strikes.map(hit => "{hit.slot.name} {hit.slot.lids.size} {hit.needed_height}")
+    } else if plain.crowding(step) is some(expected) {
+      some(:placement(found)) = collision else panic("a placement was passed, but it collides")
+      expect found.head == expected.head and found.needed_height == expected.needed_height
+      expect found.stack.slot == expected.slot.name and found.stack.lids == expected.slot.lids.size
     } else {
       expect collision is none
     }

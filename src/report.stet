@@ -1,17 +1,28 @@
 // Words a collision for the plan's author.
 import printf
-import ./clearance { Hit }
 import ./deck { Stack }
-import ./geometry { Move }
+import ./geometry { Distance }
 import ./lengths { millimeters }
-import ./replay { Collision }
+import ./replay { Collision, MoveCollision, PlacementCollision }
 import ./vector { Vec3, position, position_along }
 
 pub fn collision_text(line_number: Int, collision: Collision) -> Text {
+  text = match collision {
+    :move(moved) => move_text(moved)
+    :placement(placed) => placement_text(placed)
+  }
+
+  "line {line_number}: {text}"
+}
+
+fn move_text(collision: MoveCollision) -> Text {
   move = collision.move
   ends = "from {position_text(position(move.from))} to {position_text(position(move.to))}"
-  var text = "line {line_number}: the move {ends} collides\n"
-  for hit in collision.hits { text.add(hit_text(move, hit)) }
+  var text = "the move {ends} collides\n"
+  for hit in collision.hits {
+    text.add(hit_text(hit.stack, position_along(move, hit.lowest), hit.needed_height))
+  }
+
   text.add("  safe travel height: {millimeters(collision.travel_height)} mm\n")
 
   for (end, raised) in [("start", collision.raised_start), ("end", collision.raised_end)] {
@@ -23,10 +34,14 @@ pub fn collision_text(line_number: Int, collision: Collision) -> Text {
   text
 }
 
-fn hit_text(move: Move, hit: Hit) -> Text {
-  name = printf.replace_control_chars(stack_name(hit.stack))
-  lowest = position_text(position_along(move, hit.lowest))
-  "  hits {name} at {lowest}: needs {millimeters(hit.needed_height)} mm\n"
+fn placement_text(collision: PlacementCollision) -> Text {
+  hit = hit_text(collision.stack, position(collision.head), collision.needed_height)
+  "the placement collides with the head\n{hit}"
+}
+
+fn hit_text(stack: Stack, at: Vec3, needed_height: Distance) -> Text {
+  name = printf.replace_control_chars(stack_name(stack))
+  "  hits {name} at {position_text(at)}: needs {millimeters(needed_height)} mm\n"
 }
 
 fn stack_name(stack: Stack) -> Text {
