@@ -87,6 +87,136 @@ test "a lid that's put down on the head collides, even if no move meets it" with
   })
 }
 
+test "a placement may leave exactly the margin, and no less" with scenarios {
+  input = """
+    margin 5
+    slot A1 0 0 128 86
+    labware plate A1 14.4
+    start 200 40 28.4
+    move 60 40 28.4
+    lid A1 9
+    lid A1 0.001
+    remove_lids A1
+    move 200 40 28.4
+    """
+  expected = """
+    line 7: the placement collides with the head
+      hits plate with 2 lids in slot A1 at (60, 40, 28.4): needs 28.401 mm
+    2 moves checked: 0 would collide; 1 placement would collide with the head
+
+    """
+  with_tool(() => {
+    expect run_command("", input: input) == CommandResult { exit_code: 1, stdout: expected }
+  })
+}
+
+test "a placement beside the head, or well below it, is clear" with scenarios {
+  input = """
+    margin 5
+    slot A1 0 0 128 86
+    labware plate A1 14.4
+    start 200 40 20
+    move 128.001 40 20
+    lid A1 50
+    move 128.001 40 80
+    move 60 40 80
+    lid A1 10
+    """
+  with_tool(() => {
+    expect run_command("", input: input) == CommandResult { stdout: "3 moves checked: all clear\n" }
+  })
+}
+
+test "a placement on an edge is judged by its own slot, and reported among the moves"
+    with scenarios {
+  input = """
+    margin 5
+    slot A1 0 0 128 86
+    slot A2 128 0 128 86
+    start 300 40 30
+    move 128 40 30
+    labware tips A1 64.5
+    lid A2 10
+    lid A2 16
+    move 128 40 90
+    """
+  expected = """
+    line 6: the placement collides with the head
+      hits tips in slot A1 at (128, 40, 30): needs 69.5 mm
+    line 8: the placement collides with the head
+      hits 2 lids in slot A2 at (128, 40, 30): needs 31 mm
+    line 9: the move from (128, 40, 30) to (128, 40, 90) collides
+      hits tips in slot A1 at (128, 40, 30): needs 69.5 mm
+      hits 2 lids in slot A2 at (128, 40, 30): needs 31 mm
+      safe travel height: 69.5 mm
+      the move's start is too low as well: raise it to 69.5 mm
+    2 moves checked: 1 would collide; 2 placements would collide with the head
+
+    """
+  with_tool(() => {
+    expect run_command("", input: input) == CommandResult { exit_code: 1, stdout: expected }
+  })
+}
+
+test "nothing collides before the start, and a margin that isn't given yet counts as 0"
+    with scenarios {
+  input = """
+    slot A1 0 0 128 86
+    lid A1 40
+    remove_lid A1
+    start 60 40 20
+    lid A1 20
+    lid A1 1
+    remove_lids A1
+    margin 5
+    move 200 40 20
+    """
+  expected = """
+    line 6: the placement collides with the head
+      hits 2 lids in slot A1 at (60, 40, 20): needs 21 mm
+    1 move checked: 0 would collide; 1 placement would collide with the head
+
+    """
+  with_tool(() => {
+    expect run_command("", input: input) == CommandResult { exit_code: 1, stdout: expected }
+  })
+}
+
+test "a mistake after a placement stops the check, and keeps the report so far" with scenarios {
+  input = """
+    margin 5
+    slot A1 0 0 128 86
+    labware plate A1 14.4
+    start 200 40 20
+    move 60 40 20
+    lid A1 9
+    dispense plate
+    """
+  expected = """
+    line 6: the placement collides with the head
+      hits plate with 1 lid in slot A1 at (60, 40, 20): needs 28.4 mm
+
+    """
+  with_tool(() => {
+    expect run_command("", input: input) == CommandResult {
+      exit_code: 2,
+      stdout: expected,
+      stderr: "deckcheck: line 7: plate has a lid on it\n",
+    }
+  })
+}
+
+test "a placement that collides doesn't make up for a plan's having no moves" with scenarios {
+  with_tool(() => {
+    expect run_command("", input: "slot A 0 0 1 1\nstart 0 0 0\nlid A 1") == CommandResult {
+      exit_code: 2,
+      stdout: "line 3: the placement collides with the head\n"
+        + "  hits 1 lid in slot A at (0, 0, 0): needs 1 mm\n",
+      stderr: "deckcheck: the plan has no moves to check\n",
+    }
+  })
+}
+
 test "counts of a thousand or more have no commas" with scenarios {
   lids = "lid A 1\n".repeat(1000)
   moves = "move 0 0 1\n".repeat(999)
@@ -109,9 +239,10 @@ test "every count in a report is right, and in plain digits" with scenarios {
   lids = "lid A 1\n".repeat(count)
   moves = "move 5 5 0\n".repeat(count)
   with_tool(() => {
-    input = "margin 5\nslot A 0 0 9 9\n{lids}start 5 5 0\n{moves}"
+    input = "margin 5\nslot A 0 0 9 9\nstart 5 5 0\n{lids}{moves}"
     report = printed.read(run_command("", input: input).stdout)
     expect report.moves_checked == count and report.collisions.size == count
+    expect report.placements.size == count
     expect report.collisions[count - 1].line_number == 2 * count + 3
     expect report.collisions[count - 1].hits[0].name == "{printed.amount(count, "lid")} in slot A"
   })

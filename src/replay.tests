@@ -58,6 +58,15 @@ test "a lid that's placed right under the head collides, and also blocks its way
   expect after_setup("move 35 5 20; lid B 7; move 35 5 90") == "clear; placed B=26; B=26 over 26"
 }
 
+test "a lid with no height still needs the margin, even on the bare deck" {
+  expect after_setup("move 15 5 4.999; lid A 0") == "clear; placed A=5"
+  expect after_setup("move 15 5 5; lid A 0") == "clear"
+}
+
+test "a placement that's refused is a mistake, even under the head" {
+  expect after_setup("move 35 5 20; labware rack B 60") == "slot B isn't empty"
+}
+
 test "a move needs a margin and a start, and neither can be given twice" {
   expect verdicts(["start 0 0 0", "move 1 1 1"]) fails PlanError {
     message: "a margin has to come before the first move",

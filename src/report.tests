@@ -83,4 +83,6 @@ test "an end that's too low itself is pointed out" {
 test "a name can't send escapes to the terminal" {
   expect reported("labware \u{1b}[2J C 9; start 40 5 0; move 70 5 0")[1]
     == "  hits \u{fffd}[2J in slot C at (50, 5, 0): needs 14 mm"
+  expect reported("start 50 5 0; labware \u{1b}[2J C 9")[1]
+    == "  hits \u{fffd}[2J in slot C at (50, 5, 0): needs 14 mm"
 }
