@@ -30,3 +30,22 @@ code=0
 "$PROGRAM" plan > out || code=$?
 diff expected out
 test "$code" = 1
+
+# Each of 100,000 lids is put down on the head, and they're all gone before it moves.
+awk 'BEGIN {
+  print "margin 5\nslot A 0 0 9 9\nstart 5 5 5"
+  for (i = 0; i < 100000; i++) print "lid A 0.001"
+  print "remove_lids A\nmove 20 5 5"
+}' > plan
+
+cat > expected <<'END'
+line 100003: the placement collides with the head
+  hits 100000 lids in slot A at (5, 5, 5): needs 105 mm
+1 move checked: 0 would collide; 100000 placements would collide with the head
+END
+
+code=0
+"$PROGRAM" plan > out || code=$?
+tail -n 3 out | diff expected -
+test "$(wc -l < out)" -eq 200001
+test "$code" = 1
