@@ -12,7 +12,7 @@
 5. A lid or a stack that was removed before a move no longer blocks it.
 6. A plan that wasn't checked to its end is never called clear.
 7. A plan is never called clear if a lid or labware is placed under the head without leaving the
-   margin, whatever follows it.
+   margin, whatever follows it. That's the margin at its step, which is 0 if none is given yet.
 8. A placement that leaves the margin, or isn't under the head, is never reported.
 
 ## Other rules

@@ -47,8 +47,8 @@ end of its tip if it has one.
 | `remove_lid SLOT` | Takes off the top lid. |
 | `remove_lids SLOT` | Takes off the whole stack of lids, and leaves any labware. |
 
-A plan needs no closing step, so one that's cut off can be a valid shorter plan, and be called clear.
-The closing count shows how many moves were checked.
+A plan needs no closing step, so one that's cut off can be a valid shorter plan, and be called
+clear. The closing count shows how many moves were checked.
 
 The head is treated as one point. NOTES.md has that and the other limits.
 
