@@ -1,42 +1,53 @@
 # Notes
 
 ## Open questions about the spec
-- **May the head start inside a stack of lids?** A `start` isn't a placement, so it's only judged as
-  the beginning of the first move. If the lids are removed before then, the plan is called clear.
+None.
 
 ## Rules that must always hold
-1. A move passes only if every point on it clears every labware top beneath it by the margin.
+1. A move passes only if, at every point on it, every part of the head and its tips clears every
+   labware top beneath it by the margin, and the tips aren't below the deck.
 2. A move that does clear everything is never reported, and a report names just what the move hits.
-3. A suggested travel height always clears the whole path.
+3. A suggested travel height always clears the whole path. Following the report's heights always
+   clears the whole head and its tips.
 4. A lid counts from the step that places it, so a later lid never blocks an earlier move.
 5. A lid or a stack that was removed before a move no longer blocks it.
 6. A plan that wasn't checked to its end is never called clear.
-7. A plan is never called clear if a lid or labware is placed under the head without leaving the
-   margin, whatever follows it. That's the margin at its step, which is 0 if none is given yet.
-8. A placement that leaves the margin, or isn't under the head, is never reported.
+7. A plan is never called clear if a lid or labware is placed under any part of the head without
+   leaving the margin below it and its tips, whatever follows. That's the margin at its step, which
+   is 0 if none is given yet.
+8. A placement that leaves the margin, or isn't under any part of the head, is never reported.
+9. Tips count only from their pick to their drop, so a later pick never blocks an earlier move.
 
 ## Other rules
-- The head is one point: the lowest that it reaches, with any tip that it carries. A wide or
-  multichannel head could still touch labware that's beside its path.
-- A pick or a dispense goes straight down from where the head is, and back up to the same point. The
-  margin doesn't apply to that stroke. A pick doesn't change Z, so the plan's heights have to allow
-  for the new tip's length.
+- The head's underside is a flat rectangle around its position, and tips hang under all of it. Only
+  what it really sweeps counts, so a diagonal move may pass a corner. With no `head` it's one point.
+- A second `head`, or one after `start`, is a mistake in the plan, even if its sizes are all 0.
+- A `start` is judged only as the beginning of the first move. So a head that starts inside a stack
+  of lids is called clear if they're removed before then.
+- A pick, a dispense or a drop goes straight down from where the head is, and back up to the same
+  point. The margin doesn't apply to that stroke, and it's never reported. New tips are first judged
+  by the next move or placement, so a plan that ends or drops them before then can be clear.
+- For that stroke, the head's position has to be over the labware, with no lid on it and no other
+  stack under any part of the head. It may overhang the bare deck or an empty slot.
+- Tips are longer than 0, and no longer than their labware is tall. Picking them up while carrying
+  some is a mistake, and so is a drop with none. Neither step changes a stack's height.
 - Placing or removing a lid doesn't move the head. The path of whatever carries it isn't checked.
 - Labware and lids fill their slot's whole area, and a point on its edge counts as over it. So a
-  pick or a dispense is refused on an edge that's shared with a slot that isn't empty.
+  pick, a dispense or a drop is refused if the head's edge is on that of a slot that isn't empty.
 - A move or a placement that leaves exactly the margin passes.
-- The margin is vertical, and the bare deck needs none. A Z below the deck is refused.
+- The margin is vertical, and the deck needs none. The deck lies under every point, slots included,
+  and a move collides with it if Z is less than the tips' length. A Z below the deck is refused.
 - Slots may share an edge, but may not overlap. No two slots, and no two pieces of labware, may
   share a name. A name is one word, and its case matters.
 - Slots and labware may be added mid-run, and count from their line on.
 - Removing a lid from a slot that has none is a mistake in the plan, and so is building a stack over
   a kilometer tall.
-- A stack that's within the margin of a kilometer needs a height that no plan can hold. The report
-  still gives it in full.
+- A stack's top, the margin and the tips can add up to over a kilometer, which is a height that no
+  plan can hold. The report still gives it in full.
 - After a collision the check goes on, from where that move was meant to end. A placement that
   collides is still made, and the head stays where it is, so the next move may hit that stack too.
-- A mistake in the plan, including a pick or a dispense that can't be done, stops the check. The
-  collisions before it are still printed, but there's no closing count.
+- A mistake in the plan, including a pick, a dispense or a drop that can't be done, stops the check.
+  The collisions before it are still printed, but there's no closing count.
 - Lines end with LF or CR LF. Any other line break inside a line is refused, since it could hide a
   step in a comment. Those are CR, vertical tab, form feed, U+0085, U+2028 and U+2029.
 - If the plan's file is written to during the check, there's no verdict. That's judged by its size
@@ -44,7 +55,9 @@
 - A plan with no moves is refused, so that an empty file can't pass for a safe one.
 - A move's hits are listed in the order that the head meets them. It meets a stack where it's first
   over it and no higher than it needs to be. Stacks that it meets at once are in the order that
-  their slots were added.
+  their slots were added. It meets the deck where it's first no higher than its tips' length, and
+  that comes after any stack that it meets at once.
 - Every count in the report is in plain digits, with no commas.
-- A hit's position is shown to the micrometer, with Z rounded down.
+- A hit's position is the head's own, so it may lie outside the slot. It's shown to the micrometer,
+  with Z rounded down. Every height in a report is a Z to write in the plan, tips included.
 - If the report can't be written, the exit code is 2.
