@@ -1,7 +1,8 @@
-import ./geometry { Area, Span }
+import ./geometry { Area, Span, one_point }
 import ./lengths { Coordinate }
 
 const margin = 5
+const bare = Head { footprint: one_point }
 
 fn stack_at(slot: Str, x: Coordinate, top: Length) -> Stack {
   area = Area { x: Span { low: x, high: x + 10 }, y: Span { low: 0, high: 10 } }
@@ -15,7 +16,9 @@ fn along_row(from: (Coordinate, Length), to: (Coordinate, Length)) -> Move {
   Move { from: Point { x: from.0, y: 5, z: from.1 }, to: Point { x: to.0, y: 5, z: to.1 } }
 }
 
-fn slots_hit(move: Move) -> Text { hits(move, row, margin).map(hit => hit.stack.slot).join(" ") }
+fn slots_hit(move: Move) -> Text {
+  hits(move, bare, row, margin).map(hit => hit.stack.slot).join(" ")
+}
 
 test "a move that's exactly the margin above a top passes, and one just below that doesn't" {
   expect slots_hit(along_row((0, 65), (100, 65))) == ""
@@ -30,25 +33,34 @@ test "a sloping move is judged by its height over each stack, and not by its end
 }
 
 test "an empty deck is never hit" {
-  expect hits(along_row((0, 0), (100, 0)), [], margin).is_empty()
+  expect hits(along_row((0, 0), (100, 0)), bare, [], margin).is_empty()
 }
 
 type Small = Int where 0 <= it <= 6
+type Side = Int where 0 <= it <= 2
 
 // With coordinates of 0 to 6, a move can only cross an edge at a multiple of a sixtieth of its
-// length. So trying each sixtieth gives the exact answer.
+// length. So trying each sixtieth gives the exact answer. The square is at least as wide as the
+// gaps between the points of the head that are tried, so it can't slip between them.
 test "a hit is what a walk along the move finds" (
   from: [Small; 3],
   to: [Small; 3],
   top: Small,
   gap: Small,
+  sides: [Side; 4]?,
 ) {
+  [left, right, front, back] = (sides else [0, 0, 0, 0])
   var is_hit = false
   for step in 0..=60 {
     x = from[0] * (60 - step) + to[0] * step
     y = from[1] * (60 - step) + to[1] * step
     z = from[2] * (60 - step) + to[2] * step
-    if 2 * 60 <= x <= 4 * 60 and 60 <= y <= 3 * 60 and z < (top + gap) * 60 { is_hit = true }
+    for across in -left..=right {
+      for along in -front..=back {
+        is_over = 2 * 60 <= x + across * 60 <= 4 * 60 and 60 <= y + along * 60 <= 3 * 60
+        if is_over and z < (top + gap) * 60 { is_hit = true }
+      }
+    }
   }
 
   move = Move {
@@ -57,16 +69,26 @@ test "a hit is what a walk along the move finds" (
   }
 
   area = Area { x: Span { low: 2, high: 4 }, y: Span { low: 1, high: 3 } }
-  expect hits(move, [Stack { ..row[0], area, top }], gap).size == Int(is_hit)
+  head = Head { footprint: Footprint { left, right, front, back } }
+  expect hits(move, head, [Stack { ..row[0], area, top }], gap).size == Int(is_hit)
 }
 
 test "the travel height is set by the tallest stack on the path" {
-  expect travel_height(along_row((0, 0), (100, 0)), row, margin) == 65
-  expect travel_height(along_row((21, 0), (100, 0)), row, margin) == 35
-  expect travel_height(along_row((21, 0), (39, 0)), row, margin) == 0
+  expect travel_height(along_row((0, 0), (100, 0)), bare, row, margin) == 65
+  expect travel_height(along_row((21, 0), (100, 0)), bare, row, margin) == 35
+  expect travel_height(along_row((21, 0), (39, 0)), bare, row, margin) == 0
 }
 
 test "the travel height also clears a tall stack that the move itself passed over" {
   move = along_row((0, 114), (100, 14))
-  expect slots_hit(move) == "C" and travel_height(move, row, margin) == 65
+  expect slots_hit(move) == "C" and travel_height(move, bare, row, margin) == 65
+}
+
+test "the travel height and a raised end count what's under any part of the head" {
+  wide = Head { footprint: Footprint { ..one_point, left: 3, right: 2 } }
+  expect travel_height(along_row((23, 0), (37, 0)), wide, row, margin) == 65
+  expect travel_height(along_row((24, 0), (38, 0)), wide, row, margin) == 19
+  expect travel_height(along_row((24, 0), (37, 0)), wide, row, margin) == 0
+  expect raised_height(Point { x: 23, y: 5, z: 64 }, wide, row, margin) == 65
+  expect raised_height(Point { x: 24, y: 5, z: 0 }, wide, row, margin) is none
 }

@@ -1,7 +1,9 @@
 // Carries out a plan's steps, in order, on one deck model that stays open throughout.
-import ./clearance { Hit, are_the_hits, clears, clears_at, clears_level, is_the_raise, standing_at }
+import ./clearance {
+  Head, Hit, are_the_hits, clears, clears_at, clears_level, is_the_raise, standing_at,
+}
 import ./deck { Deck, DeckError, Stack }
-import ./geometry { Distance, Move, Point }
+import ./geometry { Distance, Move, Point, one_point }
 import ./lengths { Length, max_length, millimeters }
 import ./plan { PlanError, Step }
 
@@ -24,6 +26,8 @@ pub type Replay { deck: Deck, margin: Length? = none, head: Point? = none }
 
 pub fn Replay.new() -> Replay { Replay { deck: Deck.new(max_length) } }
 
+fn Replay.shape(self) -> Head { Head { footprint: one_point } }
+
 // Returns the collision if the step is a move or a placement that has one. The replay can go on
 // after that, as if the step had gone as planned.
 pub fn Replay.apply(edit self, step: Step) -> Collision? {
@@ -33,7 +37,7 @@ pub fn Replay.apply(edit self, step: Step) -> Collision? {
       and @head == to
       and @margin is some(margin)
       and last Deck.stacks returned stacks
-      and is_right(result, Move { from, to }, stacks, margin)
+      and is_right(result, Move { from, to }, @shape(), stacks, margin)
   }
 
   claim if step is :move(_) {
@@ -111,7 +115,11 @@ pub fn Replay.apply(edit self, step: Step) -> Collision? {
 
 // Before the start there's no head, and before the margin is given it counts as 0.
 spec fn Replay.is_clear_of(self, stack: Stack) -> Bool {
-  if @head is some(head) { clears(standing_at(head), stack, @margin else 0) } else { true }
+  if @head is some(head) {
+    clears(standing_at(head), @shape(), stack, @margin else 0)
+  } else {
+    true
+  }
 }
 
 spec fn Replay.is_described(self, collision: Collision, stack: Stack) -> Bool {
@@ -140,19 +148,27 @@ spec fn changes_to_the_deck() -> Int {
     + Deck.remove_all_lids.calls.size
 }
 
-spec fn is_right(verdict: Collision?, move: Move, stacks: [Stack], margin: Int) -> Bool {
+spec fn is_right(
+  verdict: Collision?,
+  move: Move,
+  head: Head,
+  stacks: [Stack],
+  margin: Int,
+) -> Bool {
   match verdict {
-    none => every stack in stacks { clears(move, stack, margin) }
+    none => every stack in stacks { clears(move, head, stack, margin) }
     some(:placement(_)) => false
     some(:move(collision)) => collision.move == move
       and not collision.hits.is_empty()
-      and are_the_hits(collision.hits, move, stacks, margin)
-      and every stack in stacks { clears_level(move, collision.travel_height, stack, margin) }
-      and any stack in stacks {
-        not clears_level(move, collision.travel_height - 1, stack, margin)
+      and are_the_hits(collision.hits, move, head, stacks, margin)
+      and every stack in stacks {
+        clears_level(move, collision.travel_height, head, stack, margin)
       }
-      and is_the_raise(collision.raised_start, move.from, stacks, margin)
-      and is_the_raise(collision.raised_end, move.to, stacks, margin)
+      and any stack in stacks {
+        not clears_level(move, collision.travel_height - 1, head, stack, margin)
+      }
+      and is_the_raise(collision.raised_start, move.from, head, stacks, margin)
+      and is_the_raise(collision.raised_end, move.to, head, stacks, margin)
   }
 }
 
@@ -162,15 +178,16 @@ fn Replay.move_to(edit self, to: Point) -> Collision? {
   @head = to
 
   move = Move { from, to }
+  head = @shape()
   stacks = @deck.stacks()
-  hits = clearance.hits(move, stacks, margin)
+  hits = clearance.hits(move, head, stacks, margin)
   if hits.is_empty() { return none }
   :move(MoveCollision {
     move,
     hits,
-    travel_height: clearance.travel_height(move, stacks, margin),
-    raised_start: clearance.raised_height(from, stacks, margin),
-    raised_end: clearance.raised_height(to, stacks, margin),
+    travel_height: clearance.travel_height(move, head, stacks, margin),
+    raised_start: clearance.raised_height(from, head, stacks, margin),
+    raised_end: clearance.raised_height(to, head, stacks, margin),
   })
 }
 
@@ -178,7 +195,7 @@ fn Replay.move_to(edit self, to: Point) -> Collision? {
 fn Replay.check_placement(self, stack: Stack) -> Collision? {
   head = try @head
   margin = @margin else 0
-  if clears_at(head, stack, margin) { return none }
+  if clears_at(head, @shape(), stack, margin) { return none }
   :placement(PlacementCollision { head, stack, needed_height: stack.top + margin })
 }
 
