@@ -2,7 +2,7 @@
 import sim
 import tasks
 import server/scenarios { CommandResult, run_command, start_command, write_file }
-import ./geometry { Move, Point }
+import ./geometry { Footprint, Move, Point }
 import ./lengths { Length, max_length }
 import ./model { Crowding, Model, Slot, Strike, Verdict }
 import ./plan { Step }
@@ -213,6 +213,95 @@ test "a placement that collides doesn't make up for a plan's having no moves" wi
       stdout: "line 3: the placement collides with the head\n"
         + "  hits 1 lid in slot A at (0, 0, 0): needs 1 mm\n",
       stderr: "deckcheck: the plan has no moves to check\n",
+    }
+  })
+}
+
+test "a deep head hits labware that's beside its path" with scenarios {
+  input = """
+    margin 5
+    head 0 0 63 0
+    slot A1 0 0 128 86
+    slot B1 0 96 128 86
+    labware tips A1 64.5
+    labware plate B1 14.4
+    start 200 149.001 20
+    move 60 149.001 20
+    dispense plate
+    move 200 149.001 20
+    move 200 149 20
+    move 60 149 20
+    """
+  expected = """
+    line 12: the move from (200, 149, 20) to (60, 149, 20) collides
+      hits tips in slot A1 at (128, 149, 20): needs 69.5 mm
+      safe travel height: 69.5 mm
+      the move's end is too low as well: raise it to 69.5 mm
+    4 moves checked: 1 would collide
+
+    """
+  with_tool(() => {
+    write_file("run.plan", input)
+    expect run_command("run.plan") == CommandResult { exit_code: 1, stdout: expected }
+  })
+}
+
+test "each side of the head counts, and a diagonal move may pass a corner" with scenarios {
+  input = """
+    margin 5
+    slot A 100 100 100 100
+    labware box A 40
+    head 1 2 3 4
+    start 97.999 150 10
+    move 98 150 10
+    move 98 150 45
+    move 201.001 150 45
+    move 201.001 150 10
+    move 201.001 203.001 10
+    move 0 203.001 10
+    move 0 193.999 10
+    move 193.999 0 10
+    move 150 50 10
+    move 150 96 20
+    """
+  expected = """
+    line 6: the move from (97.999, 150, 10) to (98, 150, 10) collides
+      hits box in slot A at (98, 150, 10): needs 45 mm
+      safe travel height: 45 mm
+      the move's end is too low as well: raise it to 45 mm
+    line 7: the move from (98, 150, 10) to (98, 150, 45) collides
+      hits box in slot A at (98, 150, 10): needs 45 mm
+      safe travel height: 45 mm
+      the move's start is too low as well: raise it to 45 mm
+    line 15: the move from (150, 50, 10) to (150, 96, 20) collides
+      hits box in slot A at (150, 96, 20): needs 45 mm
+      safe travel height: 45 mm
+      the move's end is too low as well: raise it to 45 mm
+    10 moves checked: 3 would collide
+
+    """
+  with_tool(() => {
+    expect run_command("", input: input) == CommandResult { exit_code: 1, stdout: expected }
+  })
+}
+
+test "a dispense is refused once a lid is under another part of the head" with scenarios {
+  input = """
+    margin 5
+    head 0 0 63 0
+    slot A1 0 0 128 86
+    slot B1 0 96 128 86
+    labware plate B1 14.4
+    start 200 120 80
+    move 14 120 80
+    dispense plate
+    lid A1 9
+    dispense plate
+    """
+  with_tool(() => {
+    expect run_command("", input: input) == CommandResult {
+      exit_code: 2,
+      stderr: "deckcheck: line 10: the head is partly over slot A1, which isn't empty\n",
     }
   })
 }
@@ -461,14 +550,14 @@ fn stack_name(slot: Slot) -> Text {
   "{contents} in slot {slot.name}"
 }
 
-fn expect_hit(hit: PrintedHit, strike: Strike) {
+fn expect_hit(hit: PrintedHit, strike: Strike, size: Footprint?) {
   slot = strike.slot
   expect hit.name == stack_name(slot)
   expect hit.needed_height == strike.needed_height
 
   lowest = strike.lowest
   expect hit.at.z == lowest.z / lowest.whole and hit.at.z < hit.needed_height
-  expect slot.area.is_beneath(hit.at)
+  expect slot.is_under(hit.at, size)
 
   // X and Y are floats, so one that's within a millionth of halfway may be rounded either way.
   for (shown, exact) in [(hit.at.x, lowest.x), (hit.at.y, lowest.y)] {
@@ -476,10 +565,10 @@ fn expect_hit(hit: PrintedHit, strike: Strike) {
   }
 }
 
-fn expect_collision(collision: PrintedCollision, verdict: Verdict) {
+fn expect_collision(collision: PrintedCollision, verdict: Verdict, size: Footprint?) {
   expect collision.move == verdict.move and collision.travel_height == verdict.travel_height
   expect collision.hits.size == verdict.strikes.size
-  for index, hit in collision.hits { expect_hit(hit, verdict.strikes[index]) }
+  for index, hit in collision.hits { expect_hit(hit, verdict.strikes[index], size) }
   expect collision.raised_start == verdict.raised_start
   expect collision.raised_end == verdict.raised_end
 }
@@ -502,7 +591,10 @@ test "a generated plan gets the plain model's report" (seed: u64, grid: Grid) wi
     outcome = run_command("", input: runs.plan_text(steps))
     report = printed.read(outcome.stdout)
     expect report.collisions.map(each => each.line_number) == expected.map(each => each.0)
-    for index, collision in report.collisions { expect_collision(collision, expected[index].1) }
+    for index, collision in report.collisions {
+      expect_collision(collision, expected[index].1, plain.size)
+    }
+
     expect report.placements == placements
     expect report.moves_checked == if moves == 0 { none } else { moves }
     expect outcome.exit_code == if moves == 0 { 2 } else { min(expected.size + placements.size, 1) }

@@ -1,7 +1,7 @@
 // A slow, plain version of the checker, written from README.md and NOTES.md. It shares only types
 // with the program, so that one slip can't change both.
 import unicode
-import ./geometry { Area, Move, Point, Span }
+import ./geometry { Area, Footprint, Move, Point, Span }
 import ./plan { Step }
 
 const kilometer = 1_000_000_000
@@ -26,13 +26,20 @@ pub fn Slot.is_empty(self) -> Bool { @labware is none and @lids.is_empty() }
 
 pub fn Slot.holds(self, labware: Str) -> Bool { @labware is some((name, _)) and name == labware }
 
-fn Slot.is_under(self, point: Point) -> Bool {
-  not places_over(Move { from: point, to: point }, @area).is_empty()
+const no_size = Footprint { left: 0, right: 0, front: 0, back: 0 }
+
+pub fn Slot.is_under(self, point: Point, size: Footprint?) -> Bool {
+  not places_over(Move { from: point, to: point }, size else no_size, @area).is_empty()
 }
 
 fn Slot.top(self) -> Int { (@labware.map(labware => labware.1) else 0) + @lids.sum() }
 
-pub data Model { slots: List<Slot> = [], margin: Int? = none, head: Point? = none }
+pub data Model {
+  slots: List<Slot> = [],
+  margin: Int? = none,
+  size: Footprint? = none,
+  head: Point? = none,
+}
 
 fn Model.slot(self, name: Str) -> Slot? { @slots.first_where(slot => slot.name == name) }
 
@@ -42,6 +49,7 @@ fn share_a_length(a: Span, b: Span) -> Bool { max(a.low, b.low) < min(a.high, b.
 pub fn Model.allows(self, step: Step) -> Bool {
   match step {
     :margin(_) => @margin is none
+    :head(_) => @size is none and @head is none
     :start(_) => @head is none
     :move(_) => @margin is not none and @head is not none
     :slot(name, area) => @slot(name) is none and not @slots.any(slot => {
@@ -53,7 +61,8 @@ pub fn Model.allows(self, step: Step) -> Bool {
     :lid(name, height) => @slot(name) is some(slot) and slot.top() + height <= kilometer
     :remove_lid(name) | :remove_lids(name) => @slot(name) is some(slot) and slot.lids.size > 0
     :pick(labware) | :dispense(labware) => @head is some(head)
-      and @slots.filter(slot => not slot.is_empty() and slot.is_under(head)) is [slot]
+      and @slots.filter(slot => not slot.is_empty() and slot.is_under(head, @size)) is [slot]
+      and slot.is_under(head, none)
       and slot.holds(labware)
       and slot.lids.is_empty()
   }
@@ -74,6 +83,7 @@ pub fn Model.apply(edit self, step: Step) -> Verdict? {
   match step {
     :margin(margin) => @margin = margin
     :slot(name, area) => @slots.push(Slot { name, area })
+    :head(size) => @size = size
     :start(point) => @head = point
     :move(to) => {
       move = Move { from: @head else panic("a move has a start"), to }
@@ -94,7 +104,7 @@ pub fn Model.crowding(self, step: Step) -> Crowding? {
   slot = try @slot(name)
   head = try @head
   needed_height = slot.top() + (@margin else 0)
-  if not slot.is_under(head) or head.z >= needed_height { return none }
+  if not slot.is_under(head, @size) or head.z >= needed_height { return none }
   Crowding { slot, head, needed_height }
 }
 
@@ -115,22 +125,23 @@ fn Model.needed_over(self, slot: Slot) -> Int {
 
 fn Model.raise_for(self, point: Point) -> Int? {
   @slots
-    .filter(slot => not slot.is_empty() and slot.is_under(point))
+    .filter(slot => not slot.is_empty() and slot.is_under(point, @size))
     .map(slot => @needed_over(slot))
     .filter(height => height > point.z)
     .max()
 }
 
 fn Model.verdict(self, move: Move) -> Verdict {
+  size = @size else no_size
   var strikes = List<Strike>(), travel_height = 0
   for slot in @slots.filter(slot => not slot.is_empty()) {
     needed_height = @needed_over(slot)
-    var places = places_over(move, slot.area)
+    var places = places_over(move, size, slot.area)
     if not places.is_empty() { travel_height = max(travel_height, needed_height) }
     if places.any(place => place.z < needed_height * place.whole) {
       // It meets the stack from the side, or else by coming down to the needed height.
       if place_where(move, move.from.z, move.to.z, needed_height) is some(place) {
-        if place.is_over(slot.area) { places.push(place) }
+        if place.is_over(size, slot.area) { places.push(place) }
       }
 
       places.sort_with(is_earlier)
@@ -167,22 +178,29 @@ fn place_where(move: Move, from: Int, to: Int, target: Int) -> Place? {
   }
 }
 
-// A straight move can only come over an area, or leave it, at one of its ends or on the line of an
-// edge. So this tries all six of those places, and returns the ones that are over the area.
-fn places_over(move: Move, area: Area) -> List<Place> {
-  places = [
-    place_where(move, 0, 1, 0),
-    place_where(move, 0, 1, 1),
-    place_where(move, move.from.x, move.to.x, area.x.low),
-    place_where(move, move.from.x, move.to.x, area.x.high),
-    place_where(move, move.from.y, move.to.y, area.y.low),
-    place_where(move, move.from.y, move.to.y, area.y.high),
-  ]
+// The head can only come over an area, or leave it, at an end of the move or where one of its edges
+// is in line with the area's. So this tries all ten of those places, and returns the ones that are
+// over the area.
+fn places_over(move: Move, size: Footprint, area: Area) -> List<Place> {
+  var places: List<Place?> = [place_where(move, 0, 1, 0), place_where(move, 0, 1, 1)]
+  for (from, to, head_edges, span) in [
+    (move.from.x, move.to.x, [-size.left, size.right], area.x),
+    (move.from.y, move.to.y, [-size.front, size.back], area.y),
+  ] {
+    for edge in head_edges {
+      places.push(place_where(move, from + edge, to + edge, span.low))
+      places.push(place_where(move, from + edge, to + edge, span.high))
+    }
+  }
 
-  places.filter_map(place => place).filter(place => place.is_over(area))
+  places.filter_map(place => place).filter(place => place.is_over(size, area))
 }
 
-fn Place.is_over(self, area: Area) -> Bool {
-  area.x.low * @whole <= @x <= area.x.high * @whole
-    and area.y.low * @whole <= @y <= area.y.high * @whole
+// The head's rectangle and the area have a point in common.
+fn Place.is_over(self, size: Footprint, area: Area) -> Bool {
+  left = max(@x - size.left * @whole, area.x.low * @whole)
+  right = min(@x + size.right * @whole, area.x.high * @whole)
+  front = max(@y - size.front * @whole, area.y.low * @whole)
+  back = min(@y + size.back * @whole, area.y.high * @whole)
+  left <= right and front <= back
 }

@@ -1,12 +1,13 @@
 // Reads the lines of a run plan. README.md describes them.
 import unicode
-import ./geometry { Area, Point, Span }
+import ./geometry { Area, Footprint, Point, Span }
 import ./lengths { Coordinate, Length, max_length, millimeters, read_millimeters }
 
 pub type Step =
   | margin(Length)
   | slot(name: Text, area: Area)
   | labware(name: Text, slot: Text, height: Length)
+  | head(Footprint)
   | start(Point)
   | move(Point)
   | pick(labware: Text)
@@ -22,6 +23,7 @@ table Keyword | operands: Str {
   margin      | "HEIGHT"
   slot        | "NAME X Y WIDTH DEPTH"
   labware     | "NAME SLOT HEIGHT"
+  head        | "LEFT RIGHT FRONT BACK"
   start       | "X Y Z"
   move        | "X Y Z"
   pick        | "LABWARE"
@@ -88,6 +90,12 @@ pub fn read_step(line: [u8]) -> Step? {
     (:slot, [name, x, y, width, depth]) =>
       :slot(name, Area { x: read_span(x, width), y: read_span(y, depth) })
     (:labware, [name, slot, height]) => :labware(name, slot, read_length(height))
+    (:head, [left, right, front, back]) => :head(Footprint {
+      left: read_length(left),
+      right: read_length(right),
+      front: read_length(front),
+      back: read_length(back),
+    })
     (:start, [x, y, z]) => :start(read_point(x, y, z))
     (:move, [x, y, z]) => :move(read_point(x, y, z))
     (:pick, [labware]) => :pick(labware)

@@ -3,7 +3,7 @@ import ./clearance {
   Head, Hit, are_the_hits, clears, clears_at, clears_level, is_the_raise, standing_at,
 }
 import ./deck { Deck, DeckError, Stack }
-import ./geometry { Distance, Move, Point, one_point }
+import ./geometry { Distance, Footprint, Move, Point, one_point }
 import ./lengths { Length, max_length, millimeters }
 import ./plan { PlanError, Step }
 
@@ -20,28 +20,33 @@ pub data MoveCollision {
 
 // A lid or labware that's put down under the head without leaving the margin. The stack includes
 // it.
-pub data PlacementCollision { head: Point, stack: Stack, needed_height: Distance }
+pub data PlacementCollision { position: Point, stack: Stack, needed_height: Distance }
 
-pub type Replay { deck: Deck, margin: Length? = none, head: Point? = none }
+pub type Replay {
+  deck: Deck,
+  margin: Length? = none,
+  footprint: Footprint? = none,
+  position: Point? = none,
+}
 
 pub fn Replay.new() -> Replay { Replay { deck: Deck.new(max_length) } }
 
-fn Replay.shape(self) -> Head { Head { footprint: one_point } }
+fn Replay.head(self) -> Head { Head { footprint: @footprint else one_point } }
 
 // Returns the collision if the step is a move or a placement that has one. The replay can go on
 // after that, as if the step had gone as planned.
 pub fn Replay.apply(edit self, step: Step) -> Collision? {
   // Every move is judged, from where the last one ended, by the stacks that the model has now.
   claim if succeeds and step is :move(to) {
-    old @head is some(from)
-      and @head == to
+    old @position is some(from)
+      and @position == to
       and @margin is some(margin)
       and last Deck.stacks returned stacks
-      and is_right(result, Move { from, to }, @shape(), stacks, margin)
+      and is_right(result, Move { from, to }, @head(), stacks, margin)
   }
 
   claim if step is :move(_) {
-    succeeds == (old @head is not none and old @margin is not none)
+    succeeds == (old @position is not none and old @margin is not none)
   }
 
   claim if succeeds and step is not :move(_) | :labware(_, _, _) | :lid(_, _) { result is none }
@@ -60,29 +65,38 @@ pub fn Replay.apply(edit self, step: Step) -> Collision? {
 
   // The start and the margin are the plan's own. Nothing else moves the head, and the margin never
   // changes.
-  claim if succeeds and step is :start(point) { @head == point }
+  claim if succeeds and step is :start(point) { @position == point }
   claim if succeeds and step is :margin(margin) { @margin == margin }
-  claim if step is not :start(_) | :move(_) { @head == old @head }
+  claim if step is not :start(_) | :move(_) { @position == old @position }
   claim if step is not :margin(_) { @margin == old @margin }
-  claim if old @head is not none and step is not :move(_) { @head == old @head }
+  claim if old @position is not none and step is not :move(_) { @position == old @position }
   claim if old @margin is not none { @margin == old @margin }
+
+  // So is the head's size, which can't change once it's given or the head has started.
+  claim if succeeds and step is :head(footprint) { @head().footprint == footprint }
+  claim if step is not :head(_) or old @footprint is not none or old @position is not none {
+    @footprint == old @footprint
+  }
 
   // The model is told of each change to the deck, once, by the step that makes it, and of no other.
   claim if succeeds { is_passed_on(step) }
   claim changes_to_the_deck() <= 1
-  claim if step is :margin(_) | :start(_) | :move(_) | :pick(_) | :dispense(_) {
+  claim if step is :margin(_) | :head(_) | :start(_) | :move(_) | :pick(_) | :dispense(_) {
     changes_to_the_deck() == 0
   }
 
   claim Deck.new never called
 
-  // The head never dips through a lid, or anywhere but into the labware that the step names.
+  // The head never dips through a lid, and no part of it dips into anything but the labware that
+  // the step names.
   claim if succeeds and step is :pick(labware) | :dispense(labware) {
-    @head is some(head)
+    @position is some(position)
       and last Deck.stacks returned stacks
-      and any stack in stacks { stack.area.is_beneath(head) }
+      and any stack in stacks { stack.area.is_beneath(position) }
       and every stack in stacks {
-        if stack.area.is_beneath(head) { stack.labware == labware and stack.lids == 0 }
+        if @head().footprint.is_over(stack.area, position) {
+          stack.labware == labware and stack.lids == 0
+        }
       }
   }
 
@@ -93,9 +107,17 @@ pub fn Replay.apply(edit self, step: Step) -> Collision? {
       if @margin is not none { fail PlanError { message: "the margin is already set" } }
       @margin = margin
     }
+    :head(footprint) => {
+      if @footprint is not none { fail PlanError { message: "the head already has a size" } }
+      if @position is not none {
+        fail PlanError { message: "the head's size has to come before the start" }
+      }
+
+      @footprint = footprint
+    }
     :start(point) => {
-      if @head is not none { fail PlanError { message: "the head already has a start" } }
-      @head = point
+      if @position is not none { fail PlanError { message: "the head already has a start" } }
+      @position = point
     }
     :slot(name, area) => @deck.add_slot(name, area) catch e { fail refusal(e, name) }
     :labware(name, slot, height) => {
@@ -115,8 +137,8 @@ pub fn Replay.apply(edit self, step: Step) -> Collision? {
 
 // Before the start there's no head, and before the margin is given it counts as 0.
 spec fn Replay.is_clear_of(self, stack: Stack) -> Bool {
-  if @head is some(head) {
-    clears(standing_at(head), @shape(), stack, @margin else 0)
+  if @position is some(position) {
+    clears(standing_at(position), @head(), stack, @margin else 0)
   } else {
     true
   }
@@ -124,7 +146,7 @@ spec fn Replay.is_clear_of(self, stack: Stack) -> Bool {
 
 spec fn Replay.is_described(self, collision: Collision, stack: Stack) -> Bool {
   collision is :placement(placed)
-    and @head == placed.head
+    and @position == placed.position
     and placed.stack == stack
     and placed.needed_height == stack.top + (@margin else 0)
 }
@@ -136,7 +158,7 @@ spec fn is_passed_on(step: Step) -> Bool {
     :lid(slot, height) => Deck.place_lid(_, slot, height) returned _
     :remove_lid(slot) => Deck.remove_top_lid(_, slot) returned _
     :remove_lids(slot) => Deck.remove_all_lids(_, slot) returned _
-    :margin(_) | :start(_) | :move(_) | :pick(_) | :dispense(_) => true
+    :margin(_) | :head(_) | :start(_) | :move(_) | :pick(_) | :dispense(_) => true
   }
 }
 
@@ -174,11 +196,11 @@ spec fn is_right(
 
 fn Replay.move_to(edit self, to: Point) -> Collision? {
   margin = @margin else fail PlanError { message: "a margin has to come before the first move" }
-  from = @head else fail PlanError { message: "a start has to come before the first move" }
-  @head = to
+  from = @position else fail PlanError { message: "a start has to come before the first move" }
+  @position = to
 
   move = Move { from, to }
-  head = @shape()
+  head = @head()
   stacks = @deck.stacks()
   hits = clearance.hits(move, head, stacks, margin)
   if hits.is_empty() { return none }
@@ -193,10 +215,10 @@ fn Replay.move_to(edit self, to: Point) -> Collision? {
 
 // `stack` is what stands in the slot after the placement.
 fn Replay.check_placement(self, stack: Stack) -> Collision? {
-  head = try @head
+  position = try @position
   margin = @margin else 0
-  if clears_at(head, @shape(), stack, margin) { return none }
-  :placement(PlacementCollision { head, stack, needed_height: stack.top + margin })
+  if clears_at(position, @head(), stack, margin) { return none }
+  :placement(PlacementCollision { position, stack, needed_height: stack.top + margin })
 }
 
 // A pick or a dispense goes straight down into its labware and back, so it leaves the head and the
@@ -205,14 +227,19 @@ fn Replay.check_reach(self, labware: Str) {
   stacks = @deck.stacks()
   stack = stacks.first_where(each => each.labware == labware)
     else fail PlanError { message: "there's no labware called {labware}" }
-  beneath = stacks.filter(each => @head is some(head) and each.area.is_beneath(head))
-  if not beneath.has(stack) { fail PlanError { message: "the head isn't over {labware}" } }
+  if @position is not some(position) or not stack.area.is_beneath(position) {
+    fail PlanError { message: "the head isn't over {labware}" }
+  }
+
   if stack.lids > 0 { fail PlanError { message: "{labware} has a lid on it" } }
 
+  footprint = @head().footprint
+  neighbor =
+    stacks.first_where(each => footprint.is_over(each.area, position) and each != stack) else return
+
   // An edge that two slots share is over both of them.
-  if beneath.first_where(each => each != stack) is some(neighbor) {
-    fail PlanError { message: "the head is on the edge of slot {neighbor.slot}, which isn't empty" }
-  }
+  place = if neighbor.area.is_beneath(position) { "on the edge of" } else { "partly over" }
+  fail PlanError { message: "the head is {place} slot {neighbor.slot}, which isn't empty" }
 }
 
 fn refusal(error: DeckError, slot: Str) -> PlanError {

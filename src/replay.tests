@@ -116,6 +116,37 @@ test "a pick or a dispense on an edge doesn't go through the stack next door" {
   expect after_setup("{on_the_edge}; lid D 60; remove_lid D; {use} plate") == "clear; clear"
 }
 
+// The setup's last line is its start.
+fn with_head(size: Str, steps: Str) -> Text {
+  lines = setup.replace("start", "head {size}\nstart")
+  verdicts(lines.lines() + steps.split(';').list()).join("; ") catch e { e.message }
+}
+
+test "the head's size is given once, before the start" {
+  expect after_setup("head 0 0 0 0") == "the head's size has to come before the start"
+  expect verdicts(["head 0 0 0 0", "head 0 0 0 0"]) fails PlanError {
+    message: "the head already has a size",
+  }
+}
+
+test "a placement under any part of the head collides" {
+  expect with_head("0 10 0 0", "lid A 16") == "placed A=21"
+  expect with_head("10 9.999 10 10", "lid A 16") == ""
+}
+
+test "a wide head may overhang the deck or an empty slot as it dips, but no other stack" {
+  use = each("pick", "dispense")
+  expect with_head("15 15 9 9", "move 35 5 20; {use} plate") == "clear"
+  expect with_head("14.999 0 0 0", "lid A 0; move 35 5 20; {use} plate") == "clear"
+  expect with_head("15 0 0 0", "lid A 0; move 35 5 20; {use} plate")
+    == "the head is partly over slot A, which isn't empty"
+}
+
+test "a wide head's own position has to be over the labware that it dips into" {
+  expect with_head("0 9 0 0", "move 29.999 5 20; {each("pick", "dispense")} plate")
+    == "the head isn't over plate"
+}
+
 table Place | left: Int | labware_height: Int? {
   a         | 10        | none
   b         | 30        | 14
@@ -197,7 +228,7 @@ test "a run on a changing deck agrees with the plain model at each step" (seed: 
         == expected.strikes.map(hit => "{hit.slot.name} {hit.slot.lids.size} {hit.needed_height}")
     } else if plain.crowding(step) is some(expected) {
       some(:placement(found)) = collision else panic("a placement was passed, but it collides")
-      expect found.head == expected.head and found.needed_height == expected.needed_height
+      expect found.position == expected.head and found.needed_height == expected.needed_height
       expect found.stack.slot == expected.slot.name and found.stack.lids == expected.slot.lids.size
     } else {
       expect collision is none

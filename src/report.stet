@@ -35,7 +35,7 @@ fn move_text(collision: MoveCollision) -> Text {
 }
 
 fn placement_text(collision: PlacementCollision) -> Text {
-  hit = hit_text(collision.stack, position(collision.head), collision.needed_height)
+  hit = hit_text(collision.stack, position(collision.position), collision.needed_height)
   "the placement collides with the head\n{hit}"
 }
 

@@ -2,7 +2,7 @@
 // any direction. Numbers are on a coarse grid or a micrometer off it, so that slots often share an
 // edge, and moves often follow one, clip a corner or are right at the margin.
 import random
-import ./geometry { Area, Point, Span }
+import ./geometry { Area, Footprint, Point, Span }
 import ./lengths { Coordinate, Length, max_length }
 import ./model { Model }
 import ./plan { Step }
@@ -26,6 +26,11 @@ fn Generator.coordinate(edit self, line: Int) -> Coordinate {
 
 fn Generator.height(edit self, most: Int) -> Length {
   @near(@rng.between(0, most) * @grid.upward).clamp(0, max_length)
+}
+
+// Most sides are short or 0, so that the head can still dip between two stacks.
+fn Generator.side(edit self) -> Length {
+  @near([0, 0, 0, 1, 1, 4][@rng.below(6)] * @grid.across).clamp(0, max_length)
 }
 
 fn Generator.span(edit self) -> Span {
@@ -68,7 +73,7 @@ fn Generator.step(edit self) -> Step {
   known = @rng.choice(if beneath.size > 0 and @rng.chance(0.5) { beneath } else { @model.slots })
   slot = if known is some(chosen) and @rng.chance(0.9) { chosen.name } else { @name() }
   labware = if known?.labware is some((name, _)) { name } else { @name() }
-  match @rng.below(26) {
+  match @rng.below(28) {
     0 | 1 => :margin(@height(2))
     2 | 3 => :start(@point())
     4..=8 => :slot(@name(), Area { x: @span(), y: @span() })
@@ -78,6 +83,7 @@ fn Generator.step(edit self) -> Step {
     15 => :remove_lids(slot)
     16 => :pick(labware)
     17 => :dispense(labware)
+    18 | 19 => :head(Footprint { left: @side(), right: @side(), front: @side(), back: @side() })
     else => :move(@point())
   }
 }
@@ -140,6 +146,7 @@ fn line_for(step: Step) -> Text {
     :slot(name, Area { x, y }) =>
       "slot {name} {in_millimeters([x.low, y.low, x.high - x.low, y.high - y.low])}"
     :labware(name, slot, height) => "labware {name} {slot} {in_millimeters([height])}"
+    :head(size) => "head {in_millimeters([size.left, size.right, size.front, size.back])}"
     :start(point) => "start {in_millimeters([point.x, point.y, point.z])}"
     :move(point) => "move {in_millimeters([point.x, point.y, point.z])}"
     :pick(labware) => "pick {labware}"
