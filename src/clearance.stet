@@ -1,27 +1,40 @@
 // Decides whether one move clears what stands on the deck.
 import ./deck { Stack }
-import ./geometry { Area, Distance, Footprint, Fraction, Move, Point, Progress, is_in_order }
-import ./lengths { Length }
+import ./geometry { Area, Footprint, Fraction, Move, Point, Progress, is_in_order }
+import ./lengths { Height, Length }
 
-// What has to clear the deck.
-pub data Head { footprint: Footprint }
+// What has to clear the deck. The tips hang under the whole footprint, and their length is 0 if
+// there are none.
+pub data Head { footprint: Footprint, tip_length: Length }
+
+// Returns the lowest Z at which the head may be over the stack.
+pub fn Head.height_over(self, stack: Stack, margin: Length) -> Height {
+  stack.top + margin + @tip_length
+}
+
+// The same for claims.
+pub spec fn needed_over(head: Head, stack: Stack, margin: Int) -> Int {
+  stack.top + margin + head.tip_length
+}
 
 // A stack that a move doesn't clear. The head comes down to the needed height over it, or reaches
 // it lower than that, at `met`. `lowest` is where the move is lowest over it.
-pub data Hit { stack: Stack, needed_height: Distance, met: Fraction, lowest: Fraction }
+pub data Hit { stack: Stack, needed_height: Height, met: Fraction, lowest: Fraction }
 
-// The rule: whenever any part of the head is over the stack, it's at least the margin above its
-// top.
+// The rule: whenever any part of the head is over the stack, it and its tips are at least the
+// margin above its top.
 pub spec fn clears(move: Move, head: Head, stack: Stack, margin: Int) -> Bool {
   every t: Progress {
-    if move.is_over(head.footprint, stack.area, t) { not move.is_below(stack.top + margin, t) }
+    if move.is_over(head.footprint, stack.area, t) {
+      not move.is_below(needed_over(head, stack, margin), t)
+    }
   }
 }
 
 // The same rule, for the head following the move's path across the deck at one height.
 pub spec fn clears_level(move: Move, height: Int, head: Head, stack: Stack, margin: Int) -> Bool {
   every t: Progress {
-    if move.is_over(head.footprint, stack.area, t) { height >= stack.top + margin }
+    if move.is_over(head.footprint, stack.area, t) { height >= needed_over(head, stack, margin) }
   }
 }
 
@@ -33,11 +46,11 @@ pub fn clears_at(point: Point, head: Head, stack: Stack, margin: Length) -> Bool
 
   prove standing_at(point).is_over(head.footprint, stack.area, Progress { part: 0, whole: 1 })
     == head.footprint.is_over(stack.area, point)
-  not head.footprint.is_over(stack.area, point) or point.z >= stack.top + margin
+  not head.footprint.is_over(stack.area, point) or point.z >= head.height_over(stack, margin)
 }
 
 spec fn is_described(hit: Hit, move: Move, head: Head, margin: Int) -> Bool {
-  hit.needed_height == hit.stack.top + margin
+  hit.needed_height == needed_over(head, hit.stack, margin)
     and move.first_meets(hit.needed_height, head.footprint, hit.stack.area, hit.met.progress())
     and move.is_lowest_over(head.footprint, hit.stack.area, hit.lowest.progress())
     and move.is_below(hit.needed_height, hit.lowest.progress())
@@ -47,7 +60,7 @@ fn hit_on(move: Move, head: Head, stack: Stack, margin: Length) -> Hit? {
   claim (result is none) == clears(move, head, stack, margin)
   claim if result is some(hit) { hit.stack == stack and is_described(hit, move, head, margin) }
 
-  needed_height = stack.top + margin
+  needed_height = head.height_over(stack, margin)
   lowest = try move.dip_below(needed_height, head.footprint, stack.area)
   met = move.meeting_with(needed_height, head.footprint, stack.area)
     else panic("a move meets what it dips into")
@@ -91,15 +104,15 @@ pub fn hits(move: Move, head: Head, stacks: [Stack], margin: Length) -> List<Hit
 
 // Returns the lowest height at which the head can cross level between the ends of the move. That
 // also counts the stacks that a sloping move passes over without hitting them.
-pub fn travel_height(move: Move, head: Head, stacks: [Stack], margin: Length) -> Distance {
+pub fn travel_height(move: Move, head: Head, stacks: [Stack], margin: Length) -> Height {
   claim every stack in stacks { clears_level(move, result, head, stack, margin) }
   claim result == 0
     or any stack in stacks { not clears_level(move, result - 1, head, stack, margin) }
 
-  var height: Distance = 0
+  var height: Height = 0
   for stack in stacks {
     if move.lowest_over(head.footprint, stack.area) is not none {
-      height = max(height, stack.top + margin)
+      height = max(height, head.height_over(stack, margin))
     }
   }
 
@@ -108,7 +121,7 @@ pub fn travel_height(move: Move, head: Head, stacks: [Stack], margin: Length) ->
 
 // A point that's clear isn't raised. Any other is raised just enough to clear what's beneath it.
 pub spec fn is_the_raise(
-  raised: Distance?,
+  raised: Height?,
   point: Point,
   head: Head,
   stacks: [Stack],
@@ -128,7 +141,7 @@ pub spec fn is_the_raise(
 
 // Traveling higher doesn't help an end of a move that's too low itself. This returns the height to
 // raise such a point to, or none if it's clear where it is.
-pub fn raised_height(point: Point, head: Head, stacks: [Stack], margin: Length) -> Distance? {
+pub fn raised_height(point: Point, head: Head, stacks: [Stack], margin: Length) -> Height? {
   claim is_the_raise(result, point, head, stacks, margin)
 
   if stacks.all(stack => clears_at(point, head, stack, margin)) { return none }
@@ -159,7 +172,7 @@ pub proof fn the_detour_is_clear(
   } by {
     // The start is on the path, so the travel height clears what's beneath it.
     prove if move.is_over(head.footprint, stack.area, Progress { part: 0, whole: 1 }) {
-      height >= stack.top + margin
+      height >= needed_over(head, stack, margin)
     }
   }
 
@@ -170,7 +183,7 @@ pub proof fn the_detour_is_clear(
   } by {
     // So is the end.
     prove if move.is_over(head.footprint, stack.area, Progress { part: 1, whole: 1 }) {
-      height >= stack.top + margin
+      height >= needed_over(head, stack, margin)
     }
   }
 }
@@ -226,7 +239,9 @@ proof fn upright_move_is_clear(
   stack: Stack,
   margin: Int,
 ) {
-  require if head.footprint.is_over(stack.area, at) { min(from_z, to_z) >= stack.top + margin }
+  require if head.footprint.is_over(stack.area, at) {
+    min(from_z, to_z) >= needed_over(head, stack, margin)
+  }
 
   spec upright = Move { from: Point { ..at, z: from_z }, to: Point { ..at, z: to_z } }
   claim clears(upright, head, stack, margin)

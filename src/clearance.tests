@@ -2,7 +2,7 @@ import ./geometry { Area, Span, one_point }
 import ./lengths { Coordinate }
 
 const margin = 5
-const bare = Head { footprint: one_point }
+const bare = Head { footprint: one_point, tip_length: 0 }
 
 fn stack_at(slot: Str, x: Coordinate, top: Length) -> Stack {
   area = Area { x: Span { low: x, high: x + 10 }, y: Span { low: 0, high: 10 } }
@@ -69,7 +69,7 @@ test "a hit is what a walk along the move finds" (
   }
 
   area = Area { x: Span { low: 2, high: 4 }, y: Span { low: 1, high: 3 } }
-  head = Head { footprint: Footprint { left, right, front, back } }
+  head = Head { ..bare, footprint: Footprint { left, right, front, back } }
   expect hits(move, head, [Stack { ..row[0], area, top }], gap).size == Int(is_hit)
 }
 
@@ -85,7 +85,7 @@ test "the travel height also clears a tall stack that the move itself passed ove
 }
 
 test "the travel height and a raised end count what's under any part of the head" {
-  wide = Head { footprint: Footprint { ..one_point, left: 3, right: 2 } }
+  wide = Head { ..bare, footprint: Footprint { ..one_point, left: 3, right: 2 } }
   expect travel_height(along_row((23, 0), (37, 0)), wide, row, margin) == 65
   expect travel_height(along_row((24, 0), (38, 0)), wide, row, margin) == 19
   expect travel_height(along_row((24, 0), (37, 0)), wide, row, margin) == 0

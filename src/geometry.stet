@@ -1,6 +1,6 @@
 // Finds where the head is lowest over a rectangle of the deck during a straight move. It uses whole
 // numbers and fractions, since rounding could lose a move that only clips a corner.
-import ./lengths { Coordinate, Length, max_length }
+import ./lengths { Coordinate, Height, Length, max_length }
 
 pub data Point { x: Coordinate, y: Coordinate, z: Length }
 pub data Move { from: Point, to: Point }
@@ -27,7 +27,7 @@ pub fn Footprint.is_over(self, area: Area, position: Point) -> Bool {
     and area.y.low <= position.y + @back
 }
 
-pub type Distance = Int where 0 <= it <= 2 * max_length
+type Distance = Int where 0 <= it <= 2 * max_length
 
 // How much of a move is done, from 0 at its start to 1 at its end.
 pub data Fraction { part: Distance, whole: Distance } where part <= whole and whole > 0
@@ -165,7 +165,7 @@ pub spec fn Move.is_lowest_over(self, footprint: Footprint, area: Area, lowest: 
 }
 
 // Returns the move's lowest point over the area, if that's below `height`.
-pub fn Move.dip_below(self, height: Distance, footprint: Footprint, area: Area) -> Fraction? {
+pub fn Move.dip_below(self, height: Height, footprint: Footprint, area: Area) -> Fraction? {
   claim if result is some(dip) {
     @is_lowest_over(footprint, area, dip.progress()) and @is_below(height, dip.progress())
   }
@@ -202,7 +202,7 @@ pub spec fn Move.first_meets(
 }
 
 // Returns where the move first touches a box of this height on the area, if it ever does.
-pub fn Move.meeting_with(self, height: Distance, footprint: Footprint, area: Area) -> Fraction? {
+pub fn Move.meeting_with(self, height: Height, footprint: Footprint, area: Area) -> Fraction? {
   claim if result is some(first) { @first_meets(height, footprint, area, first.progress()) }
   claim if result is none {
     every t: Progress {

@@ -10,6 +10,9 @@ pub type Coordinate = Int where -max_length <= it <= max_length
 // A size, or a height above the deck.
 pub type Length = Int where 0 <= it <= max_length
 
+// A height that the head may need: a top, plus the margin, plus the length of its tips.
+pub type Height = Int where 0 <= it <= 3 * max_length
+
 type Millimeters = Decimal(3)
 
 // Returns none unless the text is a number of millimeters that's a whole number of micrometers.

@@ -57,9 +57,10 @@ fn check_plan(take input: io.Reader) -> Tally {
       and plan.read_step.calls.size == io.Reader.read_line.calls.size - 1
   }
 
-  claim before Replay.apply(_, step) {
+  claim before Replay.apply(_, step, number) {
     last plan.read_step returned read
       and read == step
+      and number == plan.read_step.calls.size
       and Replay.apply.calls.size == steps_read() - 1
   }
 
@@ -88,7 +89,7 @@ fn check_plan(take input: io.Reader) -> Tally {
       line_number += 1
       step = plan.read_step(line) else continue
       if step is :move(_) { tally.moves += 1 }
-      collision = replay.apply(step) else continue
+      collision = replay.apply(step, line_number) else continue
       match collision {
         :move(_) => tally.colliding_moves += 1
         :placement(_) => tally.colliding_placements += 1

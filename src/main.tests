@@ -6,7 +6,7 @@ import ./geometry { Footprint, Move, Point }
 import ./lengths { Length, max_length }
 import ./model { Crowding, Model, Slot, Strike, Verdict }
 import ./plan { Step }
-import ./printed { PrintedCollision, PrintedHit, PrintedPlacement, Report }
+import ./printed { PrintedCollision, PrintedHit, PrintedPlacement, PrintedTips, Report }
 import ./runs { Grid }
 
 const clear_plan = """
@@ -306,6 +306,95 @@ test "a dispense is refused once a lid is under another part of the head" with s
   })
 }
 
+test "a run that picks up, uses and drops tips is clear" with scenarios {
+  input = """
+    margin 5
+    head 0 0 63 0
+    slot A1 0 0 128 86
+    slot A2 140 0 128 86
+    slot A3 280 0 128 86
+    labware tips A1 64.5
+    labware plate A2 14.4
+    labware trash A3 40
+    start 14 74 69.5
+    move 14 74 119.5
+    pick tips 50
+    move 154 74 119.5
+    move 154 74 69.4
+    pick plate
+    dispense plate
+    move 154 74 95
+    move 340 40 95
+    drop trash
+    move 340 40 45
+    move 154 74 45
+    move 154 74 19.4
+    """
+  with_tool(() => {
+    write_file("run.plan", input)
+    expect run_command("run.plan") == CommandResult { stdout: "8 moves checked: all clear\n" }
+  })
+}
+
+test "a placement is judged with the tips on, until they're dropped" with scenarios {
+  input = """
+    margin 5
+    head 0 0 63 0
+    slot A1 0 0 128 86
+    slot B1 0 96 128 86
+    labware tips B1 64.5
+    start 14 149 119.5
+    pick tips 50
+    labware deep A1 64.5
+    lid A1 9
+    remove_lid A1
+    move 14 170 119.5
+    drop tips
+    move 14 149 119.5
+    lid A1 9
+    """
+  expected = """
+    line 9: the placement collides with the head
+      carrying 50 mm tips from line 7
+      hits deep with 1 lid in slot A1 at (14, 149, 119.5): needs 128.5 mm
+    2 moves checked: 0 would collide; 1 placement would collide with the head
+
+    """
+  with_tool(() => {
+    expect run_command("", input: input) == CommandResult { exit_code: 1, stdout: expected }
+  })
+}
+
+test "a report names the latest tips, and a second set is a mistake" with scenarios {
+  input = """
+    margin 5
+    slot A1 0 0 128 86
+    labware tips A1 64.5
+    start 14 74 120
+    pick tips 50
+    drop tips
+    pick tips 60
+    move 23 74 120
+    pick tips 50
+    """
+  expected = """
+    line 8: the move from (14, 74, 120) to (23, 74, 120) collides
+      carrying 60 mm tips from line 7
+      hits tips in slot A1 at (14, 74, 120): needs 129.5 mm
+      safe travel height: 129.5 mm
+      the move's start is too low as well: raise it to 129.5 mm
+      the move's end is too low as well: raise it to 129.5 mm
+
+    """
+  with_tool(() => {
+    expect run_command("", input: input) == CommandResult {
+      exit_code: 2,
+      stdout: expected,
+      stderr: "deckcheck: line 9: the head already has tips, from line 7\n",
+    }
+  })
+}
+
 test "counts of a thousand or more have no commas" with scenarios {
   lids = "lid A 1\n".repeat(1000)
   moves = "move 0 0 1\n".repeat(999)
@@ -573,6 +662,16 @@ fn expect_collision(collision: PrintedCollision, verdict: Verdict, size: Footpri
   expect collision.raised_end == verdict.raised_end
 }
 
+// Looks back from a step for the last pick of tips, unless there's been a drop since.
+fn tips_at(steps: [Step], line_number: Int) -> PrintedTips? {
+  for index, step in reverse steps[..line_number] {
+    if step is :drop(_) { return none }
+    if step is :pick_tips(_, length) { return PrintedTips { length, line_number: index + 1 } }
+  }
+
+  none
+}
+
 test "a generated plan gets the plain model's report" (seed: u64, grid: Grid) with scenarios {
   steps = runs.without_mistakes(seed, grid)
   var plain = Model {}, moves = 0, expected = List<(Int, Verdict)>()
@@ -583,7 +682,8 @@ test "a generated plan gets the plain model's report" (seed: u64, grid: Grid) wi
       if not verdict.strikes.is_empty() { expected.push((index + 1, verdict)) }
     } else if plain.crowding(step) is some(Crowding { slot, head, needed_height }) {
       hit = PrintedHit { name: stack_name(slot), at: head, needed_height }
-      placements.push(PrintedPlacement { line_number: index + 1, hit })
+      tips = tips_at(steps, index + 1)
+      placements.push(PrintedPlacement { line_number: index + 1, tips, hit })
     }
   }
 
@@ -593,6 +693,7 @@ test "a generated plan gets the plain model's report" (seed: u64, grid: Grid) wi
     expect report.collisions.map(each => each.line_number) == expected.map(each => each.0)
     for index, collision in report.collisions {
       expect_collision(collision, expected[index].1, plain.size)
+      expect collision.tips == tips_at(steps, collision.line_number)
     }
 
     expect report.placements == placements

@@ -39,6 +39,7 @@ pub data Model {
   margin: Int? = none,
   size: Footprint? = none,
   head: Point? = none,
+  tips: Int? = none,  // This is their length.
 }
 
 fn Model.slot(self, name: Str) -> Slot? { @slots.first_where(slot => slot.name == name) }
@@ -60,12 +61,22 @@ pub fn Model.allows(self, step: Step) -> Bool {
       and not @slots.any(other => other.holds(labware))
     :lid(name, height) => @slot(name) is some(slot) and slot.top() + height <= kilometer
     :remove_lid(name) | :remove_lids(name) => @slot(name) is some(slot) and slot.lids.size > 0
-    :pick(labware) | :dispense(labware) => @head is some(head)
-      and @slots.filter(slot => not slot.is_empty() and slot.is_under(head, @size)) is [slot]
-      and slot.is_under(head, none)
-      and slot.holds(labware)
-      and slot.lids.is_empty()
+    :pick(labware) | :dispense(labware) => @can_dip_into(labware)
+    :pick_tips(labware, length) => @can_dip_into(labware)
+      and @tips is none
+      and @slots.any(
+        slot => slot.labware is some((name, tall)) and name == labware and length <= tall
+      )
+    :drop(labware) => @can_dip_into(labware) and @tips is not none
   }
+}
+
+fn Model.can_dip_into(self, labware: Str) -> Bool {
+  @head is some(head)
+    and @slots.filter(slot => not slot.is_empty() and slot.is_under(head, @size)) is [slot]
+    and slot.is_under(head, none)
+    and slot.holds(labware)
+    and slot.lids.is_empty()
 }
 
 // Takes a step that's allowed, and returns the verdict if it's a move.
@@ -85,6 +96,8 @@ pub fn Model.apply(edit self, step: Step) -> Verdict? {
     :slot(name, area) => @slots.push(Slot { name, area })
     :head(size) => @size = size
     :start(point) => @head = point
+    :pick_tips(_, length) => @tips = length
+    :drop(_) => @tips = none
     :move(to) => {
       move = Move { from: @head else panic("a move has a start"), to }
       @head = to
@@ -103,7 +116,7 @@ pub fn Model.crowding(self, step: Step) -> Crowding? {
   (:lid(name, _) | :labware(_, name, _)) = step else return none
   slot = try @slot(name)
   head = try @head
-  needed_height = slot.top() + (@margin else 0)
+  needed_height = slot.top() + (@margin else 0) + (@tips else 0)
   if not slot.is_under(head, @size) or head.z >= needed_height { return none }
   Crowding { slot, head, needed_height }
 }
@@ -120,7 +133,7 @@ pub data Verdict {
 }
 
 fn Model.needed_over(self, slot: Slot) -> Int {
-  slot.top() + (@margin else panic("a move has a margin"))
+  slot.top() + (@margin else panic("a move has a margin")) + (@tips else 0)
 }
 
 fn Model.raise_for(self, point: Point) -> Int? {

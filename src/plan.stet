@@ -3,6 +3,8 @@ import unicode
 import ./geometry { Area, Footprint, Point, Span }
 import ./lengths { Coordinate, Length, max_length, millimeters, read_millimeters }
 
+pub type TipLength = Int where 1 <= it <= max_length
+
 pub type Step =
   | margin(Length)
   | slot(name: Text, area: Area)
@@ -11,7 +13,9 @@ pub type Step =
   | start(Point)
   | move(Point)
   | pick(labware: Text)
+  | pick_tips(labware: Text, length: TipLength)
   | dispense(labware: Text)
+  | drop(labware: Text)
   | lid(slot: Text, height: Length)
   | remove_lid(slot: Text)
   | remove_lids(slot: Text)
@@ -26,8 +30,9 @@ table Keyword | operands: Str {
   head        | "LEFT RIGHT FRONT BACK"
   start       | "X Y Z"
   move        | "X Y Z"
-  pick        | "LABWARE"
+  pick        | "LABWARE [LENGTH]"
   dispense    | "LABWARE"
+  drop        | "LABWARE"
   lid         | "SLOT HEIGHT"
   remove_lid  | "SLOT"
   remove_lids | "SLOT"
@@ -99,7 +104,9 @@ pub fn read_step(line: [u8]) -> Step? {
     (:start, [x, y, z]) => :start(read_point(x, y, z))
     (:move, [x, y, z]) => :move(read_point(x, y, z))
     (:pick, [labware]) => :pick(labware)
+    (:pick, [labware, length]) => :pick_tips(labware, read_number(length, 1, max_length))
     (:dispense, [labware]) => :dispense(labware)
+    (:drop, [labware]) => :drop(labware)
     (:lid, [slot, height]) => :lid(slot, read_length(height))
     (:remove_lid, [slot]) => :remove_lid(slot)
     (:remove_lids, [slot]) => :remove_lids(slot)

@@ -18,6 +18,8 @@ test "each kind of step is read" {
   expect read_step("start 1 2 3") == :start(Point { x: 1000, y: 2000, z: 3000 })
   expect read_step("move -1 0.002 0") == :move(Point { x: -1000, y: 2, z: 0 })
   expect read_step("pick tips") == :pick("tips")
+  expect read_step("pick tips 50.5") == :pick_tips("tips", 50_500)
+  expect read_step("drop trash") == :drop("trash")
   expect read_step("dispense plate") == :dispense("plate")
   expect read_step("lid A1 7") == :lid("A1", 7000)
   expect read_step("remove_lid A1") == :remove_lid("A1")
@@ -61,6 +63,13 @@ test "the head has four sizes, and none is negative" {
   expect refusal(each("head 1 2 3", "head 1 2 3 4 5")) == "expected head LEFT RIGHT FRONT BACK"
   expect refusal("head {each("-1 0 0 0", "0 -1 0 0", "0 0 -1 0", "0 0 0 -1")}")
     == "expected millimeters from 0 to 1000000, with at most 3 decimals, but got -1"
+}
+
+test "only a pick has a length, which is above 0" {
+  expect refusal(each("pick", "pick tips 50 1")) == "expected pick LABWARE [LENGTH]"
+  expect refusal("drop trash 50") == "expected drop LABWARE"
+  expect refusal("dispense plate 50") == "expected dispense LABWARE"
+  expect refusal("pick tips {each("0", "-1", "0.0001")}").contains("from 0.001 to 1000000,")
 }
 
 test "a slot has a size, and ends within range" {

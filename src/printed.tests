@@ -5,16 +5,19 @@ import ./lengths { read_millimeters }
 
 pub data PrintedHit { name: Text, at: Point, needed_height: Int }
 
+pub data PrintedTips { length: Int, line_number: Int }
+
 pub data PrintedCollision {
   line_number: Int,
   move: Move,
+  tips: PrintedTips?,
   hits: List<PrintedHit> = [],
   travel_height: Int? = none,
   raised_start: Int? = none,
   raised_end: Int? = none,
 }
 
-pub data PrintedPlacement { line_number: Int, hit: PrintedHit }
+pub data PrintedPlacement { line_number: Int, tips: PrintedTips?, hit: PrintedHit }
 
 pub data Report {
   collisions: List<PrintedCollision> = [],  // These are the moves that collide.
@@ -56,6 +59,11 @@ fn read_hit(line: Str) -> PrintedHit? {
   PrintedHit { name, at: point(at), needed_height: number(height) }
 }
 
+fn read_tips(line: Str) -> PrintedTips? {
+  some([length, at]) = blanks("{line}\n", "  carrying * mm tips from line *\n") else return none
+  PrintedTips { length: number(length), line_number: count(at) }
+}
+
 fn PrintedCollision.read_detail(edit self, line: Str) {
   if read_hit(line) is some(hit) {
     @hits.push(hit)
@@ -91,21 +99,23 @@ fn paragraphs(output: Str) -> List<(Text, List<Text>)> {
 
 pub fn read(output: Str) -> Report {
   var report = Report {}, line_numbers = List<Int>()
-  for (line, details) in paragraphs(output) {
+  for (line, indented) in paragraphs(output) {
     expect report.moves_checked is none
+    tips = read_tips(indented.first() else "")
+    details = indented[Int(tips is not none)..]
     if blanks(line, "line *: the move from (*) to (*) collides") is some([at, from, to]) {
       move = Move { from: point(from), to: point(to) }
-      var collision = PrintedCollision { line_number: count(at), move }
+      var collision = PrintedCollision { line_number: count(at), move, tips }
       for detail in details { collision.read_detail(detail) }
       report.collisions.push(collision)
       line_numbers.push(count(at))
     } else if blanks(line, "line *: the placement collides with the head") is some([at]) {
       [some(hit)] = details.map(detail => read_hit(detail)) else panic("a placement has one hit")
-      report.placements.push(PrintedPlacement { line_number: count(at), hit })
+      report.placements.push(PrintedPlacement { line_number: count(at), tips, hit })
       line_numbers.push(count(at))
     } else {
       moves = count(line.cut(' ').0)
-      expect line == "{amount(moves, "move")} checked: {report.verdict()}" and details.is_empty()
+      expect line == "{amount(moves, "move")} checked: {report.verdict()}" and indented.is_empty()
       report.moves_checked = moves
     }
   }

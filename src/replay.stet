@@ -1,41 +1,48 @@
 // Carries out a plan's steps, in order, on one deck model that stays open throughout.
 import ./clearance {
-  Head, Hit, are_the_hits, clears, clears_at, clears_level, is_the_raise, standing_at,
+  Head, Hit, are_the_hits, clears, clears_at, clears_level, is_the_raise, needed_over, standing_at,
 }
 import ./deck { Deck, DeckError, Stack }
-import ./geometry { Distance, Footprint, Move, Point, one_point }
-import ./lengths { Length, max_length, millimeters }
-import ./plan { PlanError, Step }
+import ./geometry { Footprint, Move, Point, one_point }
+import ./lengths { Height, Length, max_length, millimeters }
+import ./plan { PlanError, Step, TipLength }
 
 pub type Collision = move(MoveCollision) | placement(PlacementCollision)
+
+// The tips that the head carries, and the line of the plan that picked them up.
+pub data Tips { length: TipLength, line_number: Int }
 
 // A move that doesn't clear the deck.
 pub data MoveCollision {
   move: Move,
+  tips: Tips?,
   hits: List<Hit>,
-  travel_height: Distance,
-  raised_start: Distance?,  // These two are none unless that end of the move is too low itself.
-  raised_end: Distance?,
+  travel_height: Height,
+  raised_start: Height?,  // These two are none unless that end of the move is too low itself.
+  raised_end: Height?,
 }
 
 // A lid or labware that's put down under the head without leaving the margin. The stack includes
 // it.
-pub data PlacementCollision { position: Point, stack: Stack, needed_height: Distance }
+pub data PlacementCollision { position: Point, tips: Tips?, stack: Stack, needed_height: Height }
 
 pub type Replay {
   deck: Deck,
   margin: Length? = none,
   footprint: Footprint? = none,
   position: Point? = none,
+  tips: Tips? = none,
 }
 
 pub fn Replay.new() -> Replay { Replay { deck: Deck.new(max_length) } }
 
-fn Replay.head(self) -> Head { Head { footprint: @footprint else one_point } }
+fn Replay.head(self) -> Head {
+  Head { footprint: @footprint else one_point, tip_length: @tips?.length else 0 }
+}
 
 // Returns the collision if the step is a move or a placement that has one. The replay can go on
 // after that, as if the step had gone as planned.
-pub fn Replay.apply(edit self, step: Step) -> Collision? {
+pub fn Replay.apply(edit self, step: Step, line_number: Int) -> Collision? {
   // Every move is judged, from where the last one ended, by the stacks that the model has now.
   claim if succeeds and step is :move(to) {
     old @position is some(from)
@@ -78,10 +85,19 @@ pub fn Replay.apply(edit self, step: Step) -> Collision? {
     @footprint == old @footprint
   }
 
+  // Tips count from their pick to their drop, and a collision names the ones that are on the head.
+  claim if succeeds and step is :pick_tips(_, length) {
+    old @tips is none and @tips == Tips { length, line_number } and @head().tip_length == length
+  }
+
+  claim if succeeds and step is :drop(_) { old @tips is not none and @tips is none }
+  claim if fails or step is not :pick_tips(_, _) | :drop(_) { @tips == old @tips }
+  claim if succeeds and result is some(collision) { collision.tips() == @tips }
+
   // The model is told of each change to the deck, once, by the step that makes it, and of no other.
   claim if succeeds { is_passed_on(step) }
   claim changes_to_the_deck() <= 1
-  claim if step is :margin(_) | :head(_) | :start(_) | :move(_) | :pick(_) | :dispense(_) {
+  claim if step is :margin(_) | :head(_) | :start(_) | :move(_) or dips_into(step) is not none {
     changes_to_the_deck() == 0
   }
 
@@ -89,7 +105,7 @@ pub fn Replay.apply(edit self, step: Step) -> Collision? {
 
   // The head never dips through a lid, and no part of it dips into anything but the labware that
   // the step names.
-  claim if succeeds and step is :pick(labware) | :dispense(labware) {
+  claim if succeeds and dips_into(step) is some(labware) {
     @position is some(position)
       and last Deck.stacks returned stacks
       and any stack in stacks { stack.area.is_beneath(position) }
@@ -100,9 +116,22 @@ pub fn Replay.apply(edit self, step: Step) -> Collision? {
       }
   }
 
+  // Tips are no longer than their labware is tall.
+  claim if succeeds and step is :pick_tips(labware, length) {
+    last Deck.stacks returned stacks and any stack in stacks {
+      stack.labware == labware and stack.lids == 0 and length <= stack.top
+    }
+  }
+
   match step {
     :move(to) => return @move_to(to)
-    :pick(labware) | :dispense(labware) => @check_reach(labware)
+    :pick(labware) | :dispense(labware) => _ = @check_reach(labware)
+    :pick_tips(labware, length) => @pick_up(Tips { length, line_number }, labware)
+    :drop(labware) => {
+      if @tips is none { fail PlanError { message: "the head has no tips to drop" } }
+      _ = @check_reach(labware)
+      @tips = none
+    }
     :margin(margin) => {
       if @margin is not none { fail PlanError { message: "the margin is already set" } }
       @margin = margin
@@ -148,7 +177,7 @@ spec fn Replay.is_described(self, collision: Collision, stack: Stack) -> Bool {
   collision is :placement(placed)
     and @position == placed.position
     and placed.stack == stack
-    and placed.needed_height == stack.top + (@margin else 0)
+    and placed.needed_height == needed_over(@head(), stack, @margin else 0)
 }
 
 spec fn is_passed_on(step: Step) -> Bool {
@@ -158,7 +187,22 @@ spec fn is_passed_on(step: Step) -> Bool {
     :lid(slot, height) => Deck.place_lid(_, slot, height) returned _
     :remove_lid(slot) => Deck.remove_top_lid(_, slot) returned _
     :remove_lids(slot) => Deck.remove_all_lids(_, slot) returned _
-    :margin(_) | :head(_) | :start(_) | :move(_) | :pick(_) | :dispense(_) => true
+    :margin(_) | :head(_) | :start(_) | :move(_) => true
+    :pick(_) | :pick_tips(_, _) | :dispense(_) | :drop(_) => true
+  }
+}
+
+spec fn dips_into(step: Step) -> Text? {
+  match step {
+    :pick(labware) | :pick_tips(labware, _) | :dispense(labware) | :drop(labware) => labware
+    else => none
+  }
+}
+
+spec fn Collision.tips(self) -> Tips? {
+  match self {
+    :move(moved) => moved.tips
+    :placement(placed) => placed.tips
   }
 }
 
@@ -206,6 +250,7 @@ fn Replay.move_to(edit self, to: Point) -> Collision? {
   if hits.is_empty() { return none }
   :move(MoveCollision {
     move,
+    tips: @tips,
     hits,
     travel_height: clearance.travel_height(move, head, stacks, margin),
     raised_start: clearance.raised_height(from, head, stacks, margin),
@@ -217,13 +262,30 @@ fn Replay.move_to(edit self, to: Point) -> Collision? {
 fn Replay.check_placement(self, stack: Stack) -> Collision? {
   position = try @position
   margin = @margin else 0
-  if clears_at(position, @head(), stack, margin) { return none }
-  :placement(PlacementCollision { position, stack, needed_height: stack.top + margin })
+  head = @head()
+  if clears_at(position, head, stack, margin) { return none }
+  needed_height = head.height_over(stack, margin)
+  :placement(PlacementCollision { position, tips: @tips, stack, needed_height })
 }
 
-// A pick or a dispense goes straight down into its labware and back, so it leaves the head and the
-// deck as they were. Anywhere else, or through a lid, that stroke would be a crash.
-fn Replay.check_reach(self, labware: Str) {
+fn Replay.pick_up(edit self, tips: Tips, labware: Str) {
+  if @tips is some(carried) {
+    fail PlanError { message: "the head already has tips, from line {carried.line_number}" }
+  }
+
+  stack = @check_reach(labware)
+  if tips.length > stack.top {
+    height = millimeters(stack.top)
+    fail PlanError { message: "the tips are longer than {labware}, which is {height} mm tall" }
+  }
+
+  @tips = tips
+}
+
+// A pick, a dispense or a drop goes straight down into its labware and back, so it leaves the
+// head's position and the deck as they were. Anywhere else, or through a lid, that stroke would be
+// a crash. Returns the labware's stack.
+fn Replay.check_reach(self, labware: Str) -> Stack {
   stacks = @deck.stacks()
   stack = stacks.first_where(each => each.labware == labware)
     else fail PlanError { message: "there's no labware called {labware}" }
@@ -234,8 +296,8 @@ fn Replay.check_reach(self, labware: Str) {
   if stack.lids > 0 { fail PlanError { message: "{labware} has a lid on it" } }
 
   footprint = @head().footprint
-  neighbor =
-    stacks.first_where(each => footprint.is_over(each.area, position) and each != stack) else return
+  neighbor = stacks.first_where(each => footprint.is_over(each.area, position) and each != stack)
+    else return stack
 
   // An edge that two slots share is over both of them.
   place = if neighbor.area.is_beneath(position) { "on the edge of" } else { "partly over" }

@@ -16,9 +16,9 @@ const setup = """
 // placement only has one if it collides, such as "placed B=26".
 fn verdicts(lines: [Str]) -> List<Text> {
   var replay = Replay.new(), found = List<Text>()
-  for line in lines {
+  for index, line in lines {
     step = plan.read_step(line) else panic("each line is a step")
-    collision = replay.apply(step)
+    collision = replay.apply(step, index + 1)
     if step is :move(_) or collision is not none { found.push(collision.map(verdict) else "clear") }
   }
 
@@ -147,6 +147,41 @@ test "a wide head's own position has to be over the labware that it dips into" {
     == "the head isn't over plate"
 }
 
+const with_tips = "move 35 5 20; pick plate 10"
+
+test "tips count from their pick to their drop" {
+  expect after_setup("{with_tips}; move 70 5 20") == "clear; B=29 over 29"
+  expect after_setup("{with_tips}; drop plate; move 70 5 20") == "clear; clear"
+  expect after_setup("{with_tips}; {each("pick", "dispense")} plate; move 70 5 20")
+    == "clear; B=29 over 29"
+}
+
+test "a placement has to clear the tips too, but only in its own slot" {
+  expect after_setup("{with_tips}; lid B 0") == "clear; placed B=29"
+  expect after_setup("{with_tips}; lid A 90") == "clear"
+}
+
+test "the head carries one set of tips at a time" {
+  expect after_setup("{with_tips}; pick plate 10") == "the head already has tips, from line 8"
+  expect after_setup("{each("move 35 5 20", "{with_tips}; drop plate")}; drop plate")
+    == "the head has no tips to drop"
+}
+
+test "tips may be as long as their labware is tall, and no longer" {
+  expect after_setup("move 35 5 33; pick plate 14; move 70 5 33") == "clear; clear"
+  expect after_setup("move 35 5 33; pick plate 14.001")
+    == "the tips are longer than plate, which is 14 mm tall"
+}
+
+test "picking up or dropping tips needs open labware under the head" {
+  expect after_setup("pick plate 10") == "the head isn't over plate"
+  expect after_setup("move 35 5 50; lid B 7; pick plate 20") == "plate has a lid on it"
+  expect after_setup("{with_tips}; move 70 5 50; drop plate") == "the head isn't over plate"
+  expect after_setup("{with_tips}; lid B 7; drop plate") == "plate has a lid on it"
+  expect with_head("15 0 0 0", "{with_tips}; lid A 0; drop plate")
+    == "the head is partly over slot A, which isn't empty"
+}
+
 table Place | left: Int | labware_height: Int? {
   a         | 10        | none
   b         | 30        | 14
@@ -214,13 +249,13 @@ test "any run gets the verdicts of a simple model" (actions: List<Action>) {
 // The replay goes on after a mistake here, to show that a refused step changed nothing.
 test "a run on a changing deck agrees with the plain model at each step" (seed: u64, grid: Grid) {
   var replay = Replay.new(), plain = Model {}
-  for step in runs.with_mistakes(seed, grid) {
+  for index, step in runs.with_mistakes(seed, grid) {
     if not plain.allows(step) {
-      expect replay.apply(step) fails PlanError { .. }
+      expect replay.apply(step, index + 1) fails PlanError { .. }
       continue
     }
 
-    collision = replay.apply(step)
+    collision = replay.apply(step, index + 1)
     if plain.apply(step) is some(expected) and not expected.strikes.is_empty() {
       some(:move(found)) = collision else panic("{expected.move} was passed, but it collides")
       expect found.move == expected.move and found.travel_height == expected.travel_height

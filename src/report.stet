@@ -1,9 +1,8 @@
 // Words a collision for the plan's author.
 import printf
 import ./deck { Stack }
-import ./geometry { Distance }
-import ./lengths { millimeters }
-import ./replay { Collision, MoveCollision, PlacementCollision }
+import ./lengths { Height, millimeters }
+import ./replay { Collision, MoveCollision, PlacementCollision, Tips }
 import ./vector { Vec3, position, position_along }
 
 pub fn collision_text(line_number: Int, collision: Collision) -> Text {
@@ -18,7 +17,7 @@ pub fn collision_text(line_number: Int, collision: Collision) -> Text {
 fn move_text(collision: MoveCollision) -> Text {
   move = collision.move
   ends = "from {position_text(position(move.from))} to {position_text(position(move.to))}"
-  var text = "the move {ends} collides\n"
+  var text = "the move {ends} collides\n{tips_text(collision.tips)}"
   for hit in collision.hits {
     text.add(hit_text(hit.stack, position_along(move, hit.lowest), hit.needed_height))
   }
@@ -36,10 +35,15 @@ fn move_text(collision: MoveCollision) -> Text {
 
 fn placement_text(collision: PlacementCollision) -> Text {
   hit = hit_text(collision.stack, position(collision.position), collision.needed_height)
-  "the placement collides with the head\n{hit}"
+  "the placement collides with the head\n{tips_text(collision.tips)}{hit}"
 }
 
-fn hit_text(stack: Stack, at: Vec3, needed_height: Distance) -> Text {
+fn tips_text(carried: Tips?) -> Text {
+  tips = carried else return ""
+  "  carrying {millimeters(tips.length)} mm tips from line {tips.line_number}\n"
+}
+
+fn hit_text(stack: Stack, at: Vec3, needed_height: Height) -> Text {
   name = printf.replace_control_chars(stack_name(stack))
   "  hits {name} at {position_text(at)}: needs {millimeters(needed_height)} mm\n"
 }

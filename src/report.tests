@@ -15,7 +15,9 @@ fn reported(steps: Str) -> List<Text> {
   var replay = Replay.new(), text = ""
   for index, line in "{row.join(";")};{steps}".split(';').list() {
     step = plan.read_step(line) else panic("each line is a step")
-    if replay.apply(step) is some(collision) { text.add(collision_text(index + 1, collision)) }
+    if replay.apply(step, index + 1) is some(collision) {
+      text.add(collision_text(index + 1, collision))
+    }
   }
 
   text.lines().map(line => Text(line))

@@ -73,7 +73,14 @@ fn Generator.step(edit self) -> Step {
   known = @rng.choice(if beneath.size > 0 and @rng.chance(0.5) { beneath } else { @model.slots })
   slot = if known is some(chosen) and @rng.chance(0.9) { chosen.name } else { @name() }
   labware = if known?.labware is some((name, _)) { name } else { @name() }
-  match @rng.below(28) {
+
+  // Few steps could pick up tips by chance, so this often tries to when it's over labware.
+  if beneath.any(each => each.holds(labware)) and @rng.chance(0.3) {
+    if @model.tips is none { return :pick_tips(labware, max(@height(3), 1)) }
+    if @rng.chance(0.3) { return :drop(labware) }
+  }
+
+  match @rng.below(30) {
     0 | 1 => :margin(@height(2))
     2 | 3 => :start(@point())
     4..=8 => :slot(@name(), Area { x: @span(), y: @span() })
@@ -84,6 +91,8 @@ fn Generator.step(edit self) -> Step {
     16 => :pick(labware)
     17 => :dispense(labware)
     18 | 19 => :head(Footprint { left: @side(), right: @side(), front: @side(), back: @side() })
+    20 => :pick_tips(labware, max(@height(5), 1))
+    21 => :drop(labware)
     else => :move(@point())
   }
 }
@@ -150,7 +159,9 @@ fn line_for(step: Step) -> Text {
     :start(point) => "start {in_millimeters([point.x, point.y, point.z])}"
     :move(point) => "move {in_millimeters([point.x, point.y, point.z])}"
     :pick(labware) => "pick {labware}"
+    :pick_tips(labware, length) => "pick {labware} {in_millimeters([length])}"
     :dispense(labware) => "dispense {labware}"
+    :drop(labware) => "drop {labware}"
     :lid(slot, height) => "lid {slot} {in_millimeters([height])}"
     :remove_lid(slot) => "remove_lid {slot}"
     :remove_lids(slot) => "remove_lids {slot}"
