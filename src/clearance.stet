@@ -1,118 +1,153 @@
-// Decides whether one move clears what stands on the deck.
+// Decides whether one move clears the deck and what stands on it.
 import ./deck { Stack }
-import ./geometry { Area, Footprint, Fraction, Move, Point, Progress, is_in_order }
+import ./geometry { Area, Footprint, Fraction, Move, Point, Progress, everywhere, is_in_order }
 import ./lengths { Height, Length }
 
 // What has to clear the deck. The tips hang under the whole footprint, and their length is 0 if
 // there are none.
 pub data Head { footprint: Footprint, tip_length: Length }
 
-// Returns the lowest Z at which the head may be over the stack.
-pub fn Head.height_over(self, stack: Stack, margin: Length) -> Height {
-  stack.top + margin + @tip_length
+// What the head can hit. The deck lies under every point, slots included.
+pub type Obstacle = stack(Stack) | deck
+
+fn Obstacle.area(self) -> Area {
+  match self {
+    :stack(stack) => stack.area
+    :deck => everywhere
+  }
 }
 
-// The same for claims.
-pub spec fn needed_over(head: Head, stack: Stack, margin: Int) -> Int {
-  stack.top + margin + head.tip_length
+// The deck comes last, so that it's listed after any stack that the head meets at once.
+pub fn with_the_deck(take stacks: List<Stack>) -> List<Obstacle> {
+  claim result == (old stacks).map(stack => Obstacle.stack(stack)) + [:deck]
+
+  var obstacles = List<Obstacle>()
+  obstacles.reserve(stacks.size + 1)
+  for stack in take stacks { obstacles.push(:stack(stack)) }
+  obstacles.push(:deck)
+  obstacles
 }
 
-// A stack that a move doesn't clear. The head comes down to the needed height over it, or reaches
-// it lower than that, at `met`. `lowest` is where the move is lowest over it.
-pub data Hit { stack: Stack, needed_height: Height, met: Fraction, lowest: Fraction }
+// Returns the lowest Z at which the head may be over the obstacle.
+pub fn Head.height_over(self, obstacle: Obstacle, margin: Length) -> Height {
+  match obstacle {
+    :stack(stack) => stack.top + margin + @tip_length
+    :deck => @tip_length
+  }
+}
 
-// The rule: whenever any part of the head is over the stack, it and its tips are at least the
-// margin above its top.
-pub spec fn clears(move: Move, head: Head, stack: Stack, margin: Int) -> Bool {
+// The same for claims. The deck needs no margin, so a head with no tips never hits it.
+pub spec fn needed_over(head: Head, obstacle: Obstacle, margin: Int) -> Int {
+  head.tip_length + if obstacle is :stack(stack) { stack.top + margin } else { 0 }
+}
+
+// An obstacle that a move doesn't clear. The head comes down to the needed height over it, or
+// reaches it lower than that, at `met`. `lowest` is where the move is lowest over it.
+pub data Hit { obstacle: Obstacle, needed_height: Height, met: Fraction, lowest: Fraction }
+
+// The rule: whenever any part of the head is over the obstacle, it's at least as high as it needs
+// to be there.
+pub spec fn clears(move: Move, head: Head, obstacle: Obstacle, margin: Int) -> Bool {
   every t: Progress {
-    if move.is_over(head.footprint, stack.area, t) {
-      not move.is_below(needed_over(head, stack, margin), t)
+    if move.is_over(head.footprint, obstacle.area(), t) {
+      not move.is_below(needed_over(head, obstacle, margin), t)
     }
   }
 }
 
 // The same rule, for the head following the move's path across the deck at one height.
-pub spec fn clears_level(move: Move, height: Int, head: Head, stack: Stack, margin: Int) -> Bool {
+pub spec fn clears_level(
+  move: Move,
+  height: Int,
+  head: Head,
+  obstacle: Obstacle,
+  margin: Int,
+) -> Bool {
   every t: Progress {
-    if move.is_over(head.footprint, stack.area, t) { height >= needed_over(head, stack, margin) }
+    if move.is_over(head.footprint, obstacle.area(), t) {
+      height >= needed_over(head, obstacle, margin)
+    }
   }
 }
 
 pub spec fn standing_at(point: Point) -> Move { Move { from: point, to: point } }
 
 // The same rule, for the head standing still.
-pub fn clears_at(point: Point, head: Head, stack: Stack, margin: Length) -> Bool {
-  claim result == clears(standing_at(point), head, stack, margin)
+pub fn clears_at(point: Point, head: Head, obstacle: Obstacle, margin: Length) -> Bool {
+  claim result == clears(standing_at(point), head, obstacle, margin)
 
-  prove standing_at(point).is_over(head.footprint, stack.area, Progress { part: 0, whole: 1 })
-    == head.footprint.is_over(stack.area, point)
-  not head.footprint.is_over(stack.area, point) or point.z >= head.height_over(stack, margin)
+  prove standing_at(point).is_over(head.footprint, obstacle.area(), Progress { part: 0, whole: 1 })
+    == head.footprint.is_over(obstacle.area(), point)
+  not head.footprint.is_over(obstacle.area(), point)
+    or point.z >= head.height_over(obstacle, margin)
 }
 
 spec fn is_described(hit: Hit, move: Move, head: Head, margin: Int) -> Bool {
-  hit.needed_height == needed_over(head, hit.stack, margin)
-    and move.first_meets(hit.needed_height, head.footprint, hit.stack.area, hit.met.progress())
-    and move.is_lowest_over(head.footprint, hit.stack.area, hit.lowest.progress())
+  hit.needed_height == needed_over(head, hit.obstacle, margin)
+    and move.first_meets(hit.needed_height, head.footprint, hit.obstacle.area(), hit.met.progress())
+    and move.is_lowest_over(head.footprint, hit.obstacle.area(), hit.lowest.progress())
     and move.is_below(hit.needed_height, hit.lowest.progress())
 }
 
-fn hit_on(move: Move, head: Head, stack: Stack, margin: Length) -> Hit? {
-  claim (result is none) == clears(move, head, stack, margin)
-  claim if result is some(hit) { hit.stack == stack and is_described(hit, move, head, margin) }
+fn hit_on(move: Move, head: Head, obstacle: Obstacle, margin: Length) -> Hit? {
+  claim (result is none) == clears(move, head, obstacle, margin)
+  claim if result is some(hit) {
+    hit.obstacle == obstacle and is_described(hit, move, head, margin)
+  }
 
-  needed_height = head.height_over(stack, margin)
-  lowest = try move.dip_below(needed_height, head.footprint, stack.area)
-  met = move.meeting_with(needed_height, head.footprint, stack.area)
+  needed_height = head.height_over(obstacle, margin)
+  lowest = try move.dip_below(needed_height, head.footprint, obstacle.area())
+  met = move.meeting_with(needed_height, head.footprint, obstacle.area())
     else panic("a move meets what it dips into")
-  Hit { stack, needed_height, met, lowest }
+  Hit { obstacle, needed_height, met, lowest }
 }
 
-// The hits name each stack that the move doesn't clear and no other, with the height that it needs.
-// None is repeated, and they're in the order that the head meets them.
+// The hits name each obstacle that the move doesn't clear and no other, with the height that it
+// needs. None is repeated, and they're in the order that the head meets them.
 pub spec fn are_the_hits(
   found: [Hit],
   move: Move,
   head: Head,
-  stacks: [Stack],
+  obstacles: [Obstacle],
   margin: Int,
 ) -> Bool {
-  every stack in stacks {
-    clears(move, head, stack, margin) or any hit in found { hit.stack == stack }
+  every obstacle in obstacles {
+    clears(move, head, obstacle, margin) or any hit in found { hit.obstacle == obstacle }
   }
     and every hit in found {
-      stacks.has(hit.stack)
-        and not clears(move, head, hit.stack, margin)
+      obstacles.has(hit.obstacle)
+        and not clears(move, head, hit.obstacle, margin)
         and is_described(hit, move, head, margin)
     }
-    and found.size == stacks.count(stack => not clears(move, head, stack, margin))
+    and found.size == obstacles.count(obstacle => not clears(move, head, obstacle, margin))
     and every i in 1..found.size {
       is_in_order(found[i - 1].met.progress(), found[i].met.progress())
     }
 }
 
-pub fn hits(move: Move, head: Head, stacks: [Stack], margin: Length) -> List<Hit> {
-  claim are_the_hits(result, move, head, stacks, margin)
+pub fn hits(move: Move, head: Head, obstacles: [Obstacle], margin: Length) -> List<Hit> {
+  claim are_the_hits(result, move, head, obstacles, margin)
 
-  var found = stacks.filter_map(stack => hit_on(move, head, stack, margin))
+  var found = obstacles.filter_map(obstacle => hit_on(move, head, obstacle, margin))
 
   // Counting before the sort keeps the proof quick.
-  prove found.size == stacks.count(stack => not clears(move, head, stack, margin))
+  prove found.size == obstacles.count(obstacle => not clears(move, head, obstacle, margin))
 
   found.sort_with((a, b) => a.met.is_before(b.met))
   found
 }
 
 // Returns the lowest height at which the head can cross level between the ends of the move. That
-// also counts the stacks that a sloping move passes over without hitting them.
-pub fn travel_height(move: Move, head: Head, stacks: [Stack], margin: Length) -> Height {
-  claim every stack in stacks { clears_level(move, result, head, stack, margin) }
+// also counts the obstacles that a sloping move passes over without hitting them.
+pub fn travel_height(move: Move, head: Head, obstacles: [Obstacle], margin: Length) -> Height {
+  claim every obstacle in obstacles { clears_level(move, result, head, obstacle, margin) }
   claim result == 0
-    or any stack in stacks { not clears_level(move, result - 1, head, stack, margin) }
+    or any obstacle in obstacles { not clears_level(move, result - 1, head, obstacle, margin) }
 
   var height: Height = 0
-  for stack in stacks {
-    if move.lowest_over(head.footprint, stack.area) is not none {
-      height = max(height, head.height_over(stack, margin))
+  for obstacle in obstacles {
+    if move.lowest_over(head.footprint, obstacle.area()) is not none {
+      height = max(height, head.height_over(obstacle, margin))
     }
   }
 
@@ -124,28 +159,28 @@ pub spec fn is_the_raise(
   raised: Height?,
   point: Point,
   head: Head,
-  stacks: [Stack],
+  obstacles: [Obstacle],
   margin: Int,
 ) -> Bool {
   match raised {
-    none => every stack in stacks { clears(standing_at(point), head, stack, margin) }
+    none => every obstacle in obstacles { clears(standing_at(point), head, obstacle, margin) }
     some(height) => height > point.z
-      and every stack in stacks {
-        clears_level(standing_at(point), height, head, stack, margin)
+      and every obstacle in obstacles {
+        clears_level(standing_at(point), height, head, obstacle, margin)
       }
-      and any stack in stacks {
-        not clears_level(standing_at(point), height - 1, head, stack, margin)
+      and any obstacle in obstacles {
+        not clears_level(standing_at(point), height - 1, head, obstacle, margin)
       }
   }
 }
 
 // Traveling higher doesn't help an end of a move that's too low itself. This returns the height to
 // raise such a point to, or none if it's clear where it is.
-pub fn raised_height(point: Point, head: Head, stacks: [Stack], margin: Length) -> Height? {
-  claim is_the_raise(result, point, head, stacks, margin)
+pub fn raised_height(point: Point, head: Head, obstacles: [Obstacle], margin: Length) -> Height? {
+  claim is_the_raise(result, point, head, obstacles, margin)
 
-  if stacks.all(stack => clears_at(point, head, stack, margin)) { return none }
-  travel_height(Move { from: point, to: point }, head, stacks, margin)
+  if obstacles.all(obstacle => clears_at(point, head, obstacle, margin)) { return none }
+  travel_height(Move { from: point, to: point }, head, obstacles, margin)
 }
 
 // The harm to rule out: someone takes the advice, and the head still hits something. If the ends of
@@ -153,37 +188,37 @@ pub fn raised_height(point: Point, head: Head, stacks: [Stack], margin: Length) 
 pub proof fn the_detour_is_clear(
   move: Move,
   head: Head,
-  stacks: [Stack],
+  obstacles: [Obstacle],
   margin: Length,
   height: Length,
 ) {
-  require height == travel_height(move, head, stacks, margin)
+  require height == travel_height(move, head, obstacles, margin)
 
   spec above_start = Point { ..move.from, z: height }
   spec above_end = Point { ..move.to, z: height }
-  claim every stack in stacks {
-    clears(Move { from: above_start, to: above_end }, head, stack, margin)
+  claim every obstacle in obstacles {
+    clears(Move { from: above_start, to: above_end }, head, obstacle, margin)
   }
 
-  claim every stack in stacks {
-    if clears_at(move.from, head, stack, margin) {
-      clears(Move { from: move.from, to: above_start }, head, stack, margin)
+  claim every obstacle in obstacles {
+    if clears_at(move.from, head, obstacle, margin) {
+      clears(Move { from: move.from, to: above_start }, head, obstacle, margin)
     }
   } by {
     // The start is on the path, so the travel height clears what's beneath it.
-    prove if move.is_over(head.footprint, stack.area, Progress { part: 0, whole: 1 }) {
-      height >= needed_over(head, stack, margin)
+    prove if move.is_over(head.footprint, obstacle.area(), Progress { part: 0, whole: 1 }) {
+      height >= needed_over(head, obstacle, margin)
     }
   }
 
-  claim every stack in stacks {
-    if clears_at(move.to, head, stack, margin) {
-      clears(Move { from: above_end, to: move.to }, head, stack, margin)
+  claim every obstacle in obstacles {
+    if clears_at(move.to, head, obstacle, margin) {
+      clears(Move { from: above_end, to: move.to }, head, obstacle, margin)
     }
   } by {
     // So is the end.
-    prove if move.is_over(head.footprint, stack.area, Progress { part: 1, whole: 1 }) {
-      height >= needed_over(head, stack, margin)
+    prove if move.is_over(head.footprint, obstacle.area(), Progress { part: 1, whole: 1 }) {
+      height >= needed_over(head, obstacle, margin)
     }
   }
 }
@@ -193,36 +228,46 @@ pub proof fn the_detour_is_clear(
 pub proof fn the_advice_is_safe(
   move: Move,
   head: Head,
-  stacks: [Stack],
+  obstacles: [Obstacle],
   margin: Length,
   start_z: Length,
   height: Length,
   end_z: Length,
 ) {
-  require start_z == (raised_height(move.from, head, stacks, margin) else move.from.z)
-  require height == travel_height(move, head, stacks, margin)
-  require end_z == (raised_height(move.to, head, stacks, margin) else move.to.z)
+  require start_z == (raised_height(move.from, head, obstacles, margin) else move.from.z)
+  require height == travel_height(move, head, obstacles, margin)
+  require end_z == (raised_height(move.to, head, obstacles, margin) else move.to.z)
 
   spec above_start = Point { ..move.from, z: height }
   spec above_end = Point { ..move.to, z: height }
-  claim every stack in stacks {
-    clears(Move { from: Point { ..move.from, z: start_z }, to: above_start }, head, stack, margin)
-      and clears(Move { from: above_start, to: above_end }, head, stack, margin)
-      and clears(Move { from: above_end, to: Point { ..move.to, z: end_z } }, head, stack, margin)
+  claim every obstacle in obstacles {
+    clears(
+      Move { from: Point { ..move.from, z: start_z }, to: above_start },
+      head,
+      obstacle,
+      margin,
+    )
+      and clears(Move { from: above_start, to: above_end }, head, obstacle, margin)
+      and clears(
+        Move { from: above_end, to: Point { ..move.to, z: end_z } },
+        head,
+        obstacle,
+        margin,
+      )
   } by {
     // Both ends are on the path, so the travel height clears what's beneath them.
-    prove move.is_over(head.footprint, stack.area, Progress { part: 0, whole: 1 })
-      == head.footprint.is_over(stack.area, move.from)
-    prove move.is_over(head.footprint, stack.area, Progress { part: 1, whole: 1 })
-      == head.footprint.is_over(stack.area, move.to)
-    standing_is_over(move.from, head.footprint, stack.area)
-    standing_is_over(move.to, head.footprint, stack.area)
+    prove move.is_over(head.footprint, obstacle.area(), Progress { part: 0, whole: 1 })
+      == head.footprint.is_over(obstacle.area(), move.from)
+    prove move.is_over(head.footprint, obstacle.area(), Progress { part: 1, whole: 1 })
+      == head.footprint.is_over(obstacle.area(), move.to)
+    standing_is_over(move.from, head.footprint, obstacle.area())
+    standing_is_over(move.to, head.footprint, obstacle.area())
 
     // The way up is then between two heights that are clear,
-    upright_move_is_clear(move.from, start_z, height, head, stack, margin)
+    upright_move_is_clear(move.from, start_z, height, head, obstacle, margin)
 
     // and so is the way down.
-    upright_move_is_clear(move.to, height, end_z, head, stack, margin)
+    upright_move_is_clear(move.to, height, end_z, head, obstacle, margin)
   }
 }
 
@@ -236,28 +281,28 @@ proof fn upright_move_is_clear(
   from_z: Length,
   to_z: Length,
   head: Head,
-  stack: Stack,
+  obstacle: Obstacle,
   margin: Int,
 ) {
-  require if head.footprint.is_over(stack.area, at) {
-    min(from_z, to_z) >= needed_over(head, stack, margin)
+  require if head.footprint.is_over(obstacle.area(), at) {
+    min(from_z, to_z) >= needed_over(head, obstacle, margin)
   }
 
   spec upright = Move { from: Point { ..at, z: from_z }, to: Point { ..at, z: to_z } }
-  claim clears(upright, head, stack, margin)
+  claim clears(upright, head, obstacle, margin)
 }
 
 // An end that's raised is also an end of the move before or after. That can't make it collide.
 pub proof fn raising_is_harmless(
   move: Move,
   head: Head,
-  stack: Stack,
+  obstacle: Obstacle,
   margin: Length,
   start_z: Length,
   end_z: Length,
 ) {
-  require clears(move, head, stack, margin), start_z >= move.from.z, end_z >= move.to.z
+  require clears(move, head, obstacle, margin), start_z >= move.from.z, end_z >= move.to.z
 
   spec raised = Move { from: Point { ..move.from, z: start_z }, to: Point { ..move.to, z: end_z } }
-  claim clears(raised, head, stack, margin)
+  claim clears(raised, head, obstacle, margin)
 }

@@ -9,15 +9,17 @@ fn stack_at(slot: Str, x: Coordinate, top: Length) -> Stack {
   Stack { slot, area, labware: "plate", lids: 0, top }
 }
 
-const row: List<Stack> = [stack_at("A", 10, 60), stack_at("B", 40, 14), stack_at("C", 70, 30)]
+const row = with_the_deck([stack_at("A", 10, 60), stack_at("B", 40, 14), stack_at("C", 70, 30)])
 
 // A move along the middle of the row, between two pairs of x and z.
 fn along_row(from: (Coordinate, Length), to: (Coordinate, Length)) -> Move {
   Move { from: Point { x: from.0, y: 5, z: from.1 }, to: Point { x: to.0, y: 5, z: to.1 } }
 }
 
-fn slots_hit(move: Move) -> Text {
-  hits(move, bare, row, margin).map(hit => hit.stack.slot).join(" ")
+fn slots_hit(move: Move, head: Head = bare) -> Text {
+  hits(move, head, row, margin)
+    .map(hit => if hit.obstacle is :stack(stack) { stack.slot } else { "deck" })
+    .join(" ")
 }
 
 test "a move that's exactly the margin above a top passes, and one just below that doesn't" {
@@ -32,8 +34,8 @@ test "a sloping move is judged by its height over each stack, and not by its end
   expect slots_hit(along_row((15, 65), (45, 19))) == "A"
 }
 
-test "an empty deck is never hit" {
-  expect hits(along_row((0, 0), (100, 0)), bare, [], margin).is_empty()
+test "an empty deck is never hit without tips" {
+  expect hits(along_row((0, 0), (100, 0)), bare, with_the_deck([]), margin).is_empty()
 }
 
 type Small = Int where 0 <= it <= 6
@@ -48,13 +50,16 @@ test "a hit is what a walk along the move finds" (
   top: Small,
   gap: Small,
   sides: [Side; 4]?,
+  tips: Side?,
 ) {
   [left, right, front, back] = (sides else [0, 0, 0, 0])
-  var is_hit = false
+  tip_length = tips else 0
+  var is_hit = false, hits_the_deck = false
   for step in 0..=60 {
     x = from[0] * (60 - step) + to[0] * step
     y = from[1] * (60 - step) + to[1] * step
-    z = from[2] * (60 - step) + to[2] * step
+    z = from[2] * (60 - step) + to[2] * step - tip_length * 60
+    if z < 0 { hits_the_deck = true }
     for across in -left..=right {
       for along in -front..=back {
         is_over = 2 * 60 <= x + across * 60 <= 4 * 60 and 60 <= y + along * 60 <= 3 * 60
@@ -69,8 +74,10 @@ test "a hit is what a walk along the move finds" (
   }
 
   area = Area { x: Span { low: 2, high: 4 }, y: Span { low: 1, high: 3 } }
-  head = Head { ..bare, footprint: Footprint { left, right, front, back } }
-  expect hits(move, head, [Stack { ..row[0], area, top }], gap).size == Int(is_hit)
+  head = Head { footprint: Footprint { left, right, front, back }, tip_length }
+  found = hits(move, head, with_the_deck([Stack { ..stack_at("A", 0, top), area }]), gap)
+  expect found.count(hit => hit.obstacle is :stack(_)) == Int(is_hit)
+  expect found.count(hit => hit.obstacle is :deck) == Int(hits_the_deck)
 }
 
 test "the travel height is set by the tallest stack on the path" {
@@ -91,4 +98,20 @@ test "the travel height and a raised end count what's under any part of the head
   expect travel_height(along_row((24, 0), (37, 0)), wide, row, margin) == 0
   expect raised_height(Point { x: 23, y: 5, z: 64 }, wide, row, margin) == 65
   expect raised_height(Point { x: 24, y: 5, z: 0 }, wide, row, margin) is none
+}
+
+const tipped = Head { ..bare, tip_length: 10 }
+
+test "tips may touch the deck, with no margin, and go no lower" {
+  expect slots_hit(along_row((21, 10), (39, 10)), tipped) == ""
+  expect slots_hit(along_row((21, 10), (39, 9)), tipped) == "deck"
+  expect travel_height(along_row((21, 90), (39, 9)), tipped, row, margin) == 10
+  expect raised_height(Point { x: 21, y: 5, z: 9 }, tipped, row, margin) == 10
+}
+
+test "the deck is listed where it's met, and after a stack that's met at once" {
+  expect slots_hit(along_row((30, 9), (100, 9)), tipped) == "deck B C"
+  expect slots_hit(along_row((45, 9), (100, 9)), tipped) == "B deck C"
+  expect slots_hit(along_row((30, 14), (100, 0)), tipped) == "B deck C"
+  expect slots_hit(along_row((30, 12), (50, 8)), tipped) == "B deck"
 }

@@ -9,6 +9,10 @@ pub data Move { from: Point, to: Point }
 pub data Span { low: Coordinate, high: Coordinate } where low <= high
 pub data Area { x: Span, y: Span }
 
+const every_coordinate = Span { low: -max_length, high: max_length }
+
+pub const everywhere = Area { x: every_coordinate, y: every_coordinate }
+
 pub fn Area.is_beneath(self, point: Point) -> Bool {
   @x.low <= point.x <= @x.high and @y.low <= point.y <= @y.high
 }

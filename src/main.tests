@@ -395,6 +395,84 @@ test "a report names the latest tips, and a second set is a mistake" with scenar
   })
 }
 
+test "the move after a pick is judged with its tips on" with scenarios {
+  input = """
+    margin 5
+    slot A1 0 0 128 86
+    slot A2 140 0 128 86
+    labware tips A1 64.5
+    labware plate A2 14.4
+    start 60 40 70
+    pick tips 50
+    move 200 40 70
+    pick plate
+    move 200 40 20
+    drop plate
+    move 200 40 19.4
+    """
+  expected = """
+    line 8: the move from (60, 40, 70) to (200, 40, 70) collides
+      carrying 50 mm tips from line 7
+      hits tips in slot A1 at (60, 40, 70): needs 119.5 mm
+      safe travel height: 119.5 mm
+      the move's start is too low as well: raise it to 119.5 mm
+    line 10: the move from (200, 40, 70) to (200, 40, 20) collides
+      carrying 50 mm tips from line 7
+      hits plate in slot A2 at (200, 40, 20): needs 69.4 mm
+      hits the deck at (200, 40, 20): needs 50 mm
+      safe travel height: 69.4 mm
+      the move's end is too low as well: raise it to 69.4 mm
+    3 moves checked: 2 would collide
+
+    """
+  with_tool(() => {
+    expect run_command("", input: input) == CommandResult { exit_code: 1, stdout: expected }
+  })
+}
+
+test "tips hit the deck, which is listed among the other hits" with scenarios {
+  input = """
+    margin 5
+    slot A1 0 0 128 86
+    slot A2 400 0 128 86
+    labware tips A1 50
+    labware plate A2 10
+    start 60 40 105
+    pick tips 50
+    move 200 40 105
+    move 200 40 50
+    move 300 40 49.999
+    move 500 40 49.999
+    move 400 40 49.999
+    """
+  expected = """
+    line 10: the move from (200, 40, 50) to (300, 40, 49.999) collides
+      carrying 50 mm tips from line 7
+      hits the deck at (300, 40, 49.999): needs 50 mm
+      safe travel height: 50 mm
+      the move's end is too low as well: raise it to 50 mm
+    line 11: the move from (300, 40, 49.999) to (500, 40, 49.999) collides
+      carrying 50 mm tips from line 7
+      hits the deck at (300, 40, 49.999): needs 50 mm
+      hits plate in slot A2 at (400, 40, 49.999): needs 65 mm
+      safe travel height: 65 mm
+      the move's start is too low as well: raise it to 50 mm
+      the move's end is too low as well: raise it to 65 mm
+    line 12: the move from (500, 40, 49.999) to (400, 40, 49.999) collides
+      carrying 50 mm tips from line 7
+      hits plate in slot A2 at (500, 40, 49.999): needs 65 mm
+      hits the deck at (500, 40, 49.999): needs 50 mm
+      safe travel height: 65 mm
+      the move's start is too low as well: raise it to 65 mm
+      the move's end is too low as well: raise it to 65 mm
+    5 moves checked: 3 would collide
+
+    """
+  with_tool(() => {
+    expect run_command("", input: input) == CommandResult { exit_code: 1, stdout: expected }
+  })
+}
+
 test "counts of a thousand or more have no commas" with scenarios {
   lids = "lid A 1\n".repeat(1000)
   moves = "move 0 0 1\n".repeat(999)
@@ -640,13 +718,12 @@ fn stack_name(slot: Slot) -> Text {
 }
 
 fn expect_hit(hit: PrintedHit, strike: Strike, size: Footprint?) {
-  slot = strike.slot
-  expect hit.name == stack_name(slot)
+  expect hit.name == (strike.slot.map(stack_name) else "the deck")
   expect hit.needed_height == strike.needed_height
 
   lowest = strike.lowest
   expect hit.at.z == lowest.z / lowest.whole and hit.at.z < hit.needed_height
-  expect slot.is_under(hit.at, size)
+  if strike.slot is some(slot) { expect slot.is_under(hit.at, size) }
 
   // X and Y are floats, so one that's within a millionth of halfway may be rounded either way.
   for (shown, exact) in [(hit.at.x, lowest.x), (hit.at.y, lowest.y)] {
@@ -792,6 +869,32 @@ test "a height that no plan can hold is still given in full" with scenarios {
     report = printed.read(run_command("", input: tower).stdout)
     expect report.collisions.map(each => each.travel_height) == [1_000_005_000]
     expect run_command("", input: "{clear_plan}\nmove 30 5 1000005").exit_code == 2
+  })
+}
+
+test "the largest head, tips, margin and stack are still exact" with scenarios {
+  input = """
+    margin 1000000
+    head 1000000 1000000 1000000 1000000
+    slot A -1000000 -1000000 0.001 0.001
+    labware rack A 1000000
+    start -1000000 -1000000 1000000
+    pick rack 1000000
+    move 1000000 1000000 0
+    """
+  expected = """
+    line 7: the move from (-1000000, -1000000, 1000000) to (1000000, 1000000, 0) collides
+      carrying 1000000 mm tips from line 6
+      hits rack in slot A at (0.001, 0.001, 499999.999): needs 3000000 mm
+      hits the deck at (1000000, 1000000, 0): needs 1000000 mm
+      safe travel height: 3000000 mm
+      the move's start is too low as well: raise it to 3000000 mm
+      the move's end is too low as well: raise it to 1000000 mm
+    1 move checked: 1 would collide
+
+    """
+  with_tool(() => {
+    expect run_command("", input: input) == CommandResult { exit_code: 1, stdout: expected }
   })
 }
 

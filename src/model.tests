@@ -121,7 +121,8 @@ pub fn Model.crowding(self, step: Step) -> Crowding? {
   Crowding { slot, head, needed_height }
 }
 
-pub data Strike { slot: Slot, needed_height: Int, met: Place, lowest: Place }
+// The slot is none for a strike on the deck.
+pub data Strike { slot: Slot?, needed_height: Int, met: Place, lowest: Place }
 
 // A move is clear if it strikes nothing. The strikes are in the order that the head meets them.
 pub data Verdict {
@@ -137,16 +138,32 @@ fn Model.needed_over(self, slot: Slot) -> Int {
 }
 
 fn Model.raise_for(self, point: Point) -> Int? {
-  @slots
+  var heights = @slots
     .filter(slot => not slot.is_empty() and slot.is_under(point, @size))
     .map(slot => @needed_over(slot))
-    .filter(height => height > point.z)
-    .max()
+  if @tips is some(length) { heights.push(length) }
+  heights.filter(height => height > point.z).max()
+}
+
+// A straight move is lowest at one of its ends.
+fn Model.deck_strike(self, move: Move) -> Strike? {
+  length = try @tips
+  if min(move.from.z, move.to.z) >= length { return none }
+  start = try place_where(move, 0, 1, 0)
+  end = try place_where(move, 0, 1, 1)
+  met = if move.from.z <= length {
+    start
+  } else {
+    try place_where(move, move.from.z, move.to.z, length)
+  }
+
+  lowest = if move.to.z < move.from.z { end } else { start }
+  Strike { slot: none, needed_height: length, met, lowest }
 }
 
 fn Model.verdict(self, move: Move) -> Verdict {
   size = @size else no_size
-  var strikes = List<Strike>(), travel_height = 0
+  var strikes = List<Strike>(), travel_height = @tips else 0
   for slot in @slots.filter(slot => not slot.is_empty()) {
     needed_height = @needed_over(slot)
     var places = places_over(move, size, slot.area)
@@ -165,6 +182,10 @@ fn Model.verdict(self, move: Move) -> Verdict {
   }
 
   strikes.sort_with((a, b) => is_earlier(a.met, b.met))
+  if @deck_strike(move) is some(deck) {
+    strikes.insert(strikes.count(strike => not is_earlier(deck.met, strike.met)), deck)
+  }
+
   raised_start = @raise_for(move.from)
   Verdict { move, strikes, travel_height, raised_start, raised_end: @raise_for(move.to) }
 }

@@ -1,6 +1,7 @@
 // Carries out a plan's steps, in order, on one deck model that stays open throughout.
 import ./clearance {
-  Head, Hit, are_the_hits, clears, clears_at, clears_level, is_the_raise, needed_over, standing_at,
+  Head, Hit, Obstacle, are_the_hits, clears, clears_at, clears_level, is_the_raise, needed_over,
+  standing_at, with_the_deck,
 }
 import ./deck { Deck, DeckError, Stack }
 import ./geometry { Footprint, Move, Point, one_point }
@@ -43,13 +44,14 @@ fn Replay.head(self) -> Head {
 // Returns the collision if the step is a move or a placement that has one. The replay can go on
 // after that, as if the step had gone as planned.
 pub fn Replay.apply(edit self, step: Step, line_number: Int) -> Collision? {
-  // Every move is judged, from where the last one ended, by the stacks that the model has now.
+  // Every move is judged, from where the last one ended, by the deck and the stacks that the model
+  // has now.
   claim if succeeds and step is :move(to) {
     old @position is some(from)
       and @position == to
       and @margin is some(margin)
       and last Deck.stacks returned stacks
-      and is_right(result, Move { from, to }, @head(), stacks, margin)
+      and is_right(result, Move { from, to }, @head(), with_the_deck(stacks), margin)
   }
 
   claim if step is :move(_) {
@@ -167,7 +169,7 @@ pub fn Replay.apply(edit self, step: Step, line_number: Int) -> Collision? {
 // Before the start there's no head, and before the margin is given it counts as 0.
 spec fn Replay.is_clear_of(self, stack: Stack) -> Bool {
   if @position is some(position) {
-    clears(standing_at(position), @head(), stack, @margin else 0)
+    clears(standing_at(position), @head(), :stack(stack), @margin else 0)
   } else {
     true
   }
@@ -177,7 +179,7 @@ spec fn Replay.is_described(self, collision: Collision, stack: Stack) -> Bool {
   collision is :placement(placed)
     and @position == placed.position
     and placed.stack == stack
-    and placed.needed_height == needed_over(@head(), stack, @margin else 0)
+    and placed.needed_height == needed_over(@head(), :stack(stack), @margin else 0)
 }
 
 spec fn is_passed_on(step: Step) -> Bool {
@@ -218,23 +220,23 @@ spec fn is_right(
   verdict: Collision?,
   move: Move,
   head: Head,
-  stacks: [Stack],
+  obstacles: [Obstacle],
   margin: Int,
 ) -> Bool {
   match verdict {
-    none => every stack in stacks { clears(move, head, stack, margin) }
+    none => every obstacle in obstacles { clears(move, head, obstacle, margin) }
     some(:placement(_)) => false
     some(:move(collision)) => collision.move == move
       and not collision.hits.is_empty()
-      and are_the_hits(collision.hits, move, head, stacks, margin)
-      and every stack in stacks {
-        clears_level(move, collision.travel_height, head, stack, margin)
+      and are_the_hits(collision.hits, move, head, obstacles, margin)
+      and every obstacle in obstacles {
+        clears_level(move, collision.travel_height, head, obstacle, margin)
       }
-      and any stack in stacks {
-        not clears_level(move, collision.travel_height - 1, head, stack, margin)
+      and any obstacle in obstacles {
+        not clears_level(move, collision.travel_height - 1, head, obstacle, margin)
       }
-      and is_the_raise(collision.raised_start, move.from, head, stacks, margin)
-      and is_the_raise(collision.raised_end, move.to, head, stacks, margin)
+      and is_the_raise(collision.raised_start, move.from, head, obstacles, margin)
+      and is_the_raise(collision.raised_end, move.to, head, obstacles, margin)
   }
 }
 
@@ -245,16 +247,16 @@ fn Replay.move_to(edit self, to: Point) -> Collision? {
 
   move = Move { from, to }
   head = @head()
-  stacks = @deck.stacks()
-  hits = clearance.hits(move, head, stacks, margin)
+  obstacles = with_the_deck(@deck.stacks())
+  hits = clearance.hits(move, head, obstacles, margin)
   if hits.is_empty() { return none }
   :move(MoveCollision {
     move,
     tips: @tips,
     hits,
-    travel_height: clearance.travel_height(move, head, stacks, margin),
-    raised_start: clearance.raised_height(from, head, stacks, margin),
-    raised_end: clearance.raised_height(to, head, stacks, margin),
+    travel_height: clearance.travel_height(move, head, obstacles, margin),
+    raised_start: clearance.raised_height(from, head, obstacles, margin),
+    raised_end: clearance.raised_height(to, head, obstacles, margin),
   })
 }
 
@@ -263,8 +265,8 @@ fn Replay.check_placement(self, stack: Stack) -> Collision? {
   position = try @position
   margin = @margin else 0
   head = @head()
-  if clears_at(position, head, stack, margin) { return none }
-  needed_height = head.height_over(stack, margin)
+  if clears_at(position, head, :stack(stack), margin) { return none }
+  needed_height = head.height_over(:stack(stack), margin)
   :placement(PlacementCollision { position, tips: @tips, stack, needed_height })
 }
 

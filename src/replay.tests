@@ -25,10 +25,14 @@ fn verdicts(lines: [Str]) -> List<Text> {
   found
 }
 
+fn slot_hit(hit: Hit) -> Text {
+  if hit.obstacle is :stack(stack) { stack.slot } else { "deck" }
+}
+
 fn verdict(collision: Collision) -> Text {
   match collision {
     :move(moved) => {
-      needs = moved.hits.map(hit => "{hit.stack.slot}={millimeters(hit.needed_height)}")
+      needs = moved.hits.map(hit => "{slot_hit(hit)}={millimeters(hit.needed_height)}")
       "{needs.join(" ")} over {millimeters(moved.travel_height)}"
     }
     :placement(placed) => "placed {placed.stack.slot}={millimeters(placed.needed_height)}"
@@ -259,8 +263,13 @@ test "a run on a changing deck agrees with the plain model at each step" (seed: 
     if plain.apply(step) is some(expected) and not expected.strikes.is_empty() {
       some(:move(found)) = collision else panic("{expected.move} was passed, but it collides")
       expect found.move == expected.move and found.travel_height == expected.travel_height
-      expect found.hits.map(hit => "{hit.stack.slot} {hit.stack.lids} {hit.needed_height}")
-        == expected.strikes.map(hit => "{hit.slot.name} {hit.slot.lids.size} {hit.needed_height}")
+      expect found.hits.size == expected.strikes.size
+      for at, hit in found.hits {
+        strike = expected.strikes[at]
+        struck = if hit.obstacle is :stack(stack) { "{stack.slot} {stack.lids}" } else { none }
+        expect struck == strike.slot.map(slot => "{slot.name} {slot.lids.size}")
+        expect hit.needed_height == strike.needed_height
+      }
     } else if plain.crowding(step) is some(expected) {
       some(:placement(found)) = collision else panic("a placement was passed, but it collides")
       expect found.position == expected.head and found.needed_height == expected.needed_height

@@ -1,5 +1,6 @@
 // Words a collision for the plan's author.
 import printf
+import ./clearance { Obstacle }
 import ./deck { Stack }
 import ./lengths { Height, millimeters }
 import ./replay { Collision, MoveCollision, PlacementCollision, Tips }
@@ -19,7 +20,7 @@ fn move_text(collision: MoveCollision) -> Text {
   ends = "from {position_text(position(move.from))} to {position_text(position(move.to))}"
   var text = "the move {ends} collides\n{tips_text(collision.tips)}"
   for hit in collision.hits {
-    text.add(hit_text(hit.stack, position_along(move, hit.lowest), hit.needed_height))
+    text.add(hit_text(hit.obstacle, position_along(move, hit.lowest), hit.needed_height))
   }
 
   text.add("  safe travel height: {millimeters(collision.travel_height)} mm\n")
@@ -34,7 +35,7 @@ fn move_text(collision: MoveCollision) -> Text {
 }
 
 fn placement_text(collision: PlacementCollision) -> Text {
-  hit = hit_text(collision.stack, position(collision.position), collision.needed_height)
+  hit = hit_text(:stack(collision.stack), position(collision.position), collision.needed_height)
   "the placement collides with the head\n{tips_text(collision.tips)}{hit}"
 }
 
@@ -43,8 +44,12 @@ fn tips_text(carried: Tips?) -> Text {
   "  carrying {millimeters(tips.length)} mm tips from line {tips.line_number}\n"
 }
 
-fn hit_text(stack: Stack, at: Vec3, needed_height: Height) -> Text {
-  name = printf.replace_control_chars(stack_name(stack))
+fn hit_text(obstacle: Obstacle, at: Vec3, needed_height: Height) -> Text {
+  name = match obstacle {
+    :stack(stack) => printf.replace_control_chars(stack_name(stack))
+    :deck => "the deck"
+  }
+
   "  hits {name} at {position_text(at)}: needs {millimeters(needed_height)} mm\n"
 }
 
