@@ -10,30 +10,21 @@ pub data Head { footprint: Footprint, tip_length: Length }
 // What the head can hit. The deck lies under every point, slots included.
 pub type Obstacle = stack(Stack) | deck
 
-fn Obstacle.area(self) -> Area {
+spec fn Obstacle.area(self) -> Area {
   match self {
     :stack(stack) => stack.area
     :deck => everywhere
   }
 }
 
-// The deck comes last, so that it's listed after any stack that the head meets at once.
-pub fn with_the_deck(take stacks: List<Stack>) -> List<Obstacle> {
-  claim result == (old stacks).map(stack => Obstacle.stack(stack)) + [:deck]
-
-  var obstacles = List<Obstacle>()
-  obstacles.reserve(stacks.size + 1)
-  for stack in take stacks { obstacles.push(:stack(stack)) }
-  obstacles.push(:deck)
-  obstacles
+// Only claims use this list. Building it for each move would slow the check by a tenth.
+pub spec fn with_the_deck(stacks: [Stack]) -> [Obstacle] {
+  stacks.map(stack => Obstacle.stack(stack)) + [:deck]
 }
 
-// Returns the lowest Z at which the head may be over the obstacle.
-pub fn Head.height_over(self, obstacle: Obstacle, margin: Length) -> Height {
-  match obstacle {
-    :stack(stack) => stack.top + margin + @tip_length
-    :deck => @tip_length
-  }
+// Returns the lowest Z at which the head may be over the stack.
+pub fn Head.height_over(self, stack: Stack, margin: Length) -> Height {
+  stack.top + margin + @tip_length
 }
 
 // The same for claims. The deck needs no margin, so a head with no tips never hits it.
@@ -73,13 +64,12 @@ pub spec fn clears_level(
 pub spec fn standing_at(point: Point) -> Move { Move { from: point, to: point } }
 
 // The same rule, for the head standing still.
-pub fn clears_at(point: Point, head: Head, obstacle: Obstacle, margin: Length) -> Bool {
-  claim result == clears(standing_at(point), head, obstacle, margin)
+pub fn clears_at(point: Point, head: Head, stack: Stack, margin: Length) -> Bool {
+  claim result == clears(standing_at(point), head, :stack(stack), margin)
 
-  prove standing_at(point).is_over(head.footprint, obstacle.area(), Progress { part: 0, whole: 1 })
-    == head.footprint.is_over(obstacle.area(), point)
-  not head.footprint.is_over(obstacle.area(), point)
-    or point.z >= head.height_over(obstacle, margin)
+  prove standing_at(point).is_over(head.footprint, stack.area, Progress { part: 0, whole: 1 })
+    == head.footprint.is_over(stack.area, point)
+  not head.footprint.is_over(stack.area, point) or point.z >= head.height_over(stack, margin)
 }
 
 spec fn is_described(hit: Hit, move: Move, head: Head, margin: Int) -> Bool {
@@ -89,17 +79,33 @@ spec fn is_described(hit: Hit, move: Move, head: Head, margin: Int) -> Bool {
     and move.is_below(hit.needed_height, hit.lowest.progress())
 }
 
-fn hit_on(move: Move, head: Head, obstacle: Obstacle, margin: Length) -> Hit? {
-  claim (result is none) == clears(move, head, obstacle, margin)
+// If the move dips below the height over the area, returns where it meets that and where it's
+// lowest.
+fn contact(move: Move, height: Height, footprint: Footprint, area: Area) -> (Fraction, Fraction)? {
+  lowest = try move.dip_below(height, footprint, area)
+  met = move.meeting_with(height, footprint, area) else panic("a move meets what it dips into")
+  (met, lowest)
+}
+
+fn hit_on(move: Move, head: Head, stack: Stack, margin: Length) -> Hit? {
+  claim (result is none) == clears(move, head, :stack(stack), margin)
   claim if result is some(hit) {
-    hit.obstacle == obstacle and is_described(hit, move, head, margin)
+    hit.obstacle == :stack(stack) and is_described(hit, move, head, margin)
   }
 
-  needed_height = head.height_over(obstacle, margin)
-  lowest = try move.dip_below(needed_height, head.footprint, obstacle.area())
-  met = move.meeting_with(needed_height, head.footprint, obstacle.area())
-    else panic("a move meets what it dips into")
-  Hit { obstacle, needed_height, met, lowest }
+  needed_height = head.height_over(stack, margin)
+  (met, lowest) = try contact(move, needed_height, head.footprint, stack.area)
+  Hit { obstacle: :stack(stack), needed_height, met, lowest }
+}
+
+fn hit_on_the_deck(move: Move, head: Head) -> Hit? {
+  claim (result is none) == clears(move, head, :deck, margin: 0)
+  claim if result is some(hit) {
+    hit.obstacle is :deck and is_described(hit, move, head, margin: 0)
+  }
+
+  (met, lowest) = try contact(move, head.tip_length, head.footprint, everywhere)
+  Hit { obstacle: :deck, needed_height: head.tip_length, met, lowest }
 }
 
 // The hits name each obstacle that the move doesn't clear and no other, with the height that it
@@ -108,46 +114,53 @@ pub spec fn are_the_hits(
   found: [Hit],
   move: Move,
   head: Head,
-  obstacles: [Obstacle],
+  stacks: [Stack],
   margin: Int,
 ) -> Bool {
-  every obstacle in obstacles {
+  every obstacle in with_the_deck(stacks) {
     clears(move, head, obstacle, margin) or any hit in found { hit.obstacle == obstacle }
   }
     and every hit in found {
-      obstacles.has(hit.obstacle)
+      with_the_deck(stacks).has(hit.obstacle)
         and not clears(move, head, hit.obstacle, margin)
         and is_described(hit, move, head, margin)
     }
-    and found.size == obstacles.count(obstacle => not clears(move, head, obstacle, margin))
+    and found.size
+      == with_the_deck(stacks).count(obstacle => not clears(move, head, obstacle, margin))
     and every i in 1..found.size {
       is_in_order(found[i - 1].met.progress(), found[i].met.progress())
     }
 }
 
-pub fn hits(move: Move, head: Head, obstacles: [Obstacle], margin: Length) -> List<Hit> {
-  claim are_the_hits(result, move, head, obstacles, margin)
+pub fn hits(move: Move, head: Head, stacks: [Stack], margin: Length) -> List<Hit> {
+  claim are_the_hits(result, move, head, stacks, margin)
 
-  var found = obstacles.filter_map(obstacle => hit_on(move, head, obstacle, margin))
+  var found = stacks.filter_map(stack => hit_on(move, head, stack, margin))
 
   // Counting before the sort keeps the proof quick.
-  prove found.size == obstacles.count(obstacle => not clears(move, head, obstacle, margin))
+  prove found.size == stacks.count(stack => not clears(move, head, :stack(stack), margin))
 
+  // The sort is stable, so the deck stays after any stack that the head meets at once.
+  if hit_on_the_deck(move, head) is some(hit) { found.push(hit) }
   found.sort_with((a, b) => a.met.is_before(b.met))
   found
 }
 
 // Returns the lowest height at which the head can cross level between the ends of the move. That
 // also counts the obstacles that a sloping move passes over without hitting them.
-pub fn travel_height(move: Move, head: Head, obstacles: [Obstacle], margin: Length) -> Height {
-  claim every obstacle in obstacles { clears_level(move, result, head, obstacle, margin) }
-  claim result == 0
-    or any obstacle in obstacles { not clears_level(move, result - 1, head, obstacle, margin) }
+pub fn travel_height(move: Move, head: Head, stacks: [Stack], margin: Length) -> Height {
+  claim every obstacle in with_the_deck(stacks) {
+    clears_level(move, result, head, obstacle, margin)
+  }
 
-  var height: Height = 0
-  for obstacle in obstacles {
-    if move.lowest_over(head.footprint, obstacle.area()) is not none {
-      height = max(height, head.height_over(obstacle, margin))
+  claim result == 0 or any obstacle in with_the_deck(stacks) {
+    not clears_level(move, result - 1, head, obstacle, margin)
+  }
+
+  var height: Height = head.tip_length  // The deck is under every path.
+  for stack in stacks {
+    if move.lowest_over(head.footprint, stack.area) is not none {
+      height = max(height, head.height_over(stack, margin))
     }
   }
 
@@ -159,16 +172,18 @@ pub spec fn is_the_raise(
   raised: Height?,
   point: Point,
   head: Head,
-  obstacles: [Obstacle],
+  stacks: [Stack],
   margin: Int,
 ) -> Bool {
   match raised {
-    none => every obstacle in obstacles { clears(standing_at(point), head, obstacle, margin) }
+    none => every obstacle in with_the_deck(stacks) {
+      clears(standing_at(point), head, obstacle, margin)
+    }
     some(height) => height > point.z
-      and every obstacle in obstacles {
+      and every obstacle in with_the_deck(stacks) {
         clears_level(standing_at(point), height, head, obstacle, margin)
       }
-      and any obstacle in obstacles {
+      and any obstacle in with_the_deck(stacks) {
         not clears_level(standing_at(point), height - 1, head, obstacle, margin)
       }
   }
@@ -176,11 +191,12 @@ pub spec fn is_the_raise(
 
 // Traveling higher doesn't help an end of a move that's too low itself. This returns the height to
 // raise such a point to, or none if it's clear where it is.
-pub fn raised_height(point: Point, head: Head, obstacles: [Obstacle], margin: Length) -> Height? {
-  claim is_the_raise(result, point, head, obstacles, margin)
+pub fn raised_height(point: Point, head: Head, stacks: [Stack], margin: Length) -> Height? {
+  claim is_the_raise(result, point, head, stacks, margin)
 
-  if obstacles.all(obstacle => clears_at(point, head, obstacle, margin)) { return none }
-  travel_height(Move { from: point, to: point }, head, obstacles, margin)
+  clears_the_stacks = stacks.all(stack => clears_at(point, head, stack, margin))
+  if clears_the_stacks and point.z >= head.tip_length { return none }
+  travel_height(Move { from: point, to: point }, head, stacks, margin)
 }
 
 // The harm to rule out: someone takes the advice, and the head still hits something. If the ends of
@@ -188,20 +204,20 @@ pub fn raised_height(point: Point, head: Head, obstacles: [Obstacle], margin: Le
 pub proof fn the_detour_is_clear(
   move: Move,
   head: Head,
-  obstacles: [Obstacle],
+  stacks: [Stack],
   margin: Length,
   height: Length,
 ) {
-  require height == travel_height(move, head, obstacles, margin)
+  require height == travel_height(move, head, stacks, margin)
 
   spec above_start = Point { ..move.from, z: height }
   spec above_end = Point { ..move.to, z: height }
-  claim every obstacle in obstacles {
+  claim every obstacle in with_the_deck(stacks) {
     clears(Move { from: above_start, to: above_end }, head, obstacle, margin)
   }
 
-  claim every obstacle in obstacles {
-    if clears_at(move.from, head, obstacle, margin) {
+  claim every obstacle in with_the_deck(stacks) {
+    if clears(standing_at(move.from), head, obstacle, margin) {
       clears(Move { from: move.from, to: above_start }, head, obstacle, margin)
     }
   } by {
@@ -211,8 +227,8 @@ pub proof fn the_detour_is_clear(
     }
   }
 
-  claim every obstacle in obstacles {
-    if clears_at(move.to, head, obstacle, margin) {
+  claim every obstacle in with_the_deck(stacks) {
+    if clears(standing_at(move.to), head, obstacle, margin) {
       clears(Move { from: above_end, to: move.to }, head, obstacle, margin)
     }
   } by {
@@ -228,19 +244,19 @@ pub proof fn the_detour_is_clear(
 pub proof fn the_advice_is_safe(
   move: Move,
   head: Head,
-  obstacles: [Obstacle],
+  stacks: [Stack],
   margin: Length,
   start_z: Length,
   height: Length,
   end_z: Length,
 ) {
-  require start_z == (raised_height(move.from, head, obstacles, margin) else move.from.z)
-  require height == travel_height(move, head, obstacles, margin)
-  require end_z == (raised_height(move.to, head, obstacles, margin) else move.to.z)
+  require start_z == (raised_height(move.from, head, stacks, margin) else move.from.z)
+  require height == travel_height(move, head, stacks, margin)
+  require end_z == (raised_height(move.to, head, stacks, margin) else move.to.z)
 
   spec above_start = Point { ..move.from, z: height }
   spec above_end = Point { ..move.to, z: height }
-  claim every obstacle in obstacles {
+  claim every obstacle in with_the_deck(stacks) {
     clears(
       Move { from: Point { ..move.from, z: start_z }, to: above_start },
       head,

@@ -9,7 +9,7 @@ fn stack_at(slot: Str, x: Coordinate, top: Length) -> Stack {
   Stack { slot, area, labware: "plate", lids: 0, top }
 }
 
-const row = with_the_deck([stack_at("A", 10, 60), stack_at("B", 40, 14), stack_at("C", 70, 30)])
+const row: List<Stack> = [stack_at("A", 10, 60), stack_at("B", 40, 14), stack_at("C", 70, 30)]
 
 // A move along the middle of the row, between two pairs of x and z.
 fn along_row(from: (Coordinate, Length), to: (Coordinate, Length)) -> Move {
@@ -35,7 +35,7 @@ test "a sloping move is judged by its height over each stack, and not by its end
 }
 
 test "an empty deck is never hit without tips" {
-  expect hits(along_row((0, 0), (100, 0)), bare, with_the_deck([]), margin).is_empty()
+  expect hits(along_row((0, 0), (100, 0)), bare, [], margin).is_empty()
 }
 
 type Small = Int where 0 <= it <= 6
@@ -75,7 +75,7 @@ test "a hit is what a walk along the move finds" (
 
   area = Area { x: Span { low: 2, high: 4 }, y: Span { low: 1, high: 3 } }
   head = Head { footprint: Footprint { left, right, front, back }, tip_length }
-  found = hits(move, head, with_the_deck([Stack { ..stack_at("A", 0, top), area }]), gap)
+  found = hits(move, head, [Stack { ..row[0], area, top }], gap)
   expect found.count(hit => hit.obstacle is :stack(_)) == Int(is_hit)
   expect found.count(hit => hit.obstacle is :deck) == Int(hits_the_deck)
 }

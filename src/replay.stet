@@ -1,7 +1,7 @@
 // Carries out a plan's steps, in order, on one deck model that stays open throughout.
 import ./clearance {
-  Head, Hit, Obstacle, are_the_hits, clears, clears_at, clears_level, is_the_raise, needed_over,
-  standing_at, with_the_deck,
+  Head, Hit, are_the_hits, clears, clears_at, clears_level, is_the_raise, needed_over, standing_at,
+  with_the_deck,
 }
 import ./deck { Deck, DeckError, Stack }
 import ./geometry { Footprint, Move, Point, one_point }
@@ -51,7 +51,7 @@ pub fn Replay.apply(edit self, step: Step, line_number: Int) -> Collision? {
       and @position == to
       and @margin is some(margin)
       and last Deck.stacks returned stacks
-      and is_right(result, Move { from, to }, @head(), with_the_deck(stacks), margin)
+      and is_right(result, Move { from, to }, @head(), stacks, margin)
   }
 
   claim if step is :move(_) {
@@ -220,23 +220,23 @@ spec fn is_right(
   verdict: Collision?,
   move: Move,
   head: Head,
-  obstacles: [Obstacle],
+  stacks: [Stack],
   margin: Int,
 ) -> Bool {
   match verdict {
-    none => every obstacle in obstacles { clears(move, head, obstacle, margin) }
+    none => every obstacle in with_the_deck(stacks) { clears(move, head, obstacle, margin) }
     some(:placement(_)) => false
     some(:move(collision)) => collision.move == move
       and not collision.hits.is_empty()
-      and are_the_hits(collision.hits, move, head, obstacles, margin)
-      and every obstacle in obstacles {
+      and are_the_hits(collision.hits, move, head, stacks, margin)
+      and every obstacle in with_the_deck(stacks) {
         clears_level(move, collision.travel_height, head, obstacle, margin)
       }
-      and any obstacle in obstacles {
+      and any obstacle in with_the_deck(stacks) {
         not clears_level(move, collision.travel_height - 1, head, obstacle, margin)
       }
-      and is_the_raise(collision.raised_start, move.from, head, obstacles, margin)
-      and is_the_raise(collision.raised_end, move.to, head, obstacles, margin)
+      and is_the_raise(collision.raised_start, move.from, head, stacks, margin)
+      and is_the_raise(collision.raised_end, move.to, head, stacks, margin)
   }
 }
 
@@ -247,16 +247,16 @@ fn Replay.move_to(edit self, to: Point) -> Collision? {
 
   move = Move { from, to }
   head = @head()
-  obstacles = with_the_deck(@deck.stacks())
-  hits = clearance.hits(move, head, obstacles, margin)
+  stacks = @deck.stacks()
+  hits = clearance.hits(move, head, stacks, margin)
   if hits.is_empty() { return none }
   :move(MoveCollision {
     move,
     tips: @tips,
     hits,
-    travel_height: clearance.travel_height(move, head, obstacles, margin),
-    raised_start: clearance.raised_height(from, head, obstacles, margin),
-    raised_end: clearance.raised_height(to, head, obstacles, margin),
+    travel_height: clearance.travel_height(move, head, stacks, margin),
+    raised_start: clearance.raised_height(from, head, stacks, margin),
+    raised_end: clearance.raised_height(to, head, stacks, margin),
   })
 }
 
@@ -265,8 +265,8 @@ fn Replay.check_placement(self, stack: Stack) -> Collision? {
   position = try @position
   margin = @margin else 0
   head = @head()
-  if clears_at(position, head, :stack(stack), margin) { return none }
-  needed_height = head.height_over(:stack(stack), margin)
+  if clears_at(position, head, stack, margin) { return none }
+  needed_height = head.height_over(stack, margin)
   :placement(PlacementCollision { position, tips: @tips, stack, needed_height })
 }
 
