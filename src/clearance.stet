@@ -19,6 +19,11 @@ spec fn Obstacle.area(self) -> Area {
 
 // Only claims use this list. Building it for each move would slow the check by a tenth.
 pub spec fn with_the_deck(stacks: [Stack]) -> [Obstacle] {
+  claim result.has(:deck) and every stack in stacks { result.has(:stack(stack)) }
+  claim every obstacle in result {
+    if obstacle is :stack(stack) { stacks.has(stack) }
+  }
+
   stacks.map(stack => Obstacle.stack(stack)) + [:deck]
 }
 
@@ -99,9 +104,11 @@ fn hit_on(move: Move, head: Head, stack: Stack, margin: Length) -> Hit? {
 }
 
 fn hit_on_the_deck(move: Move, head: Head) -> Hit? {
-  claim (result is none) == clears(move, head, :deck, margin: 0)
-  claim if result is some(hit) {
-    hit.obstacle is :deck and is_described(hit, move, head, margin: 0)
+  claim every margin: Int { (result is none) == clears(move, head, :deck, margin) }
+  claim every margin: Int {
+    if result is some(hit) {
+      hit.obstacle is :deck and is_described(hit, move, head, margin)
+    }
   }
 
   (met, lowest) = try contact(move, head.tip_length, head.footprint, everywhere)
@@ -142,6 +149,18 @@ pub fn hits(move: Move, head: Head, stacks: [Stack], margin: Length) -> List<Hit
 
   // The sort is stable, so the deck stays after any stack that the head meets at once.
   if hit_on_the_deck(move, head) is some(hit) { found.push(hit) }
+  prove found.size == with_the_deck(stacks).count(each => not clears(move, head, each, margin))
+  prove every stack in stacks {
+    clears(move, head, :stack(stack), margin) or any hit in found { hit.obstacle == :stack(stack) }
+  }
+
+  prove every obstacle in with_the_deck(stacks) {
+    clears(move, head, obstacle, margin) or any hit in found { hit.obstacle == obstacle }
+  }
+
+  prove every hit in found { with_the_deck(stacks).has(hit.obstacle) }
+  prove every hit in found { not clears(move, head, hit.obstacle, margin) }
+  prove every hit in found { is_described(hit, move, head, margin) }
   found.sort_with((a, b) => a.met.is_before(b.met))
   found
 }
@@ -158,7 +177,13 @@ pub fn travel_height(move: Move, head: Head, stacks: [Stack], margin: Length) ->
   }
 
   var height: Height = head.tip_length  // The deck is under every path.
+  prove move.is_over(head.footprint, everywhere, Progress { part: 0, whole: 1 })
   for stack in stacks {
+    invariant height >= head.tip_length
+    invariant height == head.tip_length or any each in stacks {
+      not clears_level(move, height - 1, head, :stack(each), margin)
+    }
+
     if move.lowest_over(head.footprint, stack.area) is not none {
       height = max(height, head.height_over(stack, margin))
     }
