@@ -1,6 +1,8 @@
 // Decides whether one move clears the deck and what stands on it.
 import ./deck { Stack }
-import ./geometry { Area, Footprint, Fraction, Move, Point, Progress, everywhere, is_in_order }
+import ./geometry {
+  Area, Footprint, Fraction, Move, Point, Progress, everywhere, is_in_order, scaled_position,
+}
 import ./lengths { Height, Length }
 
 // What has to clear the deck. The tips hang under the whole footprint, and their length is 0 if
@@ -224,7 +226,75 @@ pub fn raised_height(point: Point, head: Head, stacks: [Stack], margin: Length) 
   travel_height(Move { from: point, to: point }, head, stacks, margin)
 }
 
-// The harm to rule out: someone takes the advice, and the head still hits something. If the ends of
+// A spot on the deck, with its coordinates multiplied by the `whole` of some progress.
+spec data Spot { x: Int, y: Int }
+
+spec fn Spot.is_under_the_head(self, move: Move, footprint: Footprint, t: Progress) -> Bool {
+  rightward = @x - scaled_position(move.from.x, move.to.x, t)
+  backward = @y - scaled_position(move.from.y, move.to.y, t)
+  t.is_on_move()
+    and -footprint.left * t.whole <= rightward <= footprint.right * t.whole
+    and -footprint.front * t.whole <= backward <= footprint.back * t.whole
+}
+
+spec fn Spot.is_in(self, area: Area, t: Progress) -> Bool {
+  area.x.low * t.whole <= @x <= area.x.high * t.whole
+    and area.y.low * t.whole <= @y <= area.y.high * t.whole
+}
+
+// How far the ends of the tips are above the deck, multiplied by `t.whole`.
+spec fn room_below(move: Move, head: Head, t: Progress) -> Int {
+  scaled_position(move.from.z, move.to.z, t) - head.tip_length * t.whole
+}
+
+// The harm to rule out: a move has no hits, and yet a corner of the head, or a tip, strikes
+// something. This looks at each spot under the head by itself.
+pub proof fn a_clear_move_strikes_nothing(move: Move, head: Head, stacks: [Stack], margin: Length) {
+  require hits(move, head, stacks, margin).is_empty()
+
+  claim every t: Progress {
+    if t.is_on_move() { room_below(move, head, t) >= 0 }
+  } by {
+    prove clears(move, head, :deck, margin)
+    prove if t.is_on_move() { move.is_over(head.footprint, everywhere, t) }
+  }
+
+  claim every stack in stacks {
+    every t: Progress {
+      every spot: Spot {
+        if spot.is_under_the_head(move, head.footprint, t) and spot.is_in(stack.area, t) {
+          room_below(move, head, t) >= (stack.top + margin) * t.whole
+        }
+      }
+    }
+  } by {
+    prove clears(move, head, :stack(stack), margin)
+  }
+}
+
+// The opposite harm is a false alarm, such as one for a corner that a diagonal move passes. Where a
+// hit is shown, the tips really are in the deck, or some spot of the head is too close to the
+// stack.
+pub proof fn a_hit_is_real(hit: Hit, move: Move, head: Head, stacks: [Stack], margin: Length) {
+  require hits(move, head, stacks, margin).has(hit)
+
+  spec t = hit.lowest.progress()
+  claim match hit.obstacle {
+    :deck => room_below(move, head, t) < 0
+    :stack(stack) => room_below(move, head, t) < (stack.top + margin) * t.whole and any spot: Spot {
+      spot.is_under_the_head(move, head.footprint, t) and spot.is_in(stack.area, t)
+    }
+  }
+
+  // One such spot is the front left corner of the part that they share.
+  spec area = hit.obstacle.area()
+  spec left = scaled_position(move.from.x, move.to.x, t) - head.footprint.left * t.whole
+  spec front = scaled_position(move.from.y, move.to.y, t) - head.footprint.front * t.whole
+  spec corner = Spot { x: max(left, area.x.low * t.whole), y: max(front, area.y.low * t.whole) }
+  prove corner.is_under_the_head(move, head.footprint, t) and corner.is_in(area, t)
+}
+
+// Another harm: someone takes the advice, and the head still hits something. If the ends of
 // a move are clear, so is going straight to the travel height, across, and straight to the end.
 pub proof fn the_detour_is_clear(
   move: Move,

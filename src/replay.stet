@@ -35,9 +35,17 @@ pub type Replay {
   tips: Tips? = none,
 }
 
-pub fn Replay.new() -> Replay { Replay { deck: Deck.new(max_length) } }
+pub fn Replay.new() -> Replay {
+  claim result.footprint is none and result.tips is none
 
+  Replay { deck: Deck.new(max_length) }
+}
+
+// The claims below use this too, so it has its own.
 fn Replay.head(self) -> Head {
+  claim result.footprint == (@footprint else Footprint { left: 0, right: 0, front: 0, back: 0 })
+  claim result.tip_length == if @tips is some(tips) { tips.length } else { 0 }
+
   Head { footprint: @footprint else one_point, tip_length: @tips?.length else 0 }
 }
 
@@ -82,14 +90,14 @@ pub fn Replay.apply(edit self, step: Step, line_number: Int) -> Collision? {
   claim if old @margin is not none { @margin == old @margin }
 
   // So is the head's size, which can't change once it's given or the head has started.
-  claim if succeeds and step is :head(footprint) { @head().footprint == footprint }
+  claim if succeeds and step is :head(footprint) { @footprint == footprint }
   claim if step is not :head(_) or old @footprint is not none or old @position is not none {
     @footprint == old @footprint
   }
 
   // Tips count from their pick to their drop, and a collision names the ones that are on the head.
   claim if succeeds and step is :pick_tips(_, length) {
-    old @tips is none and @tips == Tips { length, line_number } and @head().tip_length == length
+    old @tips is none and @tips == Tips { length, line_number }
   }
 
   claim if succeeds and step is :drop(_) { old @tips is not none and @tips is none }
