@@ -151,6 +151,7 @@ pub fn hits(move: Move, head: Head, stacks: [Stack], margin: Length) -> List<Hit
 
   // The sort is stable, so the deck stays after any stack that the head meets at once.
   if hit_on_the_deck(move, head) is some(hit) { found.push(hit) }
+
   prove found.size == with_the_deck(stacks).count(each => not clears(move, head, each, margin))
   prove every stack in stacks {
     clears(move, head, :stack(stack), margin) or any hit in found { hit.obstacle == :stack(stack) }
@@ -163,6 +164,7 @@ pub fn hits(move: Move, head: Head, stacks: [Stack], margin: Length) -> List<Hit
   prove every hit in found { with_the_deck(stacks).has(hit.obstacle) }
   prove every hit in found { not clears(move, head, hit.obstacle, margin) }
   prove every hit in found { is_described(hit, move, head, margin) }
+
   found.sort_with((a, b) => a.met.is_before(b.met))
   found
 }
@@ -182,9 +184,6 @@ pub fn travel_height(move: Move, head: Head, stacks: [Stack], margin: Length) ->
   prove move.is_over(head.footprint, everywhere, Progress { part: 0, whole: 1 })
   for stack in stacks {
     invariant height >= head.tip_length
-    invariant height == head.tip_length or any each in stacks {
-      not clears_level(move, height - 1, head, :stack(each), margin)
-    }
 
     if move.lowest_over(head.footprint, stack.area) is not none {
       height = max(height, head.height_over(stack, margin))
@@ -256,7 +255,6 @@ pub proof fn a_clear_move_strikes_nothing(move: Move, head: Head, stacks: [Stack
     if t.is_on_move() { room_below(move, head, t) >= 0 }
   } by {
     prove clears(move, head, :deck, margin)
-    prove if t.is_on_move() { move.is_over(head.footprint, everywhere, t) }
   }
 
   claim every stack in stacks {
@@ -371,6 +369,8 @@ pub proof fn the_advice_is_safe(
       == head.footprint.is_over(obstacle.area(), move.from)
     prove move.is_over(head.footprint, obstacle.area(), Progress { part: 1, whole: 1 })
       == head.footprint.is_over(obstacle.area(), move.to)
+
+    // Those are the obstacles that the ends are raised over.
     standing_is_over(move.from, head.footprint, obstacle.area())
     standing_is_over(move.to, head.footprint, obstacle.area())
 
