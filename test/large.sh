@@ -49,3 +49,33 @@ code=0
 tail -n 3 out | diff expected -
 test "$(wc -l < out)" -eq 200001
 test "$code" = 1
+
+# A deep head picks up and drops tips 25,000 times, and carries each set across 100 stacks. Only its
+# last move is too low.
+awk 'BEGIN {
+  print "margin 5\nhead 4 4 63 4"
+  for (i = 0; i < 100; i++) {
+    print "slot s" i, 140 * (i % 10), 90 * int(i / 10), 127.76, 85.48
+    print "labware rack" i, "s" i, 64.5
+  }
+  print "start 14 74 119.5"
+  for (i = 0; i < 25000; i++) {
+    print "pick rack0 50\nmove 1274 884 119.5\ndrop rack99\nmove 14 74 119.5"
+  }
+  print "pick rack0 50\nmove -4 74 119.5\nmove -4 74 49.999"
+}' > plan
+
+cat > expected <<'END'
+line 100206: the move from (-4, 74, 119.5) to (-4, 74, 49.999) collides
+  carrying 50 mm tips from line 100204
+  hits rack0 in slot s0 at (-4, 74, 49.999): needs 119.5 mm
+  hits the deck at (-4, 74, 49.999): needs 50 mm
+  safe travel height: 119.5 mm
+  the move's end is too low as well: raise it to 119.5 mm
+50002 moves checked: 1 would collide
+END
+
+code=0
+"$PROGRAM" plan > out || code=$?
+diff expected out
+test "$code" = 1
