@@ -1,7 +1,8 @@
 # deckcheck
 Checks a liquid-handling robot's run plan before the run starts. It replays the plan against a model
 of the deck, written in C, and reports each straight-line head move that doesn't clear the labware
-and lids beneath it by the margin. It also reports each lid or labware that's put down on the head.
+and lids beneath it by the margin. That covers the whole head, and any tips that it carries. It also
+reports each lid or labware that's put down on the head.
 
 Build it with `stet release -o out/deckcheck`, which needs a C compiler. Keep the files in out/
 together. It reads the plan that you name, or else standard input.
@@ -17,14 +18,29 @@ the safe travel height, go straight up or down to it, cross level, and go straig
 end. If the move's start or end is too low itself, the report says how high to raise that too. One
 move's end is the next one's start, so if that point is given two heights, use the higher.
 
-A `lid` or a `labware` step is a placement. It collides if the head is over that slot, edges
-included, and is lower than the slot's new top plus the margin. No other slot is judged. Nothing
-collides before `start`, and until the margin is given, it counts as 0. Placements are reported in
-plan order among the moves, with the head's position, and are counted apart from them:
+A `lid` or a `labware` step is a placement. It collides if any part of the head is over that slot,
+edges included, and is lower than the slot's new top plus the margin and any tips. No other slot is
+judged. Nothing collides before `start`, and until the margin is given, it counts as 0. Placements
+are reported in plan order among the moves, with the head's position, and are counted apart from
+them:
 
     line 7: the placement collides with the head
       hits plate with 1 lid in slot A1 at (60, 40, 20): needs 28.4 mm
     1 move checked: 0 would collide; 1 placement would collide with the head
+
+Every position is the head's own, so it may lie outside the slot that's hit. Every height is a Z to
+write in the plan, tips included. With tips on, a report says where they came from. Tips can also
+hit the deck, which lies under every point and needs their length, with no margin:
+
+    line 10: the move from (200, 40, 70) to (200, 40, 20) collides
+      carrying 50 mm tips from line 7
+      hits plate in slot A2 at (200, 40, 20): needs 69.4 mm
+      hits the deck at (200, 40, 20): needs 50 mm
+      safe travel height: 69.4 mm
+      the move's end is too low as well: raise it to 69.4 mm
+
+The head comes back from a pick to the same Z, and the next move is judged from there with its tips
+on. If that start is too low, raise it in the `move` or `start` that comes before the pick.
 
 It exits with 0 if every move and placement is clear, and with 1 if any would collide. If the plan
 can't be checked to its end, it says why, and exits with 2. If the C model's process is lost while
@@ -32,17 +48,20 @@ it's still needed, the code is 101, and there's no verdict either.
 
 ## Plans
 A plan has one step on each line, and `#` begins a comment. Numbers are millimeters, with at most 3
-decimals, up to a kilometer. Z is the height above the deck of the head's lowest point, which is the
-end of its tip if it has one.
+decimals, up to a kilometer. Z is the height of the head's underside above the deck. Tips that are
+picked up with a LENGTH hang below that, so don't add their length yourself.
 
 | Step | What it does |
 |-|-|
 | `margin HEIGHT` | Sets the gap to keep above every top. Each plan states its own, once, before the first move. |
 | `slot NAME X Y WIDTH DEPTH` | Adds a slot that covers X to X + WIDTH, and Y to Y + DEPTH. |
 | `labware NAME SLOT HEIGHT` | Puts labware in an empty slot. |
+| `head LEFT RIGHT FRONT BACK` | Says that the head's flat underside covers X − LEFT to X + RIGHT, and Y − FRONT to Y + BACK. Each is 0 or more. It may be given once, before `start`. Without it, the head is one point. |
 | `start X Y Z` | Says where the head begins. Give it once, before the first move. |
 | `move X Y Z` | Moves the head there in a straight line. |
-| `pick LABWARE`, `dispense LABWARE` | Dips into the labware, which has to have no lid on it, and be the only thing under the head. |
+| `pick LABWARE`, `dispense LABWARE` | Dips into the labware, and leaves any tips as they are. The head's position has to be over it, with no lid on it and no other stack under any part of the head. |
+| `pick LABWARE LENGTH` | Dips in the same way, and picks up tips that hang LENGTH below Z, under the whole head. LENGTH is above 0, and no more than the labware's height. The head can't have tips already. |
+| `drop LABWARE` | Dips in the same way, and leaves the head's tips there. It has to have some. |
 | `lid SLOT HEIGHT` | Adds a lid on top of whatever is in the slot, and raises its top by HEIGHT. |
 | `remove_lid SLOT` | Takes off the top lid. |
 | `remove_lids SLOT` | Takes off the whole stack of lids, and leaves any labware. |
@@ -50,14 +69,17 @@ end of its tip if it has one.
 A plan needs no closing step, so one that's cut off can be a valid shorter plan, and be called
 clear. The closing count shows how many moves were checked.
 
-The head is treated as one point. NOTES.md has that and the other limits.
+A `start` is judged only as the beginning of the first move. NOTES.md has that and the other limits.
 
 ## What's proved
 These hold for each move that's replayed, given the stacks that the C model lists at that step:
-- The move passes if, and only if, every point on it clears every top beneath it by the margin.
-- Its hits are exactly the stacks that it doesn't clear, in the order that the head meets them. Each
-  has its top plus the margin as the height that it needs, and the move's lowest point over it.
-- The safe travel height clears the whole path, and no lower one does.
+- The move passes if, and only if, every part of the head and its tips clears every top beneath it
+  by the margin all the way, and the tips are never below the deck.
+- Its hits are exactly the stacks that it doesn't clear, and the deck if the tips go below it, in
+  the order that the head meets them. A stack needs its top plus the margin plus the tips' length,
+  and the deck needs that length. Each hit has that height, and the move's lowest point over it.
+- The safe travel height clears the whole path, for the whole head and its tips, and no lower one
+  does.
 - An end is raised if, and only if, it's too low itself, and by just enough. With the ends raised,
   the ways up to the travel height, across and back down are all clear, for any heights that a plan
   can hold. Raising an end never makes a clear move collide.
@@ -65,15 +87,21 @@ These hold for each move that's replayed, given the stacks that the C model list
   whole run. Once those two are given, no move is refused.
 
 These hold for each placement that's replayed, given the stack that the C model says it made:
-- It collides if, and only if, the head is over that stack and doesn't clear it by the margin.
-- Its collision has that stack, the head's position, and the top plus the margin as the height that
-  it needs. The head stays where it is.
+- It collides if, and only if, some part of the head is over that stack, and the head or its tips
+  don't clear it by the margin.
+- Its collision has that stack, the head's position, and the top plus the margin plus the tips'
+  length as the height that it needs. The head stays where it is.
 
 These hold for the run, given the step that each line is read as:
 - The C model is told of each slot, labware, lid and removal once, at its own step, with the plan's
   names and numbers. No other step changes the deck.
-- A pick or a dispense is only accepted if the model lists its labware under the head, with no lid,
-  and nothing else there.
+- The head is one point until the plan gives its size, and that can't change afterward, or once the
+  head has a start.
+- Tips count from their pick to their drop, and at no other step. A collision has their length and
+  the line of their pick. A pick of tips is refused if the head has some or they're longer than
+  their labware is tall, and a drop is refused if it has none.
+- A pick, a dispense or a drop is only accepted if the model lists its labware under the head's
+  position, with no lid, and nothing else under any part of the head. It never has a collision.
 - A check only exits with 0 or 1 if the input was read to its end, each step was replayed once and
   in order, and nothing failed on the way. It's 0 if no move or placement collided, and otherwise 1.
   The counts of moves and of each kind of collision are right, and there's at least one move.
@@ -90,9 +118,9 @@ Also only tested: reading a line, that valid steps other than moves aren't refus
 report. That takes in its wording, its closing line, the positions as they're shown, and the order
 of hits that are met at once.
 
-Generated runs add slots and labware between moves in any direction, on decks from micrometers to
-kilometers wide. The tests use them and a plain version of the checker, in src/model.tests, to see
-that:
+Generated runs add slots and labware, and pick up and drop tips, between moves in any direction.
+Their decks and heads are from micrometers to kilometers wide. The tests use them and a plain
+version of the checker, in src/model.tests, to see that:
 - Each step is accepted or refused as it should be, and each line of the report is right.
 - A plan whose moves are all clear exits with 1 if a placement collides, and otherwise with 0.
 - A plan that's mended by following the printed report is then all clear.
