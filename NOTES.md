@@ -1,7 +1,11 @@
 # Notes
 
 ## Open questions about the spec
-None.
+- What should a report advise when no height up to the ceiling is safe? SPEC.md gives each colliding
+  move a safe travel height, but the ceiling itself would break rule 3, and anything higher rule 11.
+  For now the report says that there's no such height, and gives none.
+- Is the height that a hit "needs" advice? For now it's taken as a fact about the stack, so it's
+  given in full even if it's above the ceiling, for a placement as for a move.
 
 ## Rules that must always hold
 1. A move passes only if, at every point on it, every part of the head and its tips clears every
@@ -17,13 +21,22 @@ None.
    is 0 if none is given yet.
 8. A placement that leaves the margin, or isn't under any part of the head, is never reported.
 9. Tips count only from their pick to their drop, so a later pick never blocks an earlier move.
+10. A plan that takes the head above its ceiling is never called clear.
+11. The report never advises going above the ceiling.
+12. A plan with no ceiling has no limit on its Z or its advice, but for the range of its numbers.
 
 ## Other rules
 - The head's underside is a flat rectangle around its position, and tips hang under all of it. Only
   what it really sweeps counts, so a diagonal move may pass a corner. With no `head` it's one point.
 - A second `head`, or one after `start`, is a mistake in the plan, even if its sizes are all 0.
-- A `start` is judged only as the beginning of the first move. So a head that starts inside a stack
-  of lids is called clear if they're removed before then.
+- A second `ceiling`, or one after `start`, is a mistake in the plan, even at the same height.
+- The ceiling limits Z as the plan writes it, whatever the tips, the margin and the head's size. A
+  `start` or a `move` above it is a mistake, and one exactly at it is fine. Stacks may be taller.
+- A move that can't be cleared at or below the ceiling is a collision, and not a mistake. Its travel
+  height and each of its ends are advised apart, so an end may get a height when the path has none.
+- A Z of over a kilometer is refused as a number that's out of range, with no word of the ceiling.
+- A `start` is judged for collisions only as the beginning of the first move. So a head that starts
+  inside a stack of lids is called clear if they're removed before then.
 - A pick, a dispense or a drop goes straight down from where the head is, and back up to the same
   point. The margin doesn't apply to that stroke, and it's never reported. New tips are first judged
   by the next move or placement, so a plan that ends or drops them before then can be clear.
@@ -43,7 +56,7 @@ None.
 - Removing a lid from a slot that has none is a mistake in the plan, and so is building a stack over
   a kilometer tall.
 - A stack's top, the margin and the tips can add up to over a kilometer, which is a height that no
-  plan can hold. The report still gives it in full.
+  plan can hold. With no ceiling, the report still gives it in full.
 - After a collision the check goes on, from where that move was meant to end. A placement that
   collides is still made, and the head stays where it is, so the next move may hit that stack too.
 - A mistake in the plan, including a pick, a dispense or a drop that can't be done, stops the check.
@@ -59,5 +72,5 @@ None.
   that comes after any stack that it meets at once.
 - Every count in the report is in plain digits, with no commas.
 - A hit's position is the head's own, so it may lie outside the slot. It's shown to the micrometer,
-  with Z rounded down. Every height in a report is a Z to write in the plan, tips included.
+  with Z rounded down. Every height in a report is a Z as the plan writes it, tips included.
 - If the report can't be written, the exit code is 2.
