@@ -57,6 +57,7 @@ picked up with a LENGTH hang below that, so don't add their length yourself.
 | `slot NAME X Y WIDTH DEPTH` | Adds a slot that covers X to X + WIDTH, and Y to Y + DEPTH. |
 | `labware NAME SLOT HEIGHT` | Puts labware in an empty slot. |
 | `head LEFT RIGHT FRONT BACK` | Says that the head's flat underside covers X − LEFT to X + RIGHT, and Y − FRONT to Y + BACK. Each is 0 or more. It may be given once, before `start`. Without it, the head is one point. |
+| `ceiling HEIGHT` | Gives the highest Z that the head can reach, which is 0 or more. A `start` or a `move` above it is a mistake. Tips, the margin and the head's size don't change it, and stacks may be taller. It may be given once, before `start`. |
 | `start X Y Z` | Says where the head begins. Give it once, before the first move. |
 | `move X Y Z` | Moves the head there in a straight line. |
 | `pick LABWARE`, `dispense LABWARE` | Dips into the labware, and leaves any tips as they are. The head's position has to be over it, with no lid on it and no other stack under any part of the head. |

@@ -473,6 +473,99 @@ test "tips hit the deck, which is listed among the other hits" with scenarios {
   })
 }
 
+// Checks a plan whose steps begin on line 7, after three slots in a row. The middle one is empty.
+fn check_on_the_bench(steps: [Str]) -> CommandResult {
+  bench = """
+    margin 5
+    slot A1 0 0 127.76 85.48
+    slot A2 140 0 127.76 85.48
+    slot A3 280 0 127.76 85.48
+    labware tips A1 64.5
+    labware plate A3 14.4
+    """
+  write_file("run.plan", "{bench}\n{steps.join("\n")}\n")
+  run_command("run.plan")
+}
+
+const under_the_ceiling_report = """
+  line 10: the move from (60, 40, 70) to (340, 40, 70) collides
+    hits 1 lid in slot A2 at (140, 40, 70): needs 77 mm
+    safe travel height: 77 mm
+
+  """
+
+test "a collision well under the ceiling is reported as usual" with scenarios {
+  with_tool(() => {
+    expect check_on_the_bench(["ceiling 150", "start 60 40 70", "lid A2 72", "move 340 40 70"])
+      == CommandResult {
+        exit_code: 1,
+        stdout: "{under_the_ceiling_report}1 move checked: 1 would collide\n",
+      }
+  })
+}
+
+test "a wide head with tips may go exactly to the ceiling" with scenarios {
+  with_tool(() => {
+    expect check_on_the_bench([
+      "ceiling 150", "head 4.5 4.5 36 36", "start 60 40 150", "pick tips 50", "move 340 40 150",
+      "dispense plate",
+    ]) == CommandResult { stdout: "1 move checked: all clear\n" }
+  })
+}
+
+test "a move above the ceiling stops the check, and keeps the report so far" with scenarios {
+  with_tool(() => {
+    expect check_on_the_bench([
+      "ceiling 150",
+      "start 60 40 70",
+      "lid A2 72",
+      "move 340 40 70",
+      "move 340 40 150.001",
+      "move 340 40 70",
+    ])
+      == CommandResult {
+        exit_code: 2,
+        stdout: under_the_ceiling_report,
+        stderr: "deckcheck: line 11: Z is 150.001 mm, above the ceiling of 150 mm\n",
+      }
+  })
+}
+
+test "a start above the ceiling is a mistake" with scenarios {
+  with_tool(() => {
+    expect check_on_the_bench(["ceiling 150", "start 60 40 400", "move 60 40 100"])
+      == CommandResult {
+        exit_code: 2,
+        stderr: "deckcheck: line 8: Z is 400 mm, above the ceiling of 150 mm\n",
+      }
+  })
+}
+
+test "labware may be taller than the ceiling" with scenarios {
+  with_tool(() => {
+    expect check_on_the_bench([
+      "ceiling 150",
+      "labware hotel A2 210",
+      "start 60 40 70",
+      "move 60 120 70",
+      "move 340 120 70",
+      "move 340 40 70",
+    ]) == CommandResult { stdout: "3 moves checked: all clear\n" }
+  })
+}
+
+test "a second ceiling, or one after the start, is a mistake" with scenarios {
+  with_tool(() => {
+    expect check_on_the_bench(["ceiling 150", "ceiling 150", "start 60 40 70", "move 340 40 70"])
+      == CommandResult { exit_code: 2, stderr: "deckcheck: line 8: the ceiling is already set\n" }
+    expect check_on_the_bench(["start 60 40 70", "move 340 40 70", "ceiling 150", "move 60 40 70"])
+      == CommandResult {
+        exit_code: 2,
+        stderr: "deckcheck: line 9: the ceiling has to come before the start\n",
+      }
+  })
+}
+
 test "counts of a thousand or more have no commas" with scenarios {
   lids = "lid A 1\n".repeat(1000)
   moves = "move 0 0 1\n".repeat(999)

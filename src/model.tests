@@ -38,6 +38,7 @@ pub data Model {
   slots: List<Slot> = [],
   margin: Int? = none,
   size: Footprint? = none,
+  ceiling: Int? = none,
   head: Point? = none,
   tips: Int? = none,  // This is their length.
 }
@@ -46,13 +47,16 @@ fn Model.slot(self, name: Str) -> Slot? { @slots.first_where(slot => slot.name =
 
 fn share_a_length(a: Span, b: Span) -> Bool { max(a.low, b.low) < min(a.high, b.high) }
 
+pub fn Model.reaches(self, z: Int) -> Bool { z <= (@ceiling else z) }
+
 // Returns false for a step that would be a mistake in the plan.
 pub fn Model.allows(self, step: Step) -> Bool {
   match step {
     :margin(_) => @margin is none
     :head(_) => @size is none and @head is none
-    :start(_) => @head is none
-    :move(_) => @margin is not none and @head is not none
+    :ceiling(_) => @ceiling is none and @head is none
+    :start(point) => @head is none and @reaches(point.z)
+    :move(to) => @margin is not none and @head is not none and @reaches(to.z)
     :slot(name, area) => @slot(name) is none and not @slots.any(slot => {
       share_a_length(slot.area.x, area.x) and share_a_length(slot.area.y, area.y)
     })
@@ -95,6 +99,7 @@ pub fn Model.apply(edit self, step: Step) -> Verdict? {
     :margin(margin) => @margin = margin
     :slot(name, area) => @slots.push(Slot { name, area })
     :head(size) => @size = size
+    :ceiling(height) => @ceiling = height
     :start(point) => @head = point
     :pick_tips(_, length) => @tips = length
     :drop(_) => @tips = none

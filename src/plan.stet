@@ -10,6 +10,7 @@ pub type Step =
   | slot(name: Text, area: Area)
   | labware(name: Text, slot: Text, height: Length)
   | head(Footprint)
+  | ceiling(Length)
   | start(Point)
   | move(Point)
   | pick(labware: Text)
@@ -28,6 +29,7 @@ table Keyword | operands: Str {
   slot        | "NAME X Y WIDTH DEPTH"
   labware     | "NAME SLOT HEIGHT"
   head        | "LEFT RIGHT FRONT BACK"
+  ceiling     | "HEIGHT"
   start       | "X Y Z"
   move        | "X Y Z"
   pick        | "LABWARE [LENGTH]"
@@ -101,6 +103,7 @@ pub fn read_step(line: [u8]) -> Step? {
       front: read_length(front),
       back: read_length(back),
     })
+    (:ceiling, [height]) => :ceiling(read_length(height))
     (:start, [x, y, z]) => :start(read_point(x, y, z))
     (:move, [x, y, z]) => :move(read_point(x, y, z))
     (:pick, [labware]) => :pick(labware)

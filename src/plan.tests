@@ -15,6 +15,7 @@ test "each kind of step is read" {
   expect read_step("labware plate A1 14.4") == :labware("plate", "A1", 14_400)
   expect read_step("head 0 1 63 2.5")
     == :head(Footprint { left: 0, right: 1000, front: 63_000, back: 2500 })
+  expect read_step("ceiling 119.5") == :ceiling(119_500)
   expect read_step("start 1 2 3") == :start(Point { x: 1000, y: 2000, z: 3000 })
   expect read_step("move -1 0.002 0") == :move(Point { x: -1000, y: 2, z: 0 })
   expect read_step("pick tips") == :pick("tips")
@@ -55,7 +56,7 @@ test "a line that isn't a step is refused, and never skipped" {
 
 test "a number that's out of range, or would have to be rounded, is refused" {
   word = each("-0.001", "1000000.001", "1e999", "14.4001", "14,4", "NaN", "inf")
-  expect refusal("{each("margin", "lid A1", "labware plate A1", "move 0 0")} {word}")
+  expect refusal("{each("margin", "ceiling", "lid A1", "labware plate A1", "move 0 0")} {word}")
     == "expected millimeters from 0 to 1000000, with at most 3 decimals, but got {word}"
 }
 
@@ -63,6 +64,11 @@ test "the head has four sizes, and none is negative" {
   expect refusal(each("head 1 2 3", "head 1 2 3 4 5")) == "expected head LEFT RIGHT FRONT BACK"
   expect refusal("head {each("-1 0 0 0", "0 -1 0 0", "0 0 -1 0", "0 0 0 -1")}")
     == "expected millimeters from 0 to 1000000, with at most 3 decimals, but got -1"
+}
+
+test "a ceiling has one height, which may be 0" {
+  expect refusal(each("ceiling", "ceiling 150 mm")) == "expected ceiling HEIGHT"
+  expect read_step("ceiling 0") == :ceiling(0)
 }
 
 test "only a pick has a length, which is above 0" {

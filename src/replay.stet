@@ -31,6 +31,7 @@ pub type Replay {
   deck: Deck,
   margin: Length? = none,
   footprint: Footprint? = none,
+  ceiling: Length? = none,
   position: Point? = none,
   tips: Tips? = none,
 }
@@ -62,8 +63,9 @@ pub fn Replay.apply(edit self, step: Step, line_number: Int) -> Collision? {
       and is_right(result, Move { from, to }, @head(), stacks, margin)
   }
 
-  claim if step is :move(_) {
-    succeeds == (old @position is not none and old @margin is not none)
+  claim if step is :move(to) {
+    succeeds
+      == (old @position is not none and old @margin is not none and can_reach(to.z, @ceiling))
   }
 
   claim if succeeds and step is not :move(_) | :labware(_, _, _) | :lid(_, _) { result is none }
@@ -107,7 +109,8 @@ pub fn Replay.apply(edit self, step: Step, line_number: Int) -> Collision? {
   // The model is told of each change to the deck, once, by the step that makes it, and of no other.
   claim if succeeds { is_passed_on(step) }
   claim changes_to_the_deck() <= 1
-  claim if step is :margin(_) | :head(_) | :start(_) | :move(_) or dips_into(step) is not none {
+  claim if step is :margin(_) | :head(_) | :ceiling(_) | :start(_) | :move(_)
+      or dips_into(step) is not none {
     changes_to_the_deck() == 0
   }
 
@@ -154,7 +157,16 @@ pub fn Replay.apply(edit self, step: Step, line_number: Int) -> Collision? {
 
       @footprint = footprint
     }
+    :ceiling(height) => {
+      if @ceiling is not none { fail PlanError { message: "the ceiling is already set" } }
+      if @position is not none {
+        fail PlanError { message: "the ceiling has to come before the start" }
+      }
+
+      @ceiling = height
+    }
     :start(point) => {
+      @check_ceiling(point)
       if @position is not none { fail PlanError { message: "the head already has a start" } }
       @position = point
     }
@@ -172,6 +184,10 @@ pub fn Replay.apply(edit self, step: Step, line_number: Int) -> Collision? {
   }
 
   none
+}
+
+spec fn can_reach(z: Int, ceiling: Length?) -> Bool {
+  if ceiling is some(highest) { z <= highest } else { true }
 }
 
 // Before the start there's no head, and before the margin is given it counts as 0.
@@ -197,7 +213,7 @@ spec fn is_passed_on(step: Step) -> Bool {
     :lid(slot, height) => Deck.place_lid(_, slot, height) returned _
     :remove_lid(slot) => Deck.remove_top_lid(_, slot) returned _
     :remove_lids(slot) => Deck.remove_all_lids(_, slot) returned _
-    :margin(_) | :head(_) | :start(_) | :move(_) => true
+    :margin(_) | :head(_) | :ceiling(_) | :start(_) | :move(_) => true
     :pick(_) | :pick_tips(_, _) | :dispense(_) | :drop(_) => true
   }
 }
@@ -248,7 +264,16 @@ spec fn is_right(
   }
 }
 
+fn Replay.check_ceiling(self, point: Point) {
+  if @ceiling is some(ceiling) and point.z > ceiling {
+    fail PlanError {
+      message: "Z is {millimeters(point.z)} mm, above the ceiling of {millimeters(ceiling)} mm",
+    }
+  }
+}
+
 fn Replay.move_to(edit self, to: Point) -> Collision? {
+  @check_ceiling(to)
   margin = @margin else fail PlanError { message: "a margin has to come before the first move" }
   from = @position else fail PlanError { message: "a start has to come before the first move" }
   @position = to

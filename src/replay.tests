@@ -186,6 +186,28 @@ test "picking up or dropping tips needs open labware under the head" {
     == "the head is partly over slot A, which isn't empty"
 }
 
+test "the ceiling is given once, before the start" {
+  expect after_setup("ceiling 150") == "the ceiling has to come before the start"
+  expect verdicts(["ceiling 150", "ceiling {each(100, 150, 200)}"]) fails PlanError {
+    message: "the ceiling is already set",
+  }
+}
+
+test "a ceiling of 0 keeps the head on the deck" {
+  expect verdicts(["ceiling 0", "margin 5", "start 0 0 0", "move 9 9 0"]) == ["clear"]
+  expect verdicts(["ceiling 0", "start 0 0 0.001"]) fails PlanError {
+    message: "Z is 0.001 mm, above the ceiling of 0 mm",
+  }
+}
+
+test "tips, the margin and the head's size don't change the ceiling" {
+  tipped = ["head 1 1 1 1", "ceiling 40"] + setup.lines() + ["move 35 5 40", "pick plate 10"]
+  expect verdicts(tipped + ["move 70 5 40"]) == ["clear", "clear"]
+  expect verdicts(tipped + ["move 70 5 40.001"]) fails PlanError {
+    message: "Z is 40.001 mm, above the ceiling of 40 mm",
+  }
+}
+
 table Place | left: Int | labware_height: Int? {
   a         | 10        | none
   b         | 30        | 14

@@ -156,6 +156,7 @@ fn line_for(step: Step) -> Text {
       "slot {name} {in_millimeters([x.low, y.low, x.high - x.low, y.high - y.low])}"
     :labware(name, slot, height) => "labware {name} {slot} {in_millimeters([height])}"
     :head(size) => "head {in_millimeters([size.left, size.right, size.front, size.back])}"
+    :ceiling(height) => "ceiling {in_millimeters([height])}"
     :start(point) => "start {in_millimeters([point.x, point.y, point.z])}"
     :move(point) => "move {in_millimeters([point.x, point.y, point.z])}"
     :pick(labware) => "pick {labware}"
