@@ -554,6 +554,50 @@ test "labware may be taller than the ceiling" with scenarios {
   })
 }
 
+test "a move that can't be cleared under the ceiling collides, and gets no height" with scenarios {
+  expected = """
+    line 10: the move from (60, 40, 70) to (340, 40, 70) collides
+      hits hotel in slot A2 at (140, 40, 70): needs 215 mm
+      no height up to the ceiling of 150 mm clears this path
+    2 moves checked: 1 would collide
+
+    """
+  with_tool(() => {
+    expect check_on_the_bench([
+      "ceiling 150",
+      "labware hotel A2 210",
+      "start 60 40 70",
+      "move 340 40 70",
+      "move 340 40 150",
+    ]) == CommandResult { exit_code: 1, stdout: expected }
+  })
+}
+
+test "advice may be exactly at the ceiling, and no higher" with scenarios {
+  (ceiling, travel, raise) = each(
+    ("119.5", "safe travel height: 119.5 mm", "raise it to 119.5 mm"),
+    (
+      "119.499",
+      "no height up to the ceiling of 119.499 mm clears this path",
+      "no height up to the ceiling of 119.499 mm is clear there",
+    ),
+  )
+
+  expected = """
+    line 10: the move from (60, 40, 70) to (340, 40, 70) collides
+      carrying 50 mm tips from line 9
+      hits tips in slot A1 at (60, 40, 70): needs 119.5 mm
+      {travel}
+      the move's start is too low as well: {raise}
+    1 move checked: 1 would collide
+
+    """
+  with_tool(() => {
+    steps = ["ceiling {ceiling}", "start 60 40 70", "pick tips 50", "move 340 40 70"]
+    expect check_on_the_bench(steps) == CommandResult { exit_code: 1, stdout: expected }
+  })
+}
+
 test "a second ceiling, or one after the start, is a mistake" with scenarios {
   with_tool(() => {
     expect check_on_the_bench(["ceiling 150", "ceiling 150", "start 60 40 70", "move 340 40 70"])

@@ -13,14 +13,17 @@ pub type Collision = move(MoveCollision) | placement(PlacementCollision)
 // The tips that the head carries, and the line of the plan that picked them up.
 pub data Tips { length: TipLength, line_number: Int }
 
+// The lowest height that's safe, unless the head can't go that high.
+pub type Advice = go_to(Height) | out_of_reach(ceiling: Length)
+
 // A move that doesn't clear the deck.
 pub data MoveCollision {
   move: Move,
   tips: Tips?,
   hits: List<Hit>,
-  travel_height: Height,
-  raised_start: Height?,  // These two are none unless that end of the move is too low itself.
-  raised_end: Height?,
+  travel_height: Advice,
+  raised_start: Advice?,  // These two are none unless that end of the move is too low itself.
+  raised_end: Advice?,
 }
 
 // A lid or labware that's put down under the head without leaving the margin. The stack includes
@@ -60,7 +63,7 @@ pub fn Replay.apply(edit self, step: Step, line_number: Int) -> Collision? {
       and @position == to
       and @margin is some(margin)
       and last Deck.stacks returned stacks
-      and is_right(result, Move { from, to }, @head(), stacks, margin)
+      and is_right(result, Move { from, to }, @head(), stacks, margin, @ceiling)
   }
 
   claim if step is :move(to) {
@@ -246,6 +249,7 @@ spec fn is_right(
   head: Head,
   stacks: [Stack],
   margin: Int,
+  ceiling: Length?,
 ) -> Bool {
   match verdict {
     none => every obstacle in with_the_deck(stacks) { clears(move, head, obstacle, margin) }
@@ -253,14 +257,50 @@ spec fn is_right(
     some(:move(collision)) => collision.move == move
       and not collision.hits.is_empty()
       and are_the_hits(collision.hits, move, head, stacks, margin)
+      and is_right_for_path(collision.travel_height, move, head, stacks, margin, ceiling)
+      and is_right_for_end(collision.raised_start, move.from, head, stacks, margin, ceiling)
+      and is_right_for_end(collision.raised_end, move.to, head, stacks, margin, ceiling)
+  }
+}
+
+// A height is the lowest that clears the path. There's only none if the ceiling doesn't clear it.
+spec fn is_right_for_path(
+  advice: Advice,
+  move: Move,
+  head: Head,
+  stacks: [Stack],
+  margin: Int,
+  ceiling: Length?,
+) -> Bool {
+  match advice {
+    :go_to(height) => can_reach(height, ceiling)
       and every obstacle in with_the_deck(stacks) {
-        clears_level(move, collision.travel_height, head, obstacle, margin)
+        clears_level(move, height, head, obstacle, margin)
       }
       and any obstacle in with_the_deck(stacks) {
-        not clears_level(move, collision.travel_height - 1, head, obstacle, margin)
+        not clears_level(move, height - 1, head, obstacle, margin)
       }
-      and is_the_raise(collision.raised_start, move.from, head, stacks, margin)
-      and is_the_raise(collision.raised_end, move.to, head, stacks, margin)
+    :out_of_reach(highest) => ceiling == highest and any obstacle in with_the_deck(stacks) {
+      not clears_level(move, highest, head, obstacle, margin)
+    }
+  }
+}
+
+spec fn is_right_for_end(
+  advice: Advice?,
+  end: Point,
+  head: Head,
+  stacks: [Stack],
+  margin: Int,
+  ceiling: Length?,
+) -> Bool {
+  match advice {
+    none => is_the_raise(none, end, head, stacks, margin)
+    some(:go_to(height)) =>
+      can_reach(height, ceiling) and is_the_raise(height, end, head, stacks, margin)
+    some(:out_of_reach(highest)) => ceiling == highest and any obstacle in with_the_deck(stacks) {
+      not clears_level(standing_at(end), highest, head, obstacle, margin)
+    }
   }
 }
 
@@ -270,6 +310,12 @@ fn Replay.check_ceiling(self, point: Point) {
       message: "Z is {millimeters(point.z)} mm, above the ceiling of {millimeters(ceiling)} mm",
     }
   }
+}
+
+// A height that's too high can't be cut down to the ceiling, since no lower one is safe.
+fn Replay.advise(self, lowest_safe: Height) -> Advice {
+  if @ceiling is some(ceiling) and lowest_safe > ceiling { return :out_of_reach(ceiling) }
+  :go_to(lowest_safe)
 }
 
 fn Replay.move_to(edit self, to: Point) -> Collision? {
@@ -287,9 +333,9 @@ fn Replay.move_to(edit self, to: Point) -> Collision? {
     move,
     tips: @tips,
     hits,
-    travel_height: clearance.travel_height(move, head, stacks, margin),
-    raised_start: clearance.raised_height(from, head, stacks, margin),
-    raised_end: clearance.raised_height(to, head, stacks, margin),
+    travel_height: @advise(clearance.travel_height(move, head, stacks, margin)),
+    raised_start: clearance.raised_height(from, head, stacks, margin).map(z => @advise(z)),
+    raised_end: clearance.raised_height(to, head, stacks, margin).map(z => @advise(z)),
   })
 }
 

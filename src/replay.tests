@@ -33,7 +33,10 @@ fn verdict(collision: Collision) -> Text {
   match collision {
     :move(moved) => {
       needs = moved.hits.map(hit => "{slot_hit(hit)}={millimeters(hit.needed_height)}")
-      "{needs.join(" ")} over {millimeters(moved.travel_height)}"
+      match moved.travel_height {
+        :go_to(height) => "{needs.join(" ")} over {millimeters(height)}"
+        :out_of_reach(ceiling) => "{needs.join(" ")} not under {millimeters(ceiling)}"
+      }
     }
     :placement(placed) => "placed {placed.stack.slot}={millimeters(placed.needed_height)}"
   }
@@ -208,6 +211,12 @@ test "tips, the margin and the head's size don't change the ceiling" {
   }
 }
 
+test "a travel height is out of reach for just as long as the stack is too tall" {
+  steps = ["lid B 7", "move 70 5 20", "lid B 0.001", "move 0 5 20", "remove_lid B", "move 70 5 20"]
+  expect verdicts(["ceiling 26"] + setup.lines() + steps)
+    == ["B=26 over 26", "B=26.001 not under 26", "B=26 over 26"]
+}
+
 table Place | left: Int | labware_height: Int? {
   a         | 10        | none
   b         | 30        | 14
@@ -284,7 +293,7 @@ test "a run on a changing deck agrees with the plain model at each step" (seed: 
     collision = replay.apply(step, index + 1)
     if plain.apply(step) is some(expected) and not expected.strikes.is_empty() {
       some(:move(found)) = collision else panic("{expected.move} was passed, but it collides")
-      expect found.move == expected.move and found.travel_height == expected.travel_height
+      expect found.move == expected.move and found.travel_height == :go_to(expected.travel_height)
       expect found.hits.size == expected.strikes.size
       for at, hit in found.hits {
         strike = expected.strikes[at]

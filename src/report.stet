@@ -3,7 +3,7 @@ import printf
 import ./clearance { Obstacle }
 import ./deck { Stack }
 import ./lengths { Height, millimeters }
-import ./replay { Collision, MoveCollision, PlacementCollision, Tips }
+import ./replay { Advice, Collision, MoveCollision, PlacementCollision, Tips }
 import ./vector { Vec3, position, position_along }
 
 pub fn collision_text(line_number: Int, collision: Collision) -> Text {
@@ -23,15 +23,31 @@ fn move_text(collision: MoveCollision) -> Text {
     text.add(hit_text(hit.obstacle, position_along(move, hit.lowest), hit.needed_height))
   }
 
-  text.add("  safe travel height: {millimeters(collision.travel_height)} mm\n")
+  text.add("  {travel_text(collision.travel_height)}\n")
 
   for (end, raised) in [("start", collision.raised_start), ("end", collision.raised_end)] {
-    if raised is some(height) {
-      text.add("  the move's {end} is too low as well: raise it to {millimeters(height)} mm\n")
+    if raised is some(advice) {
+      text.add("  the move's {end} is too low as well: {raise_text(advice)}\n")
     }
   }
 
   text
+}
+
+fn travel_text(advice: Advice) -> Text {
+  match advice {
+    :go_to(height) => "safe travel height: {millimeters(height)} mm"
+    :out_of_reach(ceiling) =>
+      "no height up to the ceiling of {millimeters(ceiling)} mm clears this path"
+  }
+}
+
+fn raise_text(advice: Advice) -> Text {
+  match advice {
+    :go_to(height) => "raise it to {millimeters(height)} mm"
+    :out_of_reach(ceiling) =>
+      "no height up to the ceiling of {millimeters(ceiling)} mm is clear there"
+  }
 }
 
 fn placement_text(collision: PlacementCollision) -> Text {

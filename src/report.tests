@@ -82,6 +82,33 @@ test "an end that's too low itself is pointed out" {
     == ["  safe travel height: 35 mm", "  the move's end is too low as well: raise it to 35 mm"]
 }
 
+test "an end is still raised if only the rest of the path is out of reach" {
+  expect reported("ceiling 34.999; start 15 5 19; move 25 5 34.999")[1..] == [
+    "  hits plate in slot A at (15, 5, 19): needs 19.4 mm",
+    "  hits rack in slot B at (20, 5, 26.999): needs 35 mm",
+    "  no height up to the ceiling of 34.999 mm clears this path",
+    "  the move's start is too low as well: raise it to 19.4 mm",
+    "  the move's end is too low as well: no height up to the ceiling of 34.999 mm is clear there",
+  ]
+}
+
+test "tips that are longer than the ceiling is high can't clear the deck" {
+  expect reported("ceiling 20; start 25 5 20; pick rack 30; move 40 5 20")[2..] == [
+    "  hits rack in slot B at (25, 5, 20): needs 65 mm",
+    "  hits the deck at (25, 5, 20): needs 30 mm",
+    "  no height up to the ceiling of 20 mm clears this path",
+    "  the move's start is too low as well: no height up to the ceiling of 20 mm is clear there",
+    "  the move's end is too low as well: no height up to the ceiling of 20 mm is clear there",
+  ]
+}
+
+test "a placement says what its stack needs, even if that's above the ceiling" {
+  expect reported("ceiling 50; start 55 5 50; labware hotel C 210") == [
+    "line 9: the placement collides with the head",
+    "  hits hotel in slot C at (55, 5, 50): needs 215 mm",
+  ]
+}
+
 test "a name can't send escapes to the terminal" {
   expect reported("labware \u{1b}[2J C 9; start 40 5 0; move 70 5 0")[1]
     == "  hits \u{fffd}[2J in slot C at (50, 5, 0): needs 14 mm"
