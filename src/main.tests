@@ -3,10 +3,11 @@ import sim
 import tasks
 import server/scenarios { CommandResult, run_command, start_command, write_file }
 import ./geometry { Footprint, Move, Point }
-import ./lengths { Length, max_length }
+import ./lengths { Length, max_length, millimeters }
 import ./model { Crowding, Model, Slot, Strike, Verdict }
 import ./plan { Step }
 import ./printed { PrintedCollision, PrintedHit, PrintedPlacement, PrintedTips, Report }
+import ./replay { Advice }
 import ./runs { Grid }
 
 const clear_plan = """
@@ -938,6 +939,10 @@ fn raised(arrival: Step, z: Length) -> Step {
   }
 }
 
+fn advised_height(advice: Advice?) -> Int? {
+  if advice is some(:go_to(height)) { height } else { none }
+}
+
 // Rewrites a plan as its report says to. A colliding move becomes three: straight to the travel
 // height, across, and straight to its end. A move's start, or the head over a placement, is raised
 // in the step that took the head there.
@@ -946,11 +951,14 @@ fn mended(steps: [Step], report: Report) -> List<Step> {
   for index, step in steps {
     if report.collisions.first_where(each => each.line_number == index + 1) is some(advice) {
       Move { from, to } = advice.move
-      height = advice.travel_height else panic("a collision has a travel height")
-      if advice.raised_start is some(z) { plan[last_arrival] = raised(plan[last_arrival], z) }
+      height = advised_height(advice.travel_height) else panic("a collision has a travel height")
+      if advice.raised_start is some(:go_to(z)) {
+        plan[last_arrival] = raised(plan[last_arrival], z)
+      }
+
       plan.push(:move(Point { ..from, z: height }))
       plan.push(:move(Point { ..to, z: height }))
-      plan.push(:move(Point { ..to, z: advice.raised_end else to.z }))
+      plan.push(:move(Point { ..to, z: advised_height(advice.raised_end) else to.z }))
     } else {
       plan.push(step)
     }
@@ -965,17 +973,18 @@ fn mended(steps: [Step], report: Report) -> List<Step> {
   plan
 }
 
-// A plan can't hold a height of over a kilometer, so this leaves out the run from the first step
-// that needs the head to go that high.
+// A plan can't hold a height of over a kilometer, or above its ceiling, so this leaves out the run
+// from the first step that needs the head to go that high.
 fn mendable_part(steps: [Step]) -> List<Step> {
   var plain = Model {}
   for index, step in steps {
     needed = match plain.apply(step) {
-      some(verdict) if not verdict.strikes.is_empty() => verdict.travel_height
+      some(verdict) if not verdict.strikes.is_empty() =>
+        advised_height(verdict.travel_height) else return steps[..index]
       else => plain.crowding(step)?.needed_height else 0
     }
 
-    if needed > max_length { return steps[..index] }
+    if needed > max_length or not plain.reaches(needed) { return steps[..index] }
   }
 
   steps
@@ -991,12 +1000,64 @@ test "a plan that's mended as its report says is clear" (seed: u64, grid: Grid) 
   })
 }
 
+fn highest_z(steps: [Step]) -> Length? {
+  steps.filter_map(step => if step is :start(at) | :move(at) { at.z } else { none }).max()
+}
+
+fn without_its_ceiling(steps: [Step]) -> List<Step> {
+  steps.filter(step => step is not :ceiling(_))
+}
+
+test "a plan that goes a micrometer above its ceiling gets no verdict" (seed: u64, grid: Grid)
+    with scenarios {
+  steps = without_its_ceiling(runs.with_clear_moves(seed, grid, most: 0).0)
+  if not steps.any(step => step is :move(_)) { return }
+  highest = highest_z(steps) else panic("a move has a Z")
+  with_tool(() => {
+    expect run_command("", input: runs.plan_text([:ceiling(highest)] + steps)).exit_code == 0
+    if highest == 0 { return }
+    outcome = run_command("", input: runs.plan_text([:ceiling(highest - 1)] + steps))
+    expect outcome.exit_code == 2 and outcome.stdout == ""
+    expect outcome.stderr.ends_with("the ceiling of {millimeters(highest - 1)} mm\n")
+  })
+}
+
+fn kept_under(ceiling: Length, advice: Advice?) -> Advice? {
+  if advice is some(:go_to(height)) and height > ceiling { :out_of_reach(ceiling) } else { advice }
+}
+
+// The head is kept low, so that much of the advice would be above the ceiling.
+test "a ceiling takes away the advice above it, and changes nothing else" (seed: u64, grid: Grid)
+    with scenarios {
+  ceiling = each(2, 5) * grid.upward
+  steps = without_its_ceiling(runs.without_mistakes(seed, grid)).map(step => match step {
+    :start(point) => :start(Point { ..point, z: min(point.z, ceiling) })
+    :move(point) => :move(Point { ..point, z: min(point.z, ceiling) })
+    else => step
+  })
+
+  with_tool(() => {
+    free = run_command("", input: "\n{runs.plan_text(steps)}")
+    limited = run_command("", input: runs.plan_text([:ceiling(ceiling)] + steps))
+    var expected = printed.read(free.stdout)
+    for edit collision in expected.collisions {
+      collision.travel_height = kept_under(ceiling, collision.travel_height)
+      collision.raised_start = kept_under(ceiling, collision.raised_start)
+      collision.raised_end = kept_under(ceiling, collision.raised_end)
+    }
+
+    expect printed.read(limited.stdout) == expected
+    expect limited.exit_code == free.exit_code and limited.stderr == free.stderr
+    expect not free.stdout.contains("ceiling")
+  })
+}
+
 test "a point between two moves can get a height from each" with scenarios {
   with_tool(() => {
     input = "{clear_plan}\nlid A 7\nmove 15 5 9\nremove_lid A\nmove 0 5 9"
     report = printed.read(run_command("", input: input).stdout)
     expect report.collisions.map(each => (each.raised_start, each.raised_end))
-      == [(none, 26_400), (19_400, none)]
+      == [(none, :go_to(26_400)), (:go_to(19_400), none)]
   })
 }
 
@@ -1004,7 +1065,7 @@ test "a height that no plan can hold is still given in full" with scenarios {
   with_tool(() => {
     tower = "{clear_plan}\nlid A 999985.6\nmove 0 5 9"
     report = printed.read(run_command("", input: tower).stdout)
-    expect report.collisions.map(each => each.travel_height) == [1_000_005_000]
+    expect report.collisions.map(each => each.travel_height) == [:go_to(1_000_005_000)]
     expect run_command("", input: "{clear_plan}\nmove 30 5 1000005").exit_code == 2
   })
 }

@@ -3,6 +3,7 @@
 import unicode
 import ./geometry { Area, Footprint, Move, Point, Span }
 import ./plan { Step }
+import ./replay { Advice }
 
 const kilometer = 1_000_000_000
 
@@ -133,21 +134,26 @@ pub data Strike { slot: Slot?, needed_height: Int, met: Place, lowest: Place }
 pub data Verdict {
   move: Move,
   strikes: List<Strike>,
-  travel_height: Int,
-  raised_start: Int?,
-  raised_end: Int?,
+  travel_height: Advice,
+  raised_start: Advice?,
+  raised_end: Advice?,
 }
 
 fn Model.needed_over(self, slot: Slot) -> Int {
   slot.top() + (@margin else panic("a move has a margin")) + (@tips else 0)
 }
 
-fn Model.raise_for(self, point: Point) -> Int? {
+fn Model.advice(self, needed_height: Int) -> Advice {
+  if @reaches(needed_height) { return :go_to(needed_height) }
+  :out_of_reach(@ceiling else panic("only a ceiling puts a height out of reach"))
+}
+
+fn Model.raise_for(self, point: Point) -> Advice? {
   var heights = @slots
     .filter(slot => not slot.is_empty() and slot.is_under(point, @size))
     .map(slot => @needed_over(slot))
   if @tips is some(length) { heights.push(length) }
-  heights.filter(height => height > point.z).max()
+  @advice(try heights.filter(height => height > point.z).max())
 }
 
 // A straight move is lowest at one of its ends.
@@ -191,8 +197,13 @@ fn Model.verdict(self, move: Move) -> Verdict {
     strikes.insert(strikes.count(strike => not is_earlier(deck.met, strike.met)), deck)
   }
 
-  raised_start = @raise_for(move.from)
-  Verdict { move, strikes, travel_height, raised_start, raised_end: @raise_for(move.to) }
+  Verdict {
+    move,
+    strikes,
+    travel_height: @advice(travel_height),
+    raised_start: @raise_for(move.from),
+    raised_end: @raise_for(move.to),
+  }
 }
 
 // Where the head is when `part / whole` of a move is done. Its x, y and z are multiplied by

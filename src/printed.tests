@@ -2,6 +2,7 @@
 // test.
 import ./geometry { Move, Point }
 import ./lengths { read_millimeters }
+import ./replay { Advice }
 
 pub data PrintedHit { name: Text, at: Point, needed_height: Int }
 
@@ -12,9 +13,9 @@ pub data PrintedCollision {
   move: Move,
   tips: PrintedTips?,
   hits: List<PrintedHit> = [],
-  travel_height: Int? = none,
-  raised_start: Int? = none,
-  raised_end: Int? = none,
+  travel_height: Advice? = none,
+  raised_start: Advice? = none,
+  raised_end: Advice? = none,
 }
 
 pub data PrintedPlacement { line_number: Int, tips: PrintedTips?, hit: PrintedHit }
@@ -64,15 +65,24 @@ fn read_tips(line: Str) -> PrintedTips? {
   PrintedTips { length: number(length), line_number: count(at) }
 }
 
+fn read_raise(text: Str) -> Advice {
+  if blanks(text, "raise it to * mm") is some([z]) { return :go_to(number(z)) }
+  some([ceiling]) = blanks(text, "no height up to the ceiling of * mm is clear there")
+    else panic("the report has unknown advice: {text}")
+  :out_of_reach(number(ceiling))
+}
+
 fn PrintedCollision.read_detail(edit self, line: Str) {
   if read_hit(line) is some(hit) {
     @hits.push(hit)
   } else if blanks(line, "  safe travel height: * mm") is some([height]) {
-    @travel_height = number(height)
-  } else if blanks(line, "  the move's start is too low as well: raise it to * mm") is some([z]) {
-    @raised_start = number(z)
-  } else if blanks(line, "  the move's end is too low as well: raise it to * mm") is some([z]) {
-    @raised_end = number(z)
+    @travel_height = :go_to(number(height))
+  } else if blanks(line, "  no height up to the ceiling of * mm clears this path") is some([z]) {
+    @travel_height = :out_of_reach(number(z))
+  } else if line.strip_prefix("  the move's start is too low as well: ") is some(advice) {
+    @raised_start = read_raise(advice)
+  } else if line.strip_prefix("  the move's end is too low as well: ") is some(advice) {
+    @raised_end = read_raise(advice)
   } else {
     panic("the report has an unknown line: {line}")
   }

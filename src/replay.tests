@@ -293,7 +293,7 @@ test "a run on a changing deck agrees with the plain model at each step" (seed: 
     collision = replay.apply(step, index + 1)
     if plain.apply(step) is some(expected) and not expected.strikes.is_empty() {
       some(:move(found)) = collision else panic("{expected.move} was passed, but it collides")
-      expect found.move == expected.move and found.travel_height == :go_to(expected.travel_height)
+      expect found.move == expected.move and found.travel_height == expected.travel_height
       expect found.hits.size == expected.strikes.size
       for at, hit in found.hits {
         strike = expected.strikes[at]

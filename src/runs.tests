@@ -56,6 +56,11 @@ fn Generator.point(edit self) -> Point {
     point.y = @edge_or_middle(slot.area.y)
   }
 
+  // Most points that would be too high are put at the ceiling, or a micrometer off it.
+  if @model.ceiling is some(ceiling) and point.z > ceiling and @rng.chance(0.8) {
+    point.z = @near(ceiling).clamp(0, max_length)
+  }
+
   head = @model.head else return point
   if @rng.chance(0.2) { point.x = head.x }
   if @rng.chance(0.2) { point.y = head.y }
@@ -80,7 +85,7 @@ fn Generator.step(edit self) -> Step {
     if @rng.chance(0.3) { return :drop(labware) }
   }
 
-  match @rng.below(30) {
+  match @rng.below(31) {
     0 | 1 => :margin(@height(2))
     2 | 3 => :start(@point())
     4..=8 => :slot(@name(), Area { x: @span(), y: @span() })
@@ -93,6 +98,7 @@ fn Generator.step(edit self) -> Step {
     18 | 19 => :head(Footprint { left: @side(), right: @side(), front: @side(), back: @side() })
     20 => :pick_tips(labware, max(@height(5), 1))
     21 => :drop(labware)
+    22 => :ceiling(@height(10))
     else => :move(@point())
   }
 }
