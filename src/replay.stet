@@ -4,7 +4,7 @@ import ./clearance {
   with_the_deck,
 }
 import ./deck { Deck, DeckError, Stack }
-import ./geometry { Footprint, Move, Point, one_point }
+import ./geometry { Footprint, Move, Point, Progress, one_point }
 import ./lengths { Height, Length, max_length, millimeters }
 import ./plan { PlanError, Step, TipLength }
 
@@ -38,9 +38,11 @@ pub type Replay {
   position: Point? = none,
   tips: Tips? = none,
 }
+  // No step leaves the head above its ceiling.
+  claim if @position is some(position) { can_reach(position.z, @ceiling) }
 
 pub fn Replay.new() -> Replay {
-  claim result.footprint is none and result.tips is none
+  claim result.footprint is none and result.ceiling is none and result.tips is none
 
   Replay { deck: Deck.new(max_length) }
 }
@@ -98,6 +100,31 @@ pub fn Replay.apply(edit self, step: Step, line_number: Int) -> Collision? {
   claim if succeeds and step is :head(footprint) { @footprint == footprint }
   claim if step is not :head(_) or old @footprint is not none or old @position is not none {
     @footprint == old @footprint
+  }
+
+  // So is the ceiling, and a start is only refused if it's a second one or it's above that.
+  claim if succeeds and step is :ceiling(height) { @ceiling == height }
+  claim if step is :ceiling(_) { succeeds == (old @ceiling is none and old @position is none) }
+  claim if fails or step is not :ceiling(_) { @ceiling == old @ceiling }
+  claim if step is :start(point) {
+    succeeds == (old @position is none and can_reach(point.z, @ceiling))
+  }
+
+  // The harms to rule out: the robot halts partway through a move that was accepted, or through one
+  // that the report advised.
+  claim if succeeds
+      and step is :move(to)
+      and old @position is some(from)
+      and @ceiling is some(top) {
+    every t: Progress {
+      if t.is_on_move() { not Move { from, to }.is_above(top, t) }
+    }
+  }
+
+  claim if succeeds and result is some(:move(collision)) and @ceiling is some(top) {
+    every advice in [some(collision.travel_height), collision.raised_start, collision.raised_end] {
+      if advice is some(:go_to(height)) { height <= top }
+    }
   }
 
   // Tips count from their pick to their drop, and a collision names the ones that are on the head.
