@@ -79,3 +79,29 @@ code=0
 "$PROGRAM" plan > out || code=$?
 diff expected out
 test "$code" = 1
+
+# The head crosses 100 stacks at its ceiling 100,000 times, and one of them is too tall to clear.
+# The last move goes above the ceiling, so there's no closing count.
+awk 'BEGIN {
+  print "margin 5\nceiling 150"
+  for (i = 0; i < 100; i++) {
+    print "slot s" i, 140 * (i % 10), 90 * int(i / 10), 127.76, 85.48
+    print "labware rack" i, "s" i, (i == 55 ? 145.001 : 145)
+  }
+  print "start -10 -10 150"
+  for (i = 0; i < 50000; i++) print "move 1400 900 150\nmove -10 -10 150"
+  print "move -10 -10 150.001"
+}' > plan
+
+cat > expected <<'END'
+line 100203: the move from (1400, 900, 150) to (-10, -10, 150) collides
+  hits rack55 in slot s55 at (827.76, 530.682, 150): needs 150.001 mm
+  no height up to the ceiling of 150 mm clears this path
+deckcheck: line 100204: Z is 150.001 mm, above the ceiling of 150 mm
+END
+
+code=0
+"$PROGRAM" plan > out 2> err || code=$?
+tail -n 3 out | cat - err | diff expected -
+test "$(wc -l < out)" -eq 300000
+test "$code" = 2
