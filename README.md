@@ -28,8 +28,8 @@ them:
       hits plate with 1 lid in slot A1 at (60, 40, 20): needs 28.4 mm
     1 move checked: 0 would collide; 1 placement would collide with the head
 
-Every position is the head's own, so it may lie outside the slot that's hit. Every height is a Z to
-write in the plan, tips included. With tips on, a report says where they came from. Tips can also
+Every position is the head's own, so it may lie outside the slot that's hit. Every height is a Z as
+the plan writes it, tips included. With tips on, a report says where they came from. Tips can also
 hit the deck, which lies under every point and needs their length, with no margin:
 
     line 10: the move from (200, 40, 70) to (200, 40, 20) collides
@@ -41,6 +41,17 @@ hit the deck, which lies under every point and needs their length, with no margi
 
 The head comes back from a pick to the same Z, and the next move is judged from there with its tips
 on. If that start is too low, raise it in the `move` or `start` that comes before the pick.
+
+If the plan gives a `ceiling`, no travel height or raised end is above it. Where no height that the
+head can reach would do, the report says so and gives none:
+
+    line 10: the move from (60, 40, 70) to (200, 40, 70) collides
+      hits hotel in slot A2 at (140, 40, 70): needs 215 mm
+      no height up to the ceiling of 150 mm clears this path
+      the move's end is too low as well: no height up to the ceiling of 150 mm is clear there
+
+A hit still says what it needs, for a move or a placement. If that's above the ceiling, going higher
+can't mend it: keep the head away from that stack, or use a lower stack or shorter tips.
 
 It exits with 0 if every move and placement is clear, and with 1 if any would collide. If the plan
 can't be checked to its end, it says why, and exits with 2. If the C model's process is lost while
@@ -70,7 +81,8 @@ picked up with a LENGTH hang below that, so don't add their length yourself.
 A plan needs no closing step, so one that's cut off can be a valid shorter plan, and be called
 clear. The closing count shows how many moves were checked.
 
-A `start` is judged only as the beginning of the first move. NOTES.md has that and the other limits.
+A `start` is judged for collisions only as the beginning of the first move. NOTES.md has that and
+the other limits.
 
 ## What's proved
 These hold for each move that's replayed, given the stacks that the C model lists at that step:
@@ -81,11 +93,13 @@ These hold for each move that's replayed, given the stacks that the C model list
   and the deck needs that length. Each hit has that height, and the move's lowest point over it.
 - The safe travel height clears the whole path, for the whole head and its tips, and no lower one
   does.
-- An end is raised if, and only if, it's too low itself, and by just enough. With the ends raised,
-  the ways up to the travel height, across and back down are all clear, for any heights that a plan
-  can hold. Raising an end never makes a clear move collide.
+- An end is called too low if, and only if, it's too low itself, and it's raised by just enough.
+  With the ends raised, the ways up to the travel height, across and back down are all clear, for
+  any heights that a plan can hold. Raising an end never makes a clear move collide.
+- No travel height or raised end is above the ceiling. One is only left out if the plan has a
+  ceiling, and the head wouldn't be clear even there.
 - It starts at the plan's start or where the last move ended, and the plan's margin holds for the
-  whole run. Once those two are given, no move is refused.
+  whole run. Once those two are given, a move is refused only if it ends above the ceiling.
 
 These hold for each placement that's replayed, given the stack that the C model says it made:
 - It collides if, and only if, some part of the head is over that stack, and the head or its tips
@@ -98,6 +112,8 @@ These hold for the run, given the step that each line is read as:
   names and numbers. No other step changes the deck.
 - The head is one point until the plan gives its size, and that can't change afterward, or once the
   head has a start.
+- There's no ceiling until the plan gives one, which is refused if it's a second one or comes after
+  the start. A start or a move above it is refused, and no point of an accepted move is above it.
 - Tips count from their pick to their drop, and at no other step. A collision has their length and
   the line of their pick. A pick of tips is refused if the head has some or they're longer than
   their labware is tall, and a drop is refused if it has none.
@@ -115,16 +131,19 @@ The C model isn't proved. So it's only tested that it gives the right stacks, fo
 placement: that a lid counts from the step that places it, and stops counting once it's removed. The
 ranges of its answers are checked on every call.
 
-Also only tested: reading a line, that valid steps other than moves aren't refused, and printing the
-report. That takes in its wording, its closing line, the positions as they're shown, and the order
-of hits that are met at once.
+Also only tested: reading a line, that valid steps other than moves, starts and ceilings aren't
+refused, and printing the report. That takes in its wording, its closing line, the positions as
+they're shown, and the order of hits that are met at once.
 
 Generated runs add slots and labware, and pick up and drop tips, between moves in any direction.
-Their decks and heads are from micrometers to kilometers wide. The tests use them and a plain
-version of the checker, in src/model.tests, to see that:
+Their decks and heads are from micrometers to kilometers wide, and some have a ceiling. The tests
+use them and a plain version of the checker, in src/model.tests, to see that:
 - Each step is accepted or refused as it should be, and each line of the report is right.
 - A plan whose moves are all clear exits with 1 if a placement collides, and otherwise with 0.
-- A plan that's mended by following the printed report is then all clear.
+- A plan that's mended by following the printed report is then all clear, up to the first step that
+  needs a height that the plan can't hold or the head can't reach.
+- A ceiling takes away the advice that's above it, and changes nothing else in a report. A plan that
+  goes a micrometer above it gets no verdict.
 - A mistake stops the check at its line, with no verdict.
 
 A small plan is also damaged, and cut off, at each of its bytes. If what's left is a valid plan, its
