@@ -96,8 +96,8 @@ These hold for each move that's replayed, given the stacks that the C model list
 - An end is called too low if, and only if, it's too low itself, and it's raised by just enough.
   With the ends raised, the ways up to the travel height, across and back down are all clear, for
   any heights that a plan can hold. Raising an end never makes a clear move collide.
-- No travel height or raised end is above the ceiling. One is only left out if the plan has a
-  ceiling, and the head wouldn't be clear even there.
+- No travel height or raised end is above the ceiling. A path or an end is only said to have no safe
+  height if the plan has a ceiling, and the head wouldn't be clear even at that.
 - It starts at the plan's start or where the last move ended, and the plan's margin holds for the
   whole run. Once those two are given, a move is refused only if it ends above the ceiling.
 
