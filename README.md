@@ -94,16 +94,17 @@ These hold for each move that's replayed, given the stacks that the C model list
 - The safe travel height clears the whole path, for the whole head and its tips, and no lower one
   does.
 - An end is called too low if, and only if, it's too low itself, and it's raised by just enough.
-  With the ends raised, the ways up to the travel height, across and back down are all clear, for
-  any heights that a plan can hold. Raising an end never makes a clear move collide.
+  Raising an end never makes a clear move collide.
+- With the ends raised as advised, going straight to the travel height, across, and straight to the
+  end is clear all the way, if those heights are no more than a kilometer.
 - No travel height or raised end is above the ceiling. A path or an end is only said to have no safe
   height if the plan has a ceiling, and the head wouldn't be clear even at that.
-- It starts at the plan's start or where the last move ended, and the plan's margin holds for the
-  whole run. Once those two are given, a move is refused only if it ends above the ceiling.
+- Once the plan has given its start and its margin, each move begins at that start or where the last
+  move ended, and is judged by that margin. It's then refused only if it ends above the ceiling.
 
 These hold for each placement that's replayed, given the stack that the C model says it made:
 - It collides if, and only if, some part of the head is over that stack, and the head or its tips
-  don't clear it by the margin.
+  don't clear it by the margin. Before the `margin` line, that margin is 0.
 - Its collision has that stack, the head's position, and the top plus the margin plus the tips'
   length as the height that it needs. The head stays where it is.
 
@@ -117,8 +118,9 @@ These hold for the run, given the step that each line is read as:
 - Tips count from their pick to their drop, and at no other step. A collision has their length and
   the line of their pick. A pick of tips is refused if the head has some or they're longer than
   their labware is tall, and a drop is refused if it has none.
-- A pick, a dispense or a drop is only accepted if the model lists its labware under the head's
-  position, with no lid, and nothing else under any part of the head. It never has a collision.
+- A pick, a dispense or a drop is refused if the model lists a lid, or any labware but the one that
+  it names, under any part of the head. That the head also has to be over that labware is only
+  tested. The dip itself isn't checked for collisions, and is never reported as one.
 - A check only exits with 0 or 1 if the input was read to its end, each step was replayed once and
   in order, and nothing failed on the way. It's 0 if no move or placement collided, and otherwise 1.
   The counts of moves and of each kind of collision are right, and there's at least one move.
@@ -131,9 +133,12 @@ The C model isn't proved. So it's only tested that it gives the right stacks, fo
 placement: that a lid counts from the step that places it, and stops counting once it's removed. The
 ranges of its answers are checked on every call.
 
-Also only tested: reading a line, that valid steps other than moves, starts and ceilings aren't
-refused, and printing the report. That takes in its wording, its closing line, the positions as
-they're shown, and the order of hits that are met at once.
+These are only tested too:
+- Reading a line.
+- That a move is refused if the plan hasn't given a start or a margin.
+- That valid steps aren't refused, other than moves, starts and ceilings, for which it's proved.
+- Printing the report: its wording, its closing line, the positions as they're shown, and the order
+  of hits that are met at once.
 
 Generated runs add slots and labware, and pick up and drop tips, between moves in any direction.
 Their decks and heads are from micrometers to kilometers wide, and some have a ceiling. The tests
