@@ -474,6 +474,79 @@ test "tips hit the deck, which is listed among the other hits" with scenarios {
   })
 }
 
+test "tips have to stay the margin above the deck, and a bare head may touch it" with scenarios {
+  input = """
+    margin 5
+    slot A 0 0 10 10
+    labware rack A 60
+    start 5 5 115
+    pick rack 50
+    move 20 5 115
+    move 20 5 55
+    move 300 5 55
+    move 300 5 54.999
+    move 400 5 50
+    move 400 5 115
+    move 5 5 115
+    drop rack
+    move 20 5 65
+    move 20 5 0
+
+    """
+  expected = """
+    line 9: the move from (300, 5, 55) to (300, 5, 54.999) collides
+      carrying 50 mm tips from line 5
+      hits the deck at (300, 5, 54.999): needs 55 mm
+      safe travel height: 55 mm
+      the move's end is too low as well: raise it to 55 mm
+    line 10: the move from (300, 5, 54.999) to (400, 5, 50) collides
+      carrying 50 mm tips from line 5
+      hits the deck at (400, 5, 50): needs 55 mm
+      safe travel height: 55 mm
+      the move's start is too low as well: raise it to 55 mm
+      the move's end is too low as well: raise it to 55 mm
+    line 11: the move from (400, 5, 50) to (400, 5, 115) collides
+      carrying 50 mm tips from line 5
+      hits the deck at (400, 5, 50): needs 55 mm
+      safe travel height: 55 mm
+      the move's start is too low as well: raise it to 55 mm
+    9 moves checked: 3 would collide
+
+    """
+  with_tool(() => {
+    expect run_command("", input: input) == CommandResult { exit_code: 1, stdout: expected }
+  })
+}
+
+test "tips meet the deck where they come down to the margin" with scenarios {
+  input = """
+    margin 5
+    slot A 0 0 10 10
+    slot B 200 0 10 10
+    labware rack A 60
+    labware plate B 10
+    start 5 5 115
+    pick rack 50
+    move 100 5 115
+    move 100 5 57
+    move 300 5 51
+
+    """
+  expected = """
+    line 10: the move from (100, 5, 57) to (300, 5, 51) collides
+      carrying 50 mm tips from line 7
+      hits the deck at (300, 5, 51): needs 55 mm
+      hits plate in slot B at (210, 5, 53.7): needs 65 mm
+      safe travel height: 65 mm
+      the move's end is too low as well: raise it to 55 mm
+    3 moves checked: 1 would collide
+
+    """
+  with_tool(() => {
+    expect run_command("", input: input) == CommandResult { exit_code: 1, stdout: expected }
+  })
+}
+
 // Checks a plan whose steps begin on line 7, after three slots in a row. The middle one is empty.
 fn check_on_the_bench(steps: [Str]) -> CommandResult {
   bench = """
