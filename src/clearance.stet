@@ -34,9 +34,12 @@ pub fn Head.height_over(self, stack: Stack, margin: Length) -> Height {
   stack.top + margin + @tip_length
 }
 
-// The same for claims. The deck needs no margin, so a head with no tips never hits it.
+// The same for claims, of any obstacle. A head with no tips never hits the deck.
 pub spec fn needed_over(head: Head, obstacle: Obstacle, margin: Int) -> Int {
-  head.tip_length + if obstacle is :stack(stack) { stack.top + margin } else { 0 }
+  match obstacle {
+    :stack(stack) => stack.top + margin + head.tip_length
+    :deck => if head.tip_length > 0 { margin + head.tip_length } else { 0 }
+  }
 }
 
 // An obstacle that a move doesn't clear. The head comes down to the needed height over it, or
@@ -247,12 +250,12 @@ spec fn room_below(move: Move, head: Head, t: Progress) -> Int {
 }
 
 // The harm to rule out: a move has no hits, and yet a corner of the head, or a tip, strikes
-// something. This looks at each spot under the head by itself.
+// something, or a tip scrapes the deck. This looks at each spot under the head by itself.
 pub proof fn a_clear_move_strikes_nothing(move: Move, head: Head, stacks: [Stack], margin: Length) {
   require hits(move, head, stacks, margin).is_empty()
 
   claim every t: Progress {
-    if t.is_on_move() { room_below(move, head, t) >= 0 }
+    if t.is_on_move() and head.tip_length > 0 { room_below(move, head, t) >= margin * t.whole }
   } by {
     prove clears(move, head, :deck, margin)
   }
@@ -271,14 +274,14 @@ pub proof fn a_clear_move_strikes_nothing(move: Move, head: Head, stacks: [Stack
 }
 
 // The opposite harm is a false alarm, such as one for a corner that a diagonal move passes. Where a
-// hit is shown, the tips really are in the deck, or some spot of the head is too close to the
-// stack.
+// hit is shown, there really are tips too close to the deck, or some spot of the head is too close
+// to the stack.
 pub proof fn a_hit_is_real(hit: Hit, move: Move, head: Head, stacks: [Stack], margin: Length) {
   require hits(move, head, stacks, margin).has(hit)
 
   spec t = hit.lowest.progress()
   claim match hit.obstacle {
-    :deck => room_below(move, head, t) < 0
+    :deck => head.tip_length > 0 and room_below(move, head, t) < margin * t.whole
     :stack(stack) => room_below(move, head, t) < (stack.top + margin) * t.whole and any spot: Spot {
       spot.is_under_the_head(move, head.footprint, t) and spot.is_in(stack.area, t)
     }

@@ -59,7 +59,7 @@ test "a hit is what a walk along the move finds" (
     x = from[0] * (60 - step) + to[0] * step
     y = from[1] * (60 - step) + to[1] * step
     z = from[2] * (60 - step) + to[2] * step - tip_length * 60
-    if z < 0 { hits_the_deck = true }
+    if tip_length > 0 and z < gap * 60 { hits_the_deck = true }
     for across in -left..=right {
       for along in -front..=back {
         is_over = 2 * 60 <= x + across * 60 <= 4 * 60 and 60 <= y + along * 60 <= 3 * 60

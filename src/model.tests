@@ -143,6 +143,11 @@ fn Model.needed_over(self, slot: Slot) -> Int {
   slot.top() + (@margin else panic("a move has a margin")) + (@tips else 0)
 }
 
+fn Model.needed_over_the_deck(self) -> Int? {
+  length = try @tips
+  length + (@margin else panic("a move has a margin"))
+}
+
 fn Model.advice(self, needed_height: Int) -> Advice {
   if @reaches(needed_height) { return :go_to(needed_height) }
   :out_of_reach(@ceiling else panic("only a ceiling puts a height out of reach"))
@@ -152,29 +157,29 @@ fn Model.raise_for(self, point: Point) -> Advice? {
   var heights = @slots
     .filter(slot => not slot.is_empty() and slot.is_under(point, @size))
     .map(slot => @needed_over(slot))
-  if @tips is some(length) { heights.push(length) }
+  if @needed_over_the_deck() is some(height) { heights.push(height) }
   @advice(try heights.filter(height => height > point.z).max())
 }
 
 // A straight move is lowest at one of its ends.
 fn Model.deck_strike(self, move: Move) -> Strike? {
-  length = try @tips
-  if min(move.from.z, move.to.z) >= length { return none }
+  needed_height = try @needed_over_the_deck()
+  if min(move.from.z, move.to.z) >= needed_height { return none }
   start = try place_where(move, 0, 1, 0)
   end = try place_where(move, 0, 1, 1)
-  met = if move.from.z <= length {
+  met = if move.from.z <= needed_height {
     start
   } else {
-    try place_where(move, move.from.z, move.to.z, length)
+    try place_where(move, move.from.z, move.to.z, needed_height)
   }
 
   lowest = if move.to.z < move.from.z { end } else { start }
-  Strike { slot: none, needed_height: length, met, lowest }
+  Strike { slot: none, needed_height, met, lowest }
 }
 
 fn Model.verdict(self, move: Move) -> Verdict {
   size = @size else no_size
-  var strikes = List<Strike>(), travel_height = @tips else 0
+  var strikes = List<Strike>(), travel_height = @needed_over_the_deck() else 0
   for slot in @slots.filter(slot => not slot.is_empty()) {
     needed_height = @needed_over(slot)
     var places = places_over(move, size, slot.area)

@@ -127,6 +127,17 @@ pub fn Replay.apply(edit self, step: Step, line_number: Int) -> Collision? {
     }
   }
 
+  // Another harm: tips are dragged along the deck, by a move that passed or at an advised height.
+  claim if succeeds and step is :move(to) and @tips is some(tips) and @margin is some(margin) {
+    if result is some(:move(found)) {
+      every advice in [some(found.travel_height), found.raised_start, found.raised_end] {
+        if advice is some(:go_to(height)) { height - tips.length >= margin }
+      }
+    } else {
+      old @position is some(from) and min(from.z, to.z) - tips.length >= margin
+    }
+  }
+
   // Tips count from their pick to their drop, and a collision names the ones that are on the head.
   claim if succeeds and step is :pick_tips(_, length) {
     old @tips is none and @tips == Tips { length, line_number }
