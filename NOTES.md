@@ -9,7 +9,7 @@
 
 ## Rules that must always hold
 1. A move passes only if, at every point on it, every part of the head and its tips clears every
-   labware top beneath it by the margin, and the tips aren't below the deck.
+   labware top beneath it by the margin, and any tips clear the deck by the margin too.
 2. A move that does clear everything is never reported, and a report names just what the move hits.
 3. A suggested travel height always clears the whole path. Following the report's heights always
    clears the whole head and its tips.
@@ -24,6 +24,7 @@
 10. A plan that takes the head above its ceiling is never called clear.
 11. The report never advises going above the ceiling.
 12. A plan with no ceiling has no limit on its Z or its advice, but for the range of its numbers.
+13. A move that leaves tips less than the margin above the deck is never called clear or advised.
 
 ## Other rules
 - The head's underside is a flat rectangle around its position, and tips hang under all of it. Only
@@ -48,8 +49,8 @@
 - Labware and lids fill their slot's whole area, and a point on its edge counts as over it. So a
   pick, a dispense or a drop is refused if the head's edge is on that of a slot that isn't empty.
 - A move or a placement that leaves exactly the margin passes.
-- The margin is vertical, and the deck needs none. The deck lies under every point, slots included,
-  and a move collides with it if Z is less than the tips' length. A Z below the deck is refused.
+- The deck lies under every point, slots included. A move with tips collides with it if Z is less
+  than their length plus the margin. With no tips it needs nothing. A Z below the deck is refused.
 - Slots may share an edge, but may not overlap. No two slots, and no two pieces of labware, may
   share a name. A name is one word, and its case matters.
 - Slots and labware may be added mid-run, and count from their line on.
@@ -68,8 +69,8 @@
 - A plan with no moves is refused, so that an empty file can't pass for a safe one.
 - A move's hits are listed in the order that the head meets them. It meets a stack where it's first
   over it and no higher than it needs to be. Stacks that it meets at once are in the order that
-  their slots were added. It meets the deck where it's first no higher than its tips' length, and
-  that comes after any stack that it meets at once.
+  their slots were added. It meets the deck where it's first no higher than its tips' length plus
+  the margin, and that comes after any stack that it meets at once.
 - Every count in the report is in plain digits, with no commas.
 - A hit's position is the head's own, so it may lie outside the slot. It's shown to the micrometer,
   with Z rounded down. Every height in a report is a Z as the plan writes it, tips included.

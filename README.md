@@ -30,12 +30,13 @@ them:
 
 Every position is the head's own, so it may lie outside the slot that's hit. Every height is a Z as
 the plan writes it, tips included. With tips on, a report says where they came from. Tips can also
-hit the deck, which lies under every point and needs their length, with no margin:
+hit the deck, which lies under every point and needs their length plus the margin. With no tips, the
+deck needs nothing.
 
     line 10: the move from (200, 40, 70) to (200, 40, 20) collides
       carrying 50 mm tips from line 7
       hits plate in slot A2 at (200, 40, 20): needs 69.4 mm
-      hits the deck at (200, 40, 20): needs 50 mm
+      hits the deck at (200, 40, 20): needs 55 mm
       safe travel height: 69.4 mm
       the move's end is too low as well: raise it to 69.4 mm
 
@@ -87,16 +88,18 @@ the other limits.
 ## What's proved
 These hold for each move that's replayed, given the stacks that the C model lists at that step:
 - The move passes if, and only if, every part of the head and its tips clears every top beneath it
-  by the margin all the way, and the tips are never below the deck.
-- Its hits are exactly the stacks that it doesn't clear, and the deck if the tips go below it, in
-  the order that the head meets them. A stack needs its top plus the margin plus the tips' length,
-  and the deck needs that length. Each hit has that height, and the move's lowest point over it.
+  by the margin all the way, and any tips clear the deck by the margin too.
+- Its hits are exactly the stacks that it doesn't clear, and the deck if its tips don't clear that,
+  in the order that the head meets them. A stack needs its top plus the margin plus the tips'
+  length, and the deck needs the margin plus that length. Each hit has that height, and the move's
+  lowest point over it.
 - The safe travel height clears the whole path, for the whole head and its tips, and no lower one
   does.
 - An end is called too low if, and only if, it's too low itself, and it's raised by just enough.
   Raising an end never makes a clear move collide.
 - With the ends raised as advised, going straight to the travel height, across, and straight to the
   end is clear all the way, if those heights are no more than a kilometer.
+- No travel height or raised end leaves tips less than the margin above the deck.
 - No travel height or raised end is above the ceiling. A path or an end is only said to have no safe
   height if the plan has a ceiling, and the head wouldn't be clear even at that.
 - Once the plan has given its start and its margin, each move begins at that start or where the last

@@ -34,7 +34,12 @@ pub fn Head.height_over(self, stack: Stack, margin: Length) -> Height {
   stack.top + margin + @tip_length
 }
 
-// The same for claims, of any obstacle. A head with no tips never hits the deck.
+// The same over the deck. Only tips need the margin there, so a head with none never hits it.
+fn Head.height_over_the_deck(self, margin: Length) -> Height {
+  if @tip_length == 0 { 0 } else { margin + @tip_length }
+}
+
+// Both of those, for claims.
 pub spec fn needed_over(head: Head, obstacle: Obstacle, margin: Int) -> Int {
   match obstacle {
     :stack(stack) => stack.top + margin + head.tip_length
@@ -108,16 +113,15 @@ fn hit_on(move: Move, head: Head, stack: Stack, margin: Length) -> Hit? {
   Hit { obstacle: :stack(stack), needed_height, met, lowest }
 }
 
-fn hit_on_the_deck(move: Move, head: Head) -> Hit? {
-  claim every margin: Int { (result is none) == clears(move, head, :deck, margin) }
-  claim every margin: Int {
-    if result is some(hit) {
-      hit.obstacle is :deck and is_described(hit, move, head, margin)
-    }
+fn hit_on_the_deck(move: Move, head: Head, margin: Length) -> Hit? {
+  claim (result is none) == clears(move, head, :deck, margin)
+  claim if result is some(hit) {
+    hit.obstacle is :deck and is_described(hit, move, head, margin)
   }
 
-  (met, lowest) = try contact(move, head.tip_length, head.footprint, everywhere)
-  Hit { obstacle: :deck, needed_height: head.tip_length, met, lowest }
+  needed_height = head.height_over_the_deck(margin)
+  (met, lowest) = try contact(move, needed_height, head.footprint, everywhere)
+  Hit { obstacle: :deck, needed_height, met, lowest }
 }
 
 // The hits name each obstacle that the move doesn't clear and no other, with the height that it
@@ -153,7 +157,7 @@ pub fn hits(move: Move, head: Head, stacks: [Stack], margin: Length) -> List<Hit
   prove found.size == stacks.count(stack => not clears(move, head, :stack(stack), margin))
 
   // The sort is stable, so the deck stays after any stack that the head meets at once.
-  if hit_on_the_deck(move, head) is some(hit) { found.push(hit) }
+  if hit_on_the_deck(move, head, margin) is some(hit) { found.push(hit) }
 
   prove found.size == with_the_deck(stacks).count(each => not clears(move, head, each, margin))
   prove every stack in stacks {
@@ -183,10 +187,10 @@ pub fn travel_height(move: Move, head: Head, stacks: [Stack], margin: Length) ->
     not clears_level(move, result - 1, head, obstacle, margin)
   }
 
-  var height: Height = head.tip_length  // The deck is under every path.
+  var height = head.height_over_the_deck(margin)  // The deck is under every path.
   prove move.is_over(head.footprint, everywhere, Progress { part: 0, whole: 1 })
   for stack in stacks {
-    invariant height >= head.tip_length
+    invariant height >= head.height_over_the_deck(margin)
 
     if move.lowest_over(head.footprint, stack.area) is not none {
       height = max(height, head.height_over(stack, margin))
@@ -224,7 +228,7 @@ pub fn raised_height(point: Point, head: Head, stacks: [Stack], margin: Length) 
   claim is_the_raise(result, point, head, stacks, margin)
 
   clears_the_stacks = stacks.all(stack => clears_at(point, head, stack, margin))
-  if clears_the_stacks and point.z >= head.tip_length { return none }
+  if clears_the_stacks and point.z >= head.height_over_the_deck(margin) { return none }
   travel_height(Move { from: point, to: point }, head, stacks, margin)
 }
 

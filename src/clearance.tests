@@ -102,16 +102,16 @@ test "the travel height and a raised end count what's under any part of the head
 
 const tipped = Head { ..bare, tip_length: 10 }
 
-test "tips may touch the deck, with no margin, and go no lower" {
-  expect slots_hit(along_row((21, 10), (39, 10)), tipped) == ""
-  expect slots_hit(along_row((21, 10), (39, 9)), tipped) == "deck"
-  expect travel_height(along_row((21, 90), (39, 9)), tipped, row, margin) == 10
-  expect raised_height(Point { x: 21, y: 5, z: 9 }, tipped, row, margin) == 10
+test "tips may be exactly the margin above the deck, and no lower" {
+  expect slots_hit(along_row((21, 15), (39, 15)), tipped) == ""
+  expect slots_hit(along_row((21, 15), (39, 14)), tipped) == "deck"
+  expect travel_height(along_row((21, 90), (39, 14)), tipped, row, margin) == 15
+  expect raised_height(Point { x: 21, y: 5, z: 14 }, tipped, row, margin) == 15
 }
 
 test "the deck is listed where it's met, and after a stack that's met at once" {
   expect slots_hit(along_row((30, 9), (100, 9)), tipped) == "deck B C"
   expect slots_hit(along_row((45, 9), (100, 9)), tipped) == "B deck C"
-  expect slots_hit(along_row((30, 14), (100, 0)), tipped) == "B deck C"
-  expect slots_hit(along_row((30, 12), (50, 8)), tipped) == "B deck"
+  expect slots_hit(along_row((30, 19), (100, 5)), tipped) == "B deck C"
+  expect slots_hit(along_row((30, 17), (50, 13)), tipped) == "B deck"
 }

@@ -420,7 +420,7 @@ test "the move after a pick is judged with its tips on" with scenarios {
     line 10: the move from (200, 40, 70) to (200, 40, 20) collides
       carrying 50 mm tips from line 7
       hits plate in slot A2 at (200, 40, 20): needs 69.4 mm
-      hits the deck at (200, 40, 20): needs 50 mm
+      hits the deck at (200, 40, 20): needs 55 mm
       safe travel height: 69.4 mm
       the move's end is too low as well: raise it to 69.4 mm
     3 moves checked: 2 would collide
@@ -447,26 +447,32 @@ test "tips hit the deck, which is listed among the other hits" with scenarios {
     move 400 40 49.999
     """
   expected = """
+    line 9: the move from (200, 40, 105) to (200, 40, 50) collides
+      carrying 50 mm tips from line 7
+      hits the deck at (200, 40, 50): needs 55 mm
+      safe travel height: 55 mm
+      the move's end is too low as well: raise it to 55 mm
     line 10: the move from (200, 40, 50) to (300, 40, 49.999) collides
       carrying 50 mm tips from line 7
-      hits the deck at (300, 40, 49.999): needs 50 mm
-      safe travel height: 50 mm
-      the move's end is too low as well: raise it to 50 mm
+      hits the deck at (300, 40, 49.999): needs 55 mm
+      safe travel height: 55 mm
+      the move's start is too low as well: raise it to 55 mm
+      the move's end is too low as well: raise it to 55 mm
     line 11: the move from (300, 40, 49.999) to (500, 40, 49.999) collides
       carrying 50 mm tips from line 7
-      hits the deck at (300, 40, 49.999): needs 50 mm
+      hits the deck at (300, 40, 49.999): needs 55 mm
       hits plate in slot A2 at (400, 40, 49.999): needs 65 mm
       safe travel height: 65 mm
-      the move's start is too low as well: raise it to 50 mm
+      the move's start is too low as well: raise it to 55 mm
       the move's end is too low as well: raise it to 65 mm
     line 12: the move from (500, 40, 49.999) to (400, 40, 49.999) collides
       carrying 50 mm tips from line 7
       hits plate in slot A2 at (500, 40, 49.999): needs 65 mm
-      hits the deck at (500, 40, 49.999): needs 50 mm
+      hits the deck at (500, 40, 49.999): needs 55 mm
       safe travel height: 65 mm
       the move's start is too low as well: raise it to 65 mm
       the move's end is too low as well: raise it to 65 mm
-    5 moves checked: 3 would collide
+    5 moves checked: 4 would collide
 
     """
   with_tool(() => {
@@ -1157,10 +1163,10 @@ test "the largest head, tips, margin and stack are still exact" with scenarios {
     line 7: the move from (-1000000, -1000000, 1000000) to (1000000, 1000000, 0) collides
       carrying 1000000 mm tips from line 6
       hits rack in slot A at (0.001, 0.001, 499999.999): needs 3000000 mm
-      hits the deck at (1000000, 1000000, 0): needs 1000000 mm
+      hits the deck at (1000000, 1000000, 0): needs 2000000 mm
       safe travel height: 3000000 mm
       the move's start is too low as well: raise it to 3000000 mm
-      the move's end is too low as well: raise it to 1000000 mm
+      the move's end is too low as well: raise it to 2000000 mm
     1 move checked: 1 would collide
 
     """

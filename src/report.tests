@@ -95,7 +95,7 @@ test "an end is still raised if only the rest of the path is out of reach" {
 test "tips that are longer than the ceiling is high can't clear the deck" {
   expect reported("ceiling 20; start 25 5 20; pick rack 30; move 40 5 20")[2..] == [
     "  hits rack in slot B at (25, 5, 20): needs 65 mm",
-    "  hits the deck at (25, 5, 20): needs 30 mm",
+    "  hits the deck at (25, 5, 20): needs 35 mm",
     "  no height up to the ceiling of 20 mm clears this path",
     "  the move's start is too low as well: no height up to the ceiling of 20 mm is clear there",
     "  the move's end is too low as well: no height up to the ceiling of 20 mm is clear there",

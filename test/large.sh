@@ -69,7 +69,7 @@ cat > expected <<'END'
 line 100206: the move from (-4, 74, 119.5) to (-4, 74, 49.999) collides
   carrying 50 mm tips from line 100204
   hits rack0 in slot s0 at (-4, 74, 49.999): needs 119.5 mm
-  hits the deck at (-4, 74, 49.999): needs 50 mm
+  hits the deck at (-4, 74, 49.999): needs 55 mm
   safe travel height: 119.5 mm
   the move's end is too low as well: raise it to 119.5 mm
 50002 moves checked: 1 would collide
