@@ -18,6 +18,7 @@ const clear_plan = """
 
   start 0 5 19.4
   move 30 5 19.4
+
   """
 
 const lid_report = """
@@ -57,7 +58,7 @@ test "the example plan gets the report that README.md shows" with scenarios {
 
 test "a collision exits with 1, even if the moves after it are clear" with scenarios {
   with_tool(() => {
-    expect run_command("", input: "{clear_plan}\nlid A 7\nmove 0 5 19.4\nmove 0 5 50\n")
+    expect run_command("", input: "{clear_plan}lid A 7\nmove 0 5 19.4\nmove 0 5 50\n")
       == CommandResult { exit_code: 1, stdout: "{lid_report}3 moves checked: 1 would collide\n" }
   })
 }
@@ -70,6 +71,7 @@ const covered_plate = """
   move 60 40 20
   dispense plate
   lid A1 9
+
   """
 
 const covered_plate_report = """
@@ -79,10 +81,10 @@ const covered_plate_report = """
   """
 
 test "a lid that's put down on the head collides, even if no move meets it" with scenarios {
-  (rest, moves) = each(("", "1 move"), ("remove_lid A1\nmove 200 40 20", "2 moves"))
+  (rest, moves) = each(("", "1 move"), ("remove_lid A1\nmove 200 40 20\n", "2 moves"))
   closing = "{moves} checked: 0 would collide; 1 placement would collide with the head\n"
   with_tool(() => {
-    write_file("run.plan", "{covered_plate}\n{rest}")
+    write_file("run.plan", "{covered_plate}{rest}")
     expect run_command("run.plan")
       == CommandResult { exit_code: 1, stdout: covered_plate_report + closing }
   })
@@ -99,6 +101,7 @@ test "a placement may leave exactly the margin, and no less" with scenarios {
     lid A1 0.001
     remove_lids A1
     move 200 40 28.4
+
     """
   expected = """
     line 7: the placement collides with the head
@@ -122,6 +125,7 @@ test "a placement beside the head, or well below it, is clear" with scenarios {
     move 128.001 40 80
     move 60 40 80
     lid A1 10
+
     """
   with_tool(() => {
     expect run_command("", input: input) == CommandResult { stdout: "3 moves checked: all clear\n" }
@@ -140,6 +144,7 @@ test "a placement on an edge is judged by its own slot, and reported among the m
     lid A2 10
     lid A2 16
     move 128 40 90
+
     """
   expected = """
     line 6: the placement collides with the head
@@ -171,6 +176,7 @@ test "nothing collides before the start, and a margin that isn't given yet count
     remove_lids A1
     margin 5
     move 200 40 20
+
     """
   expected = """
     line 6: the placement collides with the head
@@ -192,6 +198,7 @@ test "a mistake after a placement stops the check, and keeps the report so far" 
     move 60 40 20
     lid A1 9
     dispense plate
+
     """
   expected = """
     line 6: the placement collides with the head
@@ -209,7 +216,7 @@ test "a mistake after a placement stops the check, and keeps the report so far" 
 
 test "a placement that collides doesn't make up for a plan's having no moves" with scenarios {
   with_tool(() => {
-    expect run_command("", input: "slot A 0 0 1 1\nstart 0 0 0\nlid A 1") == CommandResult {
+    expect run_command("", input: "slot A 0 0 1 1\nstart 0 0 0\nlid A 1\n") == CommandResult {
       exit_code: 2,
       stdout: "line 3: the placement collides with the head\n"
         + "  hits 1 lid in slot A at (0, 0, 0): needs 1 mm\n",
@@ -232,6 +239,7 @@ test "a deep head hits labware that's beside its path" with scenarios {
     move 200 149.001 20
     move 200 149 20
     move 60 149 20
+
     """
   expected = """
     line 12: the move from (200, 149, 20) to (60, 149, 20) collides
@@ -264,6 +272,7 @@ test "each side of the head counts, and a diagonal move may pass a corner" with 
     move 193.999 0 10
     move 150 50 10
     move 150 96 20
+
     """
   expected = """
     line 6: the move from (97.999, 150, 10) to (98, 150, 10) collides
@@ -298,6 +307,7 @@ test "a dispense is refused once a lid is under another part of the head" with s
     dispense plate
     lid A1 9
     dispense plate
+
     """
   with_tool(() => {
     expect run_command("", input: input) == CommandResult {
@@ -330,6 +340,7 @@ test "a run that picks up, uses and drops tips is clear" with scenarios {
     move 340 40 45
     move 154 74 45
     move 154 74 19.4
+
     """
   with_tool(() => {
     write_file("run.plan", input)
@@ -353,6 +364,7 @@ test "a placement is judged with the tips on, until they're dropped" with scenar
     drop tips
     move 14 149 119.5
     lid A1 9
+
     """
   expected = """
     line 9: the placement collides with the head
@@ -377,6 +389,7 @@ test "a report names the latest tips, and a second set is a mistake" with scenar
     pick tips 60
     move 23 74 120
     pick tips 50
+
     """
   expected = """
     line 8: the move from (14, 74, 120) to (23, 74, 120) collides
@@ -410,6 +423,7 @@ test "the move after a pick is judged with its tips on" with scenarios {
     move 200 40 20
     drop plate
     move 200 40 19.4
+
     """
   expected = """
     line 8: the move from (60, 40, 70) to (200, 40, 70) collides
@@ -445,6 +459,7 @@ test "tips hit the deck, which is listed among the other hits" with scenarios {
     move 300 40 49.999
     move 500 40 49.999
     move 400 40 49.999
+
     """
   expected = """
     line 9: the move from (200, 40, 105) to (200, 40, 50) collides
@@ -723,16 +738,16 @@ test "every count in a report is right, and in plain digits" with scenarios {
 
 test "a plan that can't be checked to its end exits with 2, and gets no verdict" with scenarios {
   with_tool(() => {
-    expect run_command("", input: "{clear_plan}\nmove 0 5")
+    expect run_command("", input: "{clear_plan}move 0 5\n")
       == CommandResult { exit_code: 2, stderr: "deckcheck: line 8: expected move X Y Z\n" }
-    expect run_command("", input: "{clear_plan}\nlid A 7\nmove 0 5 19.4\nlid B 7")
+    expect run_command("", input: "{clear_plan}lid A 7\nmove 0 5 19.4\nlid B 7\n")
       == CommandResult {
         exit_code: 2,
         stdout: lid_report,
         stderr: "deckcheck: line 10: there's no slot called B\n",
       }
 
-    expect run_command("", input: each("", "margin 5"))
+    expect run_command("", input: each("", "margin 5\n"))
       == CommandResult { exit_code: 2, stderr: "deckcheck: the plan has no moves to check\n" }
     expect run_command("x")
       == CommandResult { exit_code: 2, stderr: "deckcheck: \"x\": no such file or folder\n" }
@@ -749,10 +764,10 @@ test "a second plan is refused, and never left unchecked" with scenarios {
 test "there's no verdict until the input ends" with scenarios {
   with_tool(() => {
     process = start_command("")
-    process.type_text("{clear_plan}\n")
+    process.type_text(clear_plan)
     expect process.wait_for_exit(1h) is none and process.stdout() == ""
 
-    process.type_text("lid A 7\nmove 0 5 19.4")
+    process.type_text("lid A 7\nmove 0 5 19.4\n")
     process.close_input()
     expect process.wait_for_exit(1m) == 1
     expect process.stdout() == "{lid_report}2 moves checked: 1 would collide\n"
@@ -790,8 +805,8 @@ fn check_during_save(first: Str, second: Str, operation: Int) -> CommandResult {
 }
 
 test "the start of one plan and the end of another aren't called clear" with scenarios {
-  ends_badly = "{clear_plan}\nlid A 0\n{long_comment()}move 0 5 18"
-  starts_badly = "{clear_plan}\nlid A 7\n{long_comment()}move 0 5 20"
+  ends_badly = "{clear_plan}lid A 0\n{long_comment()}move 0 5 18\n"
+  starts_badly = "{clear_plan}lid A 7\n{long_comment()}move 0 5 20\n"
   with_tool(() => {
     outcome = check_during_save(ends_badly, starts_badly, each(1..=most_file_operations))
     expect outcome.exit_code != 0 and not outcome.stdout.contains("all clear")
@@ -857,7 +872,7 @@ fn expect_whole_check(input: [u8]) {
 
 // Changes one byte of a plan, or cuts the plan off there.
 test "a damaged plan gets a verdict or a message" (position: u16, new_byte: u8?) with scenarios {
-  var input = copy "{clear_plan}\nlid A 7\nlid A 7\nremove_lid A\nmove 0 5 9\nremove_lids A".bytes
+  var input = copy "{clear_plan}lid A 7\nlid A 7\nremove_lid A\nmove 0 5 9\nremove_lids A\n".bytes
   index = Int(position) % input.size
   if new_byte is some(byte) { input[index] = byte } else { input.truncate(index) }
   with_tool(() => {
@@ -880,6 +895,7 @@ const commented_plan = """
 
   lid A 7 #x
   move 0 5 9
+
   """
 
 test "wherever a plan is damaged, a verdict counts every move in it" with scenarios {
@@ -911,16 +927,17 @@ test "however a line is ended, the step after it is checked or there's no verdic
 
 test "a move can't hide in a comment that ends with a carriage return" with scenarios {
   with_tool(() => {
-    expect run_command("", input: "{clear_plan} # over the plate\rmove 0 5 1\n") == CommandResult {
-      exit_code: 2,
-      stderr: "deckcheck: line 7: there's a carriage return inside the line\n",
-    }
+    expect run_command("", input: "{clear_plan.trim_end()} # over the plate\rmove 0 5 1\n")
+      == CommandResult {
+        exit_code: 2,
+        stderr: "deckcheck: line 7: there's a carriage return inside the line\n",
+      }
   })
 }
 
 test "a move can't hide in a comment that ends with a line separator" with scenarios {
   with_tool(() => {
-    expect run_command("", input: "{clear_plan} # over the plate\u{2028}move 0 5 1\n")
+    expect run_command("", input: "{clear_plan.trim_end()} # over the plate\u{2028}move 0 5 1\n")
       == CommandResult {
         exit_code: 2,
         stderr: "deckcheck: line 7: there's a line separator (U+2028) inside the line\n",
@@ -1133,7 +1150,7 @@ test "a ceiling takes away the advice above it, and changes nothing else" (seed:
 
 test "a point between two moves can get a height from each" with scenarios {
   with_tool(() => {
-    input = "{clear_plan}\nlid A 7\nmove 15 5 9\nremove_lid A\nmove 0 5 9"
+    input = "{clear_plan}lid A 7\nmove 15 5 9\nremove_lid A\nmove 0 5 9\n"
     report = printed.read(run_command("", input: input).stdout)
     expect report.collisions.map(each => (each.raised_start, each.raised_end))
       == [(none, :go_to(26_400)), (:go_to(19_400), none)]
@@ -1142,10 +1159,10 @@ test "a point between two moves can get a height from each" with scenarios {
 
 test "a height that no plan can hold is still given in full" with scenarios {
   with_tool(() => {
-    tower = "{clear_plan}\nlid A 999985.6\nmove 0 5 9"
+    tower = "{clear_plan}lid A 999985.6\nmove 0 5 9\n"
     report = printed.read(run_command("", input: tower).stdout)
     expect report.collisions.map(each => each.travel_height) == [:go_to(1_000_005_000)]
-    expect run_command("", input: "{clear_plan}\nmove 30 5 1000005").exit_code == 2
+    expect run_command("", input: "{clear_plan}move 30 5 1000005\n").exit_code == 2
   })
 }
 
@@ -1158,6 +1175,7 @@ test "the largest head, tips, margin and stack are still exact" with scenarios {
     start -1000000 -1000000 1000000
     pick rack 1000000
     move 1000000 1000000 0
+
     """
   expected = """
     line 7: the move from (-1000000, -1000000, 1000000) to (1000000, 1000000, 0) collides
