@@ -754,6 +754,45 @@ test "a plan that can't be checked to its end exits with 2, and gets no verdict"
   })
 }
 
+fn cut_off_message(line_number: Int) -> Text {
+  "deckcheck: line {line_number}: the plan may be cut off, since this line has no ending. "
+    + "If it's whole, end the line\n"
+}
+
+test "a move that has lost its last digit isn't called clear" with scenarios {
+  input = "margin 5\nslot A 0 0 10 10\nceiling 150\nstart 0 0 70\nmove 9 9 40"
+  with_tool(() => {
+    expect run_command("", input: input)
+      == CommandResult { exit_code: 2, stderr: cut_off_message(5) }
+  })
+}
+
+test "a step with no line ending isn't checked, and the report so far is kept" with scenarios {
+  last_line =
+    each("move 9 9 40", "move 9 9 1 # It's whole.", "move 9 9 1\r", "lid A 9", "move 9", "m")
+  steps = "margin 5\nslot A 0 0 10 10\nlid A 20\nceiling 150\nstart 20 5 10\nmove 5 5 10\n"
+  expected = """
+    line 6: the move from (20, 5, 10) to (5, 5, 10) collides
+      hits 1 lid in slot A at (10, 5, 10): needs 25 mm
+      safe travel height: 25 mm
+      the move's end is too low as well: raise it to 25 mm
+
+    """
+  with_tool(() => {
+    write_file("run.plan", steps + last_line)
+    expect run_command("run.plan")
+      == CommandResult { exit_code: 2, stdout: expected, stderr: cut_off_message(7) }
+  })
+}
+
+test "a last line that's blank or only a comment needs no ending" with scenarios {
+  last_line = each(" \t", "\r", "# The end", "  # move 0 5 1")
+  with_tool(() => {
+    expect run_command("", input: clear_plan + last_line)
+      == CommandResult { stdout: "1 move checked: all clear\n" }
+  })
+}
+
 test "a second plan is refused, and never left unchecked" with scenarios {
   with_tool(() => {
     outcome = run_command("clear.plan clear.plan")
