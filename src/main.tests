@@ -878,11 +878,13 @@ test "a verdict is on one whole version of a file that changes" (seed: u64) with
 // a move is counted by its word.
 fn modeled_outcome(input: [u8]) -> (Int, List<Int>, List<Int>)? {
   var plain = Model {}, moves = 0, colliding = List<Int>(), crowding = List<Int>()
-  for index, line in input.split('\n').list() {
+  lines = input.split('\n').list()
+  for index, line in lines {
     for part in line.split('\r') {
       if part.words().first() == "move".bytes { moves += 1 }
       step = (plan.read_step(part) catch _ { return none }) else continue
-      if not plain.allows(step) { return none }
+      is_cut_off = index == lines.size - 1
+      if is_cut_off or not plain.allows(step) { return none }
       if plain.apply(step) is some(verdict) and not verdict.strikes.is_empty() {
         colliding.push(index + 1)
       }
@@ -944,6 +946,25 @@ test "wherever a plan is damaged, a verdict counts every move in it" with scenar
     for index in 0..commented_plan.size {
       expect_whole_check(commented_plan[..index] + damage + commented_plan[index + 1..])
       expect_whole_check(commented_plan[..index] + damage)
+    }
+  })
+}
+
+// This cuts one line of a plan at each of its bytes, which may be inside a number, a character, a
+// comment or a CR LF. The first line may begin with a byte-order mark.
+test "wherever a step is cut off, the check stops before it" (seed: u64, grid: Grid, choice: u8)
+    with scenarios {
+  (mark, ending) = each(("", "\n"), ("\u{feff}", " # µ\r\n"))
+  steps = runs.without_mistakes(seed, grid)
+  index = Int(choice) % steps.size
+  whole_lines = mark + runs.plan_text(steps[..index]).replace("\n", ending)
+  last_line = runs.plan_text([steps[index]]).replace("\n", ending)
+  with_tool(() => {
+    before = printed.read(run_command("", input: whole_lines).stdout)
+    for size in 1..last_line.size {
+      outcome = run_command("", input: concat([whole_lines, last_line.bytes[..size]]))
+      expect outcome.exit_code == 2 and outcome.stderr == cut_off_message(index + 1)
+      expect printed.read(outcome.stdout) == Report { ..before, moves_checked: none }
     }
   })
 }
