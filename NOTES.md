@@ -25,6 +25,7 @@
 11. The report never advises going above the ceiling.
 12. A plan with no ceiling has no limit on its Z or its advice, but for the range of its numbers.
 13. A move that leaves tips less than the margin above the deck is never called clear or advised.
+14. A plan is never called clear if it's cut off inside a step.
 
 ## Other rules
 - The head's underside is a flat rectangle around its position, and tips hang under all of it. Only
@@ -64,6 +65,8 @@
   The collisions before it are still printed, but there's no closing count.
 - Lines end with LF or CR LF. Any other line break inside a line is refused, since it could hide a
   step in a comment. Those are CR, vertical tab, form feed, U+0085, U+2028 and U+2029.
+- A step on a last line with no ending is a mistake, even with a comment after it, and it isn't
+  checked. A CR alone isn't an ending. A last line that's blank or only a comment needs none.
 - If the plan's file is written to during the check, there's no verdict. That's judged by its size
   and time. If another file is renamed over it, the verdict is on the one that was opened.
 - A plan with no moves is refused, so that an empty file can't pass for a safe one.

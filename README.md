@@ -79,8 +79,9 @@ picked up with a LENGTH hang below that, so don't add their length yourself.
 | `remove_lid SLOT` | Takes off the top lid. |
 | `remove_lids SLOT` | Takes off the whole stack of lids, and leaves any labware. |
 
-A plan needs no closing step, so one that's cut off can be a valid shorter plan, and be called
-clear. The closing count shows how many moves were checked.
+Every step's line has to be ended, the last one too. A step with no line ending is a mistake, since
+the plan may be cut off. A plan needs no closing step, so one that's cut off between steps is still
+a valid shorter plan, and can be called clear. The closing count shows how many moves were checked.
 
 A `start` is judged for collisions only as the beginning of the first move. NOTES.md has that and
 the other limits.
@@ -124,6 +125,7 @@ These hold for the run, given the step that each line is read as:
 - A pick, a dispense or a drop is refused if the model lists a lid, or any labware but the one that
   it names, under any part of the head. That the head also has to be over that labware is only
   tested. The dip itself isn't checked for collisions, and is never reported as one.
+- No step is replayed from a line that was found to have no ending. Finding that is only tested.
 - A check only exits with 0 or 1 if the input was read to its end, each step was replayed once and
   in order, and nothing failed on the way. It's 0 if no move or placement collided, and otherwise 1.
   The counts of moves and of each kind of collision are right, and there's at least one move.
@@ -155,7 +157,8 @@ use them and a plain version of the checker, in src/model.tests, to see that:
 - A mistake stops the check at its line, with no verdict.
 
 A small plan is also damaged, and cut off, at each of its bytes. If what's left is a valid plan, its
-verdict has to count every move in it. Otherwise it has to get none.
+verdict has to count every move in it. Otherwise it has to get none. A generated plan that's cut
+off at any byte of a step has to stop there, with no verdict.
 
 A plan's file is saved over at each point of its check. The verdict has to be on one whole version
 of the plan, or there has to be none.

@@ -75,7 +75,9 @@ table line_break_name(c: Char) -> Str? {
 }
 
 // Returns none for a line that has only a comment, or nothing.
-pub fn read_step(line: [u8]) -> Step? {
+pub fn read_step(line: [u8], has_ending: Bool = true) -> Step? {
+  claim if succeeds and not has_ending { result is none }
+
   // An editor may show what follows a line break as a line of its own, though here it could be part
   // of a comment.
   for c in unicode.trim(line.utf8_lossy()).chars {
@@ -84,9 +86,19 @@ pub fn read_step(line: [u8]) -> Step? {
     }
   }
 
-  text = line.cut('#').0.utf8() else fail PlanError { message: "the line isn't UTF-8" }
+  before_comment = line.cut('#').0
+  if before_comment.words().first() is none { return none }
+
+  // What's left of a step that was cut off may read as another, such as a lower move.
+  if not has_ending {
+    fail PlanError {
+      message: "the plan may be cut off, since this line has no ending. If it's whole, end the line",
+    }
+  }
+
+  text = before_comment.utf8() else fail PlanError { message: "the line isn't UTF-8" }
   words = text.words().list()
-  first = try words.first()
+  first = words[0]
   keyword = Keyword.from_name(first) else {
     known = Keyword.all.map(each => each.name).join(", ")
     fail PlanError { message: "there's no step called {first} (the steps are {known})" }
