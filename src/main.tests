@@ -793,6 +793,23 @@ test "a last line that's blank or only a comment needs no ending" with scenarios
   })
 }
 
+test "a move before any slot is a mistake" with scenarios {
+  deck = each("", "slot A 10 0 10 10\nlabware plate A 60\n")
+  with_tool(() => {
+    expect run_command("", input: "margin 5\nstart 0 5 10\nmove 30 5 10\n{deck}") == CommandResult {
+      exit_code: 2,
+      stderr: "deckcheck: line 3: a slot has to come before the first move\n",
+    }
+  })
+}
+
+test "an empty slot is enough for a move, and it may come after the start" with scenarios {
+  input = "margin 5\nstart 0 5 10\nslot A 10 0 10 10\nmove 30 5 10\nlabware plate A 60\n# The end"
+  with_tool(() => {
+    expect run_command("", input: input) == CommandResult { stdout: "1 move checked: all clear\n" }
+  })
+}
+
 test "a second plan is refused, and never left unchecked" with scenarios {
   with_tool(() => {
     outcome = run_command("clear.plan clear.plan")
