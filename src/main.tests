@@ -1181,6 +1181,20 @@ fn without_its_ceiling(steps: [Step]) -> List<Step> {
   steps.filter(step => step is not :ceiling(_))
 }
 
+// This is what joining a deck's file and a run's file in the wrong order gives.
+test "a plan whose deck comes after its moves gets no verdict" (seed: u64, grid: Grid)
+    with scenarios {
+  steps = runs.without_mistakes(seed, grid)
+  travel = steps.filter(step => step is :margin(_) | :head(_) | :ceiling(_) | :start(_) | :move(_))
+  deck = steps.filter(step => step is :slot(_, _))
+  first_move = travel.find_where(step => step is :move(_)) else return
+  with_tool(() => {
+    outcome = run_command("", input: runs.plan_text(travel + deck))
+    expect outcome.exit_code == 2 and outcome.stdout == ""
+    expect outcome.stderr.starts_with("deckcheck: line {first_move + 1}: ")
+  })
+}
+
 test "a plan that goes a micrometer above its ceiling gets no verdict" (seed: u64, grid: Grid)
     with scenarios {
   steps = without_its_ceiling(runs.with_clear_moves(seed, grid, most: 0).0)

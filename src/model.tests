@@ -57,7 +57,7 @@ pub fn Model.allows(self, step: Step) -> Bool {
     :head(_) => @size is none and @head is none
     :ceiling(_) => @ceiling is none and @head is none
     :start(point) => @head is none and @reaches(point.z)
-    :move(to) => @margin is not none and @head is not none and @reaches(to.z)
+    :move(to) => @margin is not none and @head is not none and @slots.size > 0 and @reaches(to.z)
     :slot(name, area) => @slot(name) is none and not @slots.any(slot => {
       share_a_length(slot.area.x, area.x) and share_a_length(slot.area.y, area.y)
     })
