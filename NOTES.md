@@ -25,7 +25,7 @@
 11. The report never advises going above the ceiling.
 12. A plan with no ceiling has no limit on its Z or its advice, but for the range of its numbers.
 13. A move that leaves tips less than the margin above the deck is never called clear or advised.
-14. A plan is never called clear if it's cut off inside a step.
+14. A plan is never called clear if it's cut off inside a step, or moves before it has a slot.
 
 ## Other rules
 - The head's underside is a flat rectangle around its position, and tips hang under all of it. Only
@@ -54,7 +54,8 @@
   than their length plus the margin. With no tips it needs nothing. A Z below the deck is refused.
 - Slots may share an edge, but may not overlap. No two slots, and no two pieces of labware, may
   share a name. A name is one word, and its case matters.
-- Slots and labware may be added mid-run, and count from their line on.
+- A move before any `slot` is a mistake, and an empty slot is enough. More slots, and labware, may
+  be added mid-run, and count from their line on.
 - Removing a lid from a slot that has none is a mistake in the plan, and so is building a stack over
   a kilometer tall.
 - A stack's top, the margin and the tips can add up to over a kilometer, which is a height that no

@@ -66,7 +66,7 @@ picked up with a LENGTH hang below that, so don't add their length yourself.
 | Step | What it does |
 |-|-|
 | `margin HEIGHT` | Sets the gap to keep above every top. Each plan states its own, once, before the first move. |
-| `slot NAME X Y WIDTH DEPTH` | Adds a slot that covers X to X + WIDTH, and Y to Y + DEPTH. |
+| `slot NAME X Y WIDTH DEPTH` | Adds a slot that covers X to X + WIDTH, and Y to Y + DEPTH. A plan needs at least one before the first move. |
 | `labware NAME SLOT HEIGHT` | Puts labware in an empty slot. |
 | `head LEFT RIGHT FRONT BACK` | Says that the head's flat underside covers X − LEFT to X + RIGHT, and Y − FRONT to Y + BACK. Each is 0 or more. It may be given once, before `start`. Without it, the head is one point. |
 | `ceiling HEIGHT` | Gives the highest Z that the head can reach, which is 0 or more. A `start` or a `move` above it is a mistake. Tips, the margin and the head's size don't change it, and stacks may be taller. It may be given once, before `start`. |
@@ -103,8 +103,9 @@ These hold for each move that's replayed, given the stacks that the C model list
 - No travel height or raised end leaves tips less than the margin above the deck.
 - No travel height or raised end is above the ceiling. A path or an end is only said to have no safe
   height if the plan has a ceiling, and the head wouldn't be clear even at that.
-- Once the plan has given its start and its margin, each move begins at that start or where the last
-  move ended, and is judged by that margin. It's then refused only if it ends above the ceiling.
+- Once the plan has given its start, its margin and a slot, each move begins at that start or where
+  the last move ended, and is judged by that margin. It's then refused only if it ends above the
+  ceiling. A move before any slot is refused.
 
 These hold for each placement that's replayed, given the stack that the C model says it made:
 - It collides if, and only if, some part of the head is over that stack, and the head or its tips

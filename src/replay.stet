@@ -32,6 +32,7 @@ pub data PlacementCollision { position: Point, tips: Tips?, stack: Stack, needed
 
 pub type Replay {
   deck: Deck,
+  has_slot: Bool = false,
   margin: Length? = none,
   footprint: Footprint? = none,
   ceiling: Length? = none,
@@ -43,6 +44,7 @@ pub type Replay {
 
 pub fn Replay.new() -> Replay {
   claim result.footprint is none and result.ceiling is none and result.tips is none
+  claim not result.has_slot
 
   Replay { deck: Deck.new(max_length) }
 }
@@ -70,8 +72,13 @@ pub fn Replay.apply(edit self, step: Step, line_number: Int) -> Collision? {
 
   claim if step is :move(to) {
     succeeds
-      == (old @position is not none and old @margin is not none and can_reach(to.z, @ceiling))
+      == (old @position is not none
+        and old @margin is not none
+        and @has_slot
+        and can_reach(to.z, @ceiling))
   }
+
+  claim @has_slot == (old @has_slot or (succeeds and step is :slot(_, _)))
 
   claim if succeeds and step is not :move(_) | :labware(_, _, _) | :lid(_, _) { result is none }
 
@@ -211,7 +218,10 @@ pub fn Replay.apply(edit self, step: Step, line_number: Int) -> Collision? {
       if @position is not none { fail PlanError { message: "the head already has a start" } }
       @position = point
     }
-    :slot(name, area) => @deck.add_slot(name, area) catch e { fail refusal(e, name) }
+    :slot(name, area) => {
+      @deck.add_slot(name, area) catch e { fail refusal(e, name) }
+      @has_slot = true
+    }
     :labware(name, slot, height) => {
       stack = @deck.place_labware(slot, name, height) catch e { fail refusal(e, slot) }
       return @check_placement(stack)
@@ -360,6 +370,10 @@ fn Replay.move_to(edit self, to: Point) -> Collision? {
   @check_ceiling(to)
   margin = @margin else fail PlanError { message: "a margin has to come before the first move" }
   from = @position else fail PlanError { message: "a start has to come before the first move" }
+  if not @has_slot {
+    fail PlanError { message: "a slot has to come before the first move" }
+  }
+
   @position = to
 
   move = Move { from, to }

@@ -197,7 +197,8 @@ test "the ceiling is given once, before the start" {
 }
 
 test "a ceiling of 0 keeps the head on the deck" {
-  expect verdicts(["ceiling 0", "margin 5", "start 0 0 0", "move 9 9 0"]) == ["clear"]
+  expect verdicts(["ceiling 0", "margin 5", "slot A 0 0 1 1", "start 0 0 0", "move 9 9 0"])
+    == ["clear"]
   expect verdicts(["ceiling 0", "start 0 0 0.001"]) fails PlanError {
     message: "Z is 0.001 mm, above the ceiling of 0 mm",
   }
