@@ -189,6 +189,24 @@ test "nothing collides before the start, and a margin that isn't given yet count
   })
 }
 
+test "a start before the margin is a mistake" with scenarios {
+  input = """
+    slot A 0 0 10 10
+    start 5 5 10
+    lid A 10
+    margin 5
+    remove_lids A
+    move 20 5 10
+
+    """
+  with_tool(() => {
+    expect run_command("", input: input) == CommandResult {
+      exit_code: 2,
+      stderr: "deckcheck: line 2: a margin has to come before the start\n",
+    }
+  })
+}
+
 test "a mistake after a placement stops the check, and keeps the report so far" with scenarios {
   input = """
     margin 5
