@@ -56,7 +56,7 @@ pub fn Model.allows(self, step: Step) -> Bool {
     :margin(_) => @margin is none
     :head(_) => @size is none and @head is none
     :ceiling(_) => @ceiling is none and @head is none
-    :start(point) => @head is none and @reaches(point.z)
+    :start(point) => @head is none and @margin is not none and @reaches(point.z)
     :move(to) => @margin is not none and @head is not none and @slots.size > 0 and @reaches(to.z)
     :slot(name, area) => @slot(name) is none and not @slots.any(slot => {
       share_a_length(slot.area.x, area.x) and share_a_length(slot.area.y, area.y)
@@ -122,7 +122,7 @@ pub fn Model.crowding(self, step: Step) -> Crowding? {
   (:lid(name, _) | :labware(_, name, _)) = step else return none
   slot = try @slot(name)
   head = try @head
-  needed_height = slot.top() + (@margin else 0) + (@tips else 0)
+  needed_height = @needed_over(slot)
   if not slot.is_under(head, @size) or head.z >= needed_height { return none }
   Crowding { slot, head, needed_height }
 }
@@ -140,12 +140,12 @@ pub data Verdict {
 }
 
 fn Model.needed_over(self, slot: Slot) -> Int {
-  slot.top() + (@margin else panic("a move has a margin")) + (@tips else 0)
+  slot.top() + (@margin else panic("a head has a margin")) + (@tips else 0)
 }
 
 fn Model.needed_over_the_deck(self) -> Int? {
   length = try @tips
-  length + (@margin else panic("a move has a margin"))
+  length + (@margin else panic("a head has a margin"))
 }
 
 fn Model.advice(self, needed_height: Int) -> Advice {

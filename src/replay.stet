@@ -42,6 +42,9 @@ pub type Replay {
   // No step leaves the head above its ceiling.
   claim if @position is some(position) { can_reach(position.z, @ceiling) }
 
+  // There's never a head to judge without the plan's own margin to judge it by.
+  claim if @position is not none { @margin is not none }
+
 pub fn Replay.new() -> Replay {
   claim result.footprint is none and result.ceiling is none and result.tips is none
   claim not result.has_slot
@@ -241,10 +244,10 @@ spec fn can_reach(z: Int, ceiling: Length?) -> Bool {
   if ceiling is some(highest) { z <= highest } else { true }
 }
 
-// Before the start there's no head, and before the margin is given it counts as 0.
+// Before the start there's no head.
 spec fn Replay.is_clear_of(self, stack: Stack) -> Bool {
   if @position is some(position) {
-    clears(standing_at(position), @head(), :stack(stack), @margin else 0)
+    @margin is some(margin) and clears(standing_at(position), @head(), :stack(stack), margin)
   } else {
     true
   }
@@ -254,7 +257,8 @@ spec fn Replay.is_described(self, collision: Collision, stack: Stack) -> Bool {
   collision is :placement(placed)
     and @position == placed.position
     and placed.stack == stack
-    and placed.needed_height == needed_over(@head(), :stack(stack), @margin else 0)
+    and @margin is some(margin)
+    and placed.needed_height == needed_over(@head(), :stack(stack), margin)
 }
 
 spec fn is_passed_on(step: Step) -> Bool {
