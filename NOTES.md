@@ -17,8 +17,7 @@
 5. A lid or a stack that was removed before a move no longer blocks it.
 6. A plan that wasn't checked to its end is never called clear.
 7. A plan is never called clear if a lid or labware is placed under any part of the head without
-   leaving the margin below it and its tips, whatever follows. That's the margin at its step, which
-   is 0 if none is given yet.
+   leaving the margin below it and its tips, whatever follows.
 8. A placement that leaves the margin, or isn't under any part of the head, is never reported.
 9. Tips count only from their pick to their drop, so a later pick never blocks an earlier move.
 10. A plan that takes the head above its ceiling is never called clear.
@@ -26,10 +25,12 @@
 12. A plan with no ceiling has no limit on its Z or its advice, but for the range of its numbers.
 13. A move that leaves tips less than the margin above the deck is never called clear or advised.
 14. A plan is never called clear if it's cut off inside a step, or moves before it has a slot.
+15. From its start on, the head is judged by the plan's own margin.
 
 ## Other rules
 - The head's underside is a flat rectangle around its position, and tips hang under all of it. Only
   what it really sweeps counts, so a diagonal move may pass a corner. With no `head` it's one point.
+- A `start` before the `margin` is a mistake in the plan.
 - A second `head`, or one after `start`, is a mistake in the plan, even if its sizes are all 0.
 - A second `ceiling`, or one after `start`, is a mistake in the plan, even at the same height.
 - The ceiling limits Z as the plan writes it, whatever the tips, the margin and the head's size. A

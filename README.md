@@ -20,9 +20,8 @@ move's end is the next one's start, so if that point is given two heights, use t
 
 A `lid` or a `labware` step is a placement. It collides if any part of the head is over that slot,
 edges included, and is lower than the slot's new top plus the margin and any tips. No other slot is
-judged. Nothing collides before `start`, and until the margin is given, it counts as 0. Placements
-are reported in plan order among the moves, with the head's position, and are counted apart from
-them:
+judged. Nothing collides before `start`. Placements are reported in plan order among the moves, with
+the head's position, and are counted apart from them:
 
     line 7: the placement collides with the head
       hits plate with 1 lid in slot A1 at (60, 40, 20): needs 28.4 mm
@@ -65,12 +64,12 @@ picked up with a LENGTH hang below that, so don't add their length yourself.
 
 | Step | What it does |
 |-|-|
-| `margin HEIGHT` | Sets the gap to keep above every top. Each plan states its own, once, before the first move. |
+| `margin HEIGHT` | Sets the gap to keep above every top. Each plan states its own, once, before `start`. |
 | `slot NAME X Y WIDTH DEPTH` | Adds a slot that covers X to X + WIDTH, and Y to Y + DEPTH. A plan needs at least one before the first move. |
 | `labware NAME SLOT HEIGHT` | Puts labware in an empty slot. |
 | `head LEFT RIGHT FRONT BACK` | Says that the head's flat underside covers X − LEFT to X + RIGHT, and Y − FRONT to Y + BACK. Each is 0 or more. It may be given once, before `start`. Without it, the head is one point. |
 | `ceiling HEIGHT` | Gives the highest Z that the head can reach, which is 0 or more. A `start` or a `move` above it is a mistake. Tips, the margin and the head's size don't change it, and stacks may be taller. It may be given once, before `start`. |
-| `start X Y Z` | Says where the head begins. Give it once, before the first move. |
+| `start X Y Z` | Says where the head begins. Give it once, after `margin` and before the first move. |
 | `move X Y Z` | Moves the head there in a straight line. |
 | `pick LABWARE`, `dispense LABWARE` | Dips into the labware, and leaves any tips as they are. The head's position has to be over it, with no lid on it and no other stack under any part of the head. |
 | `pick LABWARE LENGTH` | Dips in the same way, and picks up tips that hang LENGTH below Z, under the whole head. LENGTH is above 0, and no more than the labware's height. The head can't have tips already. |
@@ -109,13 +108,14 @@ These hold for each move that's replayed, given the stacks that the C model list
 
 These hold for each placement that's replayed, given the stack that the C model says it made:
 - It collides if, and only if, some part of the head is over that stack, and the head or its tips
-  don't clear it by the margin. Before the `margin` line, that margin is 0.
+  don't clear it by the plan's margin.
 - Its collision has that stack, the head's position, and the top plus the margin plus the tips'
   length as the height that it needs. The head stays where it is.
 
 These hold for the run, given the step that each line is read as:
 - The C model is told of each slot, labware, lid and removal once, at its own step, with the plan's
   names and numbers. No other step changes the deck.
+- A start before the margin is refused, and the margin never changes.
 - The head is one point until the plan gives its size, and that can't change afterward, or once the
   head has a start.
 - There's no ceiling until the plan gives one, which is refused if it's a second one or comes after

@@ -164,7 +164,7 @@ test "a placement on an edge is judged by its own slot, and reported among the m
   })
 }
 
-test "nothing collides before the start, and a margin that isn't given yet counts as 0"
+test "nothing collides before the start, and the margin can't be left until after it"
     with scenarios {
   input = """
     slot A1 0 0 128 86
@@ -179,13 +179,21 @@ test "nothing collides before the start, and a margin that isn't given yet count
 
     """
   expected = """
-    line 6: the placement collides with the head
+    line 7: the placement collides with the head
       hits 2 lids in slot A1 at (60, 40, 20): needs 21 mm
     1 move checked: 0 would collide; 1 placement would collide with the head
 
     """
   with_tool(() => {
-    expect run_command("", input: input) == CommandResult { exit_code: 1, stdout: expected }
+    expect run_command("", input: input) == CommandResult {
+      exit_code: 2,
+      stderr: "deckcheck: line 4: a margin has to come before the start\n",
+    }
+
+    expect run_command(
+      "",
+      input: input.replace("margin 5\n", "").replace("start", "margin 0\nstart"),
+    ) == CommandResult { exit_code: 1, stdout: expected }
   })
 }
 
@@ -234,12 +242,13 @@ test "a mistake after a placement stops the check, and keeps the report so far" 
 
 test "a placement that collides doesn't make up for a plan's having no moves" with scenarios {
   with_tool(() => {
-    expect run_command("", input: "slot A 0 0 1 1\nstart 0 0 0\nlid A 1\n") == CommandResult {
-      exit_code: 2,
-      stdout: "line 3: the placement collides with the head\n"
-        + "  hits 1 lid in slot A at (0, 0, 0): needs 1 mm\n",
-      stderr: "deckcheck: the plan has no moves to check\n",
-    }
+    expect run_command("", input: "margin 0\nslot A 0 0 1 1\nstart 0 0 0\nlid A 1\n")
+      == CommandResult {
+        exit_code: 2,
+        stdout: "line 4: the placement collides with the head\n"
+          + "  hits 1 lid in slot A at (0, 0, 0): needs 1 mm\n",
+        stderr: "deckcheck: the plan has no moves to check\n",
+      }
   })
 }
 

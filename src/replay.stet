@@ -112,12 +112,13 @@ pub fn Replay.apply(edit self, step: Step, line_number: Int) -> Collision? {
     @footprint == old @footprint
   }
 
-  // So is the ceiling, and a start is only refused if it's a second one or it's above that.
+  // So is the ceiling. A start is only refused if it's a second one, it comes before the margin, or
+  // it's above the ceiling.
   claim if succeeds and step is :ceiling(height) { @ceiling == height }
   claim if step is :ceiling(_) { succeeds == (old @ceiling is none and old @position is none) }
   claim if fails or step is not :ceiling(_) { @ceiling == old @ceiling }
   claim if step is :start(point) {
-    succeeds == (old @position is none and can_reach(point.z, @ceiling))
+    succeeds == (old @position is none and @margin is not none and can_reach(point.z, @ceiling))
   }
 
   // The harms to rule out: the robot halts partway through a move that was accepted, or through one
@@ -219,6 +220,10 @@ pub fn Replay.apply(edit self, step: Step, line_number: Int) -> Collision? {
     :start(point) => {
       @check_ceiling(point)
       if @position is not none { fail PlanError { message: "the head already has a start" } }
+      if @margin is none {
+        fail PlanError { message: "a margin has to come before the start" }
+      }
+
       @position = point
     }
     :slot(name, area) => {
@@ -398,7 +403,7 @@ fn Replay.move_to(edit self, to: Point) -> Collision? {
 // `stack` is what stands in the slot after the placement.
 fn Replay.check_placement(self, stack: Stack) -> Collision? {
   position = try @position
-  margin = @margin else 0
+  margin = @margin else panic("the margin comes before the start")
   head = @head()
   if clears_at(position, head, stack, margin) { return none }
   needed_height = head.height_over(stack, margin)

@@ -75,8 +75,12 @@ test "a placement that's refused is a mistake, even under the head" {
 }
 
 test "a move needs a margin and a start, and neither can be given twice" {
-  expect verdicts(["start 0 0 0", "move 1 1 1"]) fails PlanError {
+  expect verdicts(["move 1 1 1"]) fails PlanError {
     message: "a margin has to come before the first move",
+  }
+
+  expect verdicts(["start 0 0 0", "move 1 1 1"]) fails PlanError {
+    message: "a margin has to come before the start",
   }
 
   expect verdicts(["margin 5", "move 1 1 1"]) fails PlanError {
