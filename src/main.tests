@@ -215,6 +215,64 @@ test "a start before the margin is a mistake" with scenarios {
   })
 }
 
+test "a head that starts inside lids collides, even if no move meets them" with scenarios {
+  input = """
+    margin 5
+    slot A 0 0 10 10
+    lid A 50
+    start 5 5 10
+    remove_lids A
+    move 20 5 10
+
+    """
+  expected = """
+    line 4: the start collides
+      hits 1 lid in slot A at (5, 5, 10): needs 55 mm
+    1 move checked: 0 would collide; the start would collide
+
+    """
+  with_tool(() => {
+    expect run_command("", input: input) == CommandResult { exit_code: 1, stdout: expected }
+  })
+}
+
+test "a start hits each stack under the head in its slots' order, and the check goes on"
+    with scenarios {
+  input = """
+    margin 5
+    head 10 10 0 0
+    ceiling 100
+    slot C 20 0 10 10
+    slot A 0 0 10 10
+    slot B 10 0 10 10
+    labware hotel C 210
+    lid A 30.001
+    labware plate B 30
+    start 10 5 35
+    lid B 1
+    move 10 50 35
+
+    """
+  expected = """
+    line 10: the start collides
+      hits hotel in slot C at (10, 5, 35): needs 215 mm
+      hits 1 lid in slot A at (10, 5, 35): needs 35.001 mm
+    line 11: the placement collides with the head
+      hits plate with 1 lid in slot B at (10, 5, 35): needs 36 mm
+    line 12: the move from (10, 5, 35) to (10, 50, 35) collides
+      hits hotel in slot C at (10, 5, 35): needs 215 mm
+      hits 1 lid in slot A at (10, 5, 35): needs 35.001 mm
+      hits plate with 1 lid in slot B at (10, 5, 35): needs 36 mm
+      no height up to the ceiling of 100 mm clears this path
+      the move's start is too low as well: no height up to the ceiling of 100 mm is clear there
+    1 move checked: 1 would collide; 1 placement would collide with the head; the start would collide
+
+    """
+  with_tool(() => {
+    expect run_command("", input: input) == CommandResult { exit_code: 1, stdout: expected }
+  })
+}
+
 test "a mistake after a placement stops the check, and keeps the report so far" with scenarios {
   input = """
     margin 5
