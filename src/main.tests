@@ -6,7 +6,9 @@ import ./geometry { Footprint, Move, Point }
 import ./lengths { Length, max_length, millimeters }
 import ./model { Crowding, Model, Slot, Strike, Verdict }
 import ./plan { Step }
-import ./printed { PrintedCollision, PrintedHit, PrintedPlacement, PrintedTips, Report }
+import ./printed {
+  PrintedCollision, PrintedHit, PrintedPlacement, PrintedStart, PrintedTips, Report,
+}
 import ./replay { Advice }
 import ./runs { Grid }
 
@@ -975,9 +977,9 @@ test "a verdict is on one whole version of a file that changes" (seed: u64) with
   })
 }
 
-// Returns how many moves a plan has and which moves and placements collide, by their lines, or none
-// if it has a mistake or no moves. Whatever an editor could show as a line counts as one here, and
-// a move is counted by its word.
+// Returns how many moves a plan has, which moves collide and which other steps do, by their lines,
+// or none if it has a mistake or no moves. Whatever an editor could show as a line counts as one
+// here, and a move is counted by its word.
 fn modeled_outcome(input: [u8]) -> (Int, List<Int>, List<Int>)? {
   var plain = Model {}, moves = 0, colliding = List<Int>(), crowding = List<Int>()
   lines = input.split('\n').list()
@@ -991,6 +993,7 @@ fn modeled_outcome(input: [u8]) -> (Int, List<Int>, List<Int>)? {
         colliding.push(index + 1)
       }
 
+      if not plain.start_crowdings(step).is_empty() { crowding.push(index + 1) }
       if plain.crowding(step) is not none { crowding.push(index + 1) }
     }
   }
@@ -1005,7 +1008,8 @@ fn expect_whole_check(input: [u8]) {
   if modeled_outcome(input) is some((moves, colliding, crowding)) and not has_stray_return {
     expect report.moves_checked == moves
     expect report.collisions.map(each => each.line_number) == colliding
-    expect report.placements.map(each => each.line_number) == crowding
+    starts = [report.start?.line_number].filter_map(each => each)
+    expect starts + report.placements.map(each => each.line_number) == crowding
     expect outcome.exit_code == min(colliding.size + crowding.size, 1) and outcome.stderr == ""
   } else {
     expect report.moves_checked is none
@@ -1145,18 +1149,25 @@ fn tips_at(steps: [Step], line_number: Int) -> PrintedTips? {
   none
 }
 
+fn printed_hit(crowding: Crowding) -> PrintedHit {
+  Crowding { slot, head, needed_height } = crowding
+  PrintedHit { name: stack_name(slot), at: head, needed_height }
+}
+
 test "a generated plan gets the plain model's report" (seed: u64, grid: Grid) with scenarios {
   steps = runs.without_mistakes(seed, grid)
   var plain = Model {}, moves = 0, expected = List<(Int, Verdict)>()
-  var placements = List<PrintedPlacement>()
+  var placements = List<PrintedPlacement>(), start: PrintedStart? = none
   for index, step in steps {
     if plain.apply(step) is some(verdict) {
       moves += 1
       if not verdict.strikes.is_empty() { expected.push((index + 1, verdict)) }
-    } else if plain.crowding(step) is some(Crowding { slot, head, needed_height }) {
-      hit = PrintedHit { name: stack_name(slot), at: head, needed_height }
+    } else if plain.crowding(step) is some(crowding) {
       tips = tips_at(steps, index + 1)
-      placements.push(PrintedPlacement { line_number: index + 1, tips, hit })
+      placements.push(PrintedPlacement { line_number: index + 1, tips, hit: printed_hit(crowding) })
+    } else {
+      hits = plain.start_crowdings(step).map(printed_hit)
+      if not hits.is_empty() { start = PrintedStart { line_number: index + 1, hits } }
     }
   }
 
@@ -1169,13 +1180,14 @@ test "a generated plan gets the plain model's report" (seed: u64, grid: Grid) wi
       expect collision.tips == tips_at(steps, collision.line_number)
     }
 
-    expect report.placements == placements
+    expect report.placements == placements and report.start == start
     expect report.moves_checked == if moves == 0 { none } else { moves }
-    expect outcome.exit_code == if moves == 0 { 2 } else { min(expected.size + placements.size, 1) }
+    collisions = expected.size + placements.size + Int(start is not none)
+    expect outcome.exit_code == if moves == 0 { 2 } else { min(collisions, 1) }
   })
 }
 
-test "a plan with clear moves is only clear if nothing is placed on the head" (
+test "a plan with clear moves is only clear if its start and its placements are" (
   seed: u64,
   grid: Grid,
 ) with scenarios {
@@ -1203,7 +1215,7 @@ fn advised_height(advice: Advice?) -> Int? {
 
 // Rewrites a plan as its report says to. A colliding move becomes three: straight to the travel
 // height, across, and straight to its end. A move's start, or the head over a placement, is raised
-// in the step that took the head there.
+// in the step that took the head there. A start that collides is raised for each of its hits.
 fn mended(steps: [Step], report: Report) -> List<Step> {
   var plan = List<Step>(), last_arrival = 0
   for index, step in steps {
@@ -1226,6 +1238,11 @@ fn mended(steps: [Step], report: Report) -> List<Step> {
     }
 
     if step is :start(_) | :move(_) { last_arrival = plan.size - 1 }
+    if step is :start(_) and report.start is some(start) {
+      for hit in start.hits {
+        plan[last_arrival] = raised(plan[last_arrival], hit.needed_height)
+      }
+    }
   }
 
   plan
@@ -1239,7 +1256,9 @@ fn mendable_part(steps: [Step]) -> List<Step> {
     needed = match plain.apply(step) {
       some(verdict) if not verdict.strikes.is_empty() =>
         advised_height(verdict.travel_height) else return steps[..index]
-      else => plain.crowding(step)?.needed_height else 0
+      else => plain.crowding(step)?.needed_height
+        else plain.start_crowdings(step).map(each => each.needed_height).max()
+        else 0
     }
 
     if needed > max_length or not plain.reaches(needed) { return steps[..index] }

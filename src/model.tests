@@ -120,7 +120,16 @@ pub data Crowding { slot: Slot, head: Point, needed_height: Int }
 // For a step that has just been taken: says whether it put something too close under the head.
 pub fn Model.crowding(self, step: Step) -> Crowding? {
   (:lid(name, _) | :labware(_, name, _)) = step else return none
-  slot = try @slot(name)
+  @crowding_by(try @slot(name))
+}
+
+// For a step that has just been taken: if it's the start, returns what's too close under the head.
+pub fn Model.start_crowdings(self, step: Step) -> List<Crowding> {
+  if step is not :start(_) { return [] }
+  @slots.filter(slot => not slot.is_empty()).filter_map(slot => @crowding_by(slot))
+}
+
+fn Model.crowding_by(self, slot: Slot) -> Crowding? {
   head = try @head
   needed_height = @needed_over(slot)
   if not slot.is_under(head, @size) or head.z >= needed_height { return none }

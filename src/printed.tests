@@ -20,7 +20,10 @@ pub data PrintedCollision {
 
 pub data PrintedPlacement { line_number: Int, tips: PrintedTips?, hit: PrintedHit }
 
+pub data PrintedStart { line_number: Int, hits: List<PrintedHit> }
+
 pub data Report {
+  start: PrintedStart? = none,              // This is none unless the start collides.
   collisions: List<PrintedCollision> = [],  // These are the moves that collide.
   placements: List<PrintedPlacement> = [],
   moves_checked: Int? = none,  // This is none if there's no closing count.
@@ -89,12 +92,14 @@ fn PrintedCollision.read_detail(edit self, line: Str) {
 }
 
 fn Report.verdict(self) -> Text {
-  match (@collisions.size, @placements.size) {
-    (0, 0) => "all clear"
-    (moves, 0) => "{moves} would collide"
-    (moves, placements) =>
-      "{moves} would collide; {amount(placements, "placement")} would collide with the head"
+  if @collisions.is_empty() and @placements.is_empty() and @start is none { return "all clear" }
+  var parts: List<Text> = ["{@collisions.size} would collide"]
+  if @placements.size > 0 {
+    parts.push("{amount(@placements.size, "placement")} would collide with the head")
   }
+
+  if @start is not none { parts.push("the start would collide") }
+  parts.join("; ")
 }
 
 // Returns each line that isn't indented, with the indented ones that follow it.
@@ -122,6 +127,11 @@ pub fn read(output: Str) -> Report {
     } else if blanks(line, "line *: the placement collides with the head") is some([at]) {
       [some(hit)] = details.map(detail => read_hit(detail)) else panic("a placement has one hit")
       report.placements.push(PrintedPlacement { line_number: count(at), tips, hit })
+      line_numbers.push(count(at))
+    } else if blanks(line, "line *: the start collides") is some([at]) {
+      expect line_numbers.is_empty()
+      hits = indented.map(detail => read_hit(detail) else panic("a start has only hits"))
+      report.start = PrintedStart { line_number: count(at), hits }
       line_numbers.push(count(at))
     } else {
       moves = count(line.cut(' ').0)

@@ -83,7 +83,15 @@ pub fn Replay.apply(edit self, step: Step, line_number: Int) -> Collision? {
 
   claim @has_slot == (old @has_slot or (succeeds and step is :slot(_, _)))
 
-  claim if succeeds and step is not :move(_) | :labware(_, _, _) | :lid(_, _) { result is none }
+  claim if succeeds and step is not :start(_) | :move(_) | :labware(_, _, _) | :lid(_, _) {
+    result is none
+  }
+
+  // A start collides just if the head doesn't clear some stack that the model has now.
+  claim if succeeds and step is :start(_) {
+    last Deck.stacks returned stacks
+      and (result is none) == every stack in stacks { @is_clear_of(stack) }
+  }
 
   // Whatever is put on the deck collides just if the head then doesn't clear the stack that it
   // made.

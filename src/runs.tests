@@ -126,15 +126,15 @@ pub fn without_mistakes(seed: u64, grid: Grid) -> List<Step> {
   steps
 }
 
-// Returns a run in which no move collides, and the first `most` placements that collide are the
-// only ones. Also returns how many of those it has.
+// Returns a run in which no move collides, and the first `most` starts or placements that collide
+// are the only ones. Also returns how many of those it has.
 pub fn with_clear_moves(seed: u64, grid: Grid, most: Int) -> (List<Step>, Int) {
   var plain = Model {}, steps = List<Step>(), crowdings = 0
   for step in with_mistakes(seed, grid) {
     if not plain.allows(step) { continue }
     var next = copy plain
     if next.apply(step) is some(verdict) and not verdict.strikes.is_empty() { continue }
-    if next.crowding(step) is not none {
+    if next.crowding(step) is not none or not next.start_crowdings(step).is_empty() {
       if crowdings == most { continue }
       crowdings += 1
     }
