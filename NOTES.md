@@ -25,7 +25,8 @@
 12. A plan with no ceiling has no limit on its Z or its advice, but for the range of its numbers.
 13. A move that leaves tips less than the margin above the deck is never called clear or advised.
 14. A plan is never called clear if it's cut off inside a step, or moves before it has a slot.
-15. From its start on, the head is judged by the plan's own margin.
+15. From its start on, the head is judged by the plan's own margin, and a start that doesn't clear a
+    stack is never called clear.
 
 ## Other rules
 - The head's underside is a flat rectangle around its position, and tips hang under all of it. Only
@@ -38,8 +39,9 @@
 - A move that can't be cleared at or below the ceiling is a collision, and not a mistake. Its travel
   height and each of its ends are advised apart, so an end may get a height when the path has none.
 - A Z of over a kilometer is refused as a number that's out of range, with no word of the ceiling.
-- A `start` is judged for collisions only as the beginning of the first move. So a head that starts
-  inside a stack of lids is called clear if they're removed before then.
+- A `start` is judged at its own line, against each stack that's then under any part of the head.
+  Its hits are in the order that their slots were added. The check goes on from there, and the first
+  move may hit the same stacks.
 - A pick, a dispense or a drop goes straight down from where the head is, and back up to the same
   point. The margin doesn't apply to that stroke, and it's never reported. New tips are first judged
   by the next move or placement, so a plan that ends or drops them before then can be clear.
@@ -50,7 +52,7 @@
 - Placing or removing a lid doesn't move the head. The path of whatever carries it isn't checked.
 - Labware and lids fill their slot's whole area, and a point on its edge counts as over it. So a
   pick, a dispense or a drop is refused if the head's edge is on that of a slot that isn't empty.
-- A move or a placement that leaves exactly the margin passes.
+- A start, a move or a placement that leaves exactly the margin passes.
 - The deck lies under every point, slots included. A move with tips collides with it if Z is less
   than their length plus the margin. With no tips it needs nothing. A Z below the deck is refused.
 - Slots may share an edge, but may not overlap. No two slots, and no two pieces of labware, may

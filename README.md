@@ -2,7 +2,7 @@
 Checks a liquid-handling robot's run plan before the run starts. It replays the plan against a model
 of the deck, written in C, and reports each straight-line head move that doesn't clear the labware
 and lids beneath it by the margin. That covers the whole head, and any tips that it carries. It also
-reports each lid or labware that's put down on the head.
+reports a start that's too low, and each lid or labware that's put down on the head.
 
 Build it with `stet release -o out/deckcheck`, which needs a C compiler. Keep the files in out/
 together. It reads the plan that you name, or else standard input.
@@ -27,6 +27,14 @@ the head's position, and are counted apart from them:
       hits plate with 1 lid in slot A1 at (60, 40, 20): needs 28.4 mm
     1 move checked: 0 would collide; 1 placement would collide with the head
 
+A `start` is judged in the same way, at its own line, against each stack that's then under any part
+of the head. The first move is still judged from there, so it may hit the same stack. The start
+comes last in the closing line:
+
+    line 4: the start collides
+      hits 1 lid in slot A at (5, 5, 10): needs 55 mm
+    1 move checked: 0 would collide; the start would collide
+
 Every position is the head's own, so it may lie outside the slot that's hit. Every height is a Z as
 the plan writes it, tips included. With tips on, a report says where they came from. Tips can also
 hit the deck, which lies under every point and needs their length plus the margin. With no tips, the
@@ -50,12 +58,13 @@ head can reach would do, the report says so and gives none:
       no height up to the ceiling of 150 mm clears this path
       the move's end is too low as well: no height up to the ceiling of 150 mm is clear there
 
-A hit still says what it needs, for a move or a placement. If that's above the ceiling, going higher
-can't mend it: keep the head away from that stack, or use a lower stack or shorter tips.
+A hit still says what it needs, for a start, a move or a placement. If that's above the ceiling,
+going higher can't mend it: keep the head away from that stack, or use a lower stack or shorter
+tips.
 
-It exits with 0 if every move and placement is clear, and with 1 if any would collide. If the plan
-can't be checked to its end, it says why, and exits with 2. If the C model's process is lost while
-it's still needed, the code is 101, and there's no verdict either.
+It exits with 0 if the start and every move and placement are clear, and with 1 if any would
+collide. If the plan can't be checked to its end, it says why, and exits with 2. If the C model's
+process is lost while it's still needed, the code is 101, and there's no verdict either.
 
 ## Plans
 A plan has one step on each line, and `#` begins a comment. Numbers are millimeters, with at most 3
@@ -82,8 +91,7 @@ Every step's line has to be ended, the last one too. A step with no line ending 
 the plan may be cut off. A plan needs no closing step, so one that's cut off between steps is still
 a valid shorter plan, and can be called clear. The closing count shows how many moves were checked.
 
-A `start` is judged for collisions only as the beginning of the first move. NOTES.md has that and
-the other limits.
+NOTES.md has the other limits.
 
 ## What's proved
 These hold for each move that's replayed, given the stacks that the C model lists at that step:
@@ -112,6 +120,11 @@ These hold for each placement that's replayed, given the stack that the C model 
 - Its collision has that stack, the head's position, and the top plus the margin plus the tips'
   length as the height that it needs. The head stays where it is.
 
+These hold for the start, given the stacks that the C model lists at that step:
+- It collides if, and only if, some part of the head is over a stack that it doesn't clear by the
+  plan's margin.
+- Its hits are exactly those stacks, in the model's order. Each needs its top plus the margin.
+
 These hold for the run, given the step that each line is read as:
 - The C model is told of each slot, labware, lid and removal once, at its own step, with the plan's
   names and numbers. No other step changes the deck.
@@ -128,16 +141,18 @@ These hold for the run, given the step that each line is read as:
   tested. The dip itself isn't checked for collisions, and is never reported as one.
 - No step is replayed from a line that was found to have no ending. Finding that is only tested.
 - A check only exits with 0 or 1 if the input was read to its end, each step was replayed once and
-  in order, and nothing failed on the way. It's 0 if no move or placement collided, and otherwise 1.
-  The counts of moves and of each kind of collision are right, and there's at least one move.
+  in order, and nothing failed on the way. It's 0 if no start, move or placement collided, and
+  otherwise 1. The counts of moves and of each kind of collision are right, and there's at least one
+  move.
 
 The proofs stop at the C model, at the plan's file and the reading of a line, and at the text of the
 report.
 
 ## What's only tested
-The C model isn't proved. So it's only tested that it gives the right stacks, for a move and for a
-placement: that a lid counts from the step that places it, and stops counting once it's removed. The
-ranges of its answers are checked on every call.
+The C model isn't proved. So it's only tested that it gives the right stacks, for a start, a move
+and a placement: that a lid counts from the step that places it, and stops counting once it's
+removed, and that stacks come in the order that their slots were added. The ranges of its answers
+are checked on every call.
 
 These are only tested too:
 - Reading a line.
@@ -150,7 +165,8 @@ Generated runs add slots and labware, and pick up and drop tips, between moves i
 Their decks and heads are from micrometers to kilometers wide, and some have a ceiling. The tests
 use them and a plain version of the checker, in src/model.tests, to see that:
 - Each step is accepted or refused as it should be, and each line of the report is right.
-- A plan whose moves are all clear exits with 1 if a placement collides, and otherwise with 0.
+- A plan whose moves are all clear exits with 1 if its start or a placement collides, and otherwise
+  with 0.
 - A plan that's mended by following the printed report is then all clear, up to the first step that
   needs a height that the plan can't hold or the head can't reach.
 - A ceiling takes away the advice that's above it, and changes nothing else in a report. A plan that

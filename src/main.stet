@@ -1,6 +1,6 @@
 // deckcheck [PLAN]
 //
-// Replays a run plan, and prints each move or placement that would collide.
+// Replays a run plan, and prints each start, move or placement that would collide.
 import cli
 import io
 import system
@@ -8,18 +8,25 @@ import ./plan { PlanError }
 import ./replay { Replay }
 import ./report
 
-// Checks that each head move in a run plan clears the deck, and that no lid or labware is put down
-// on the head. Exits with 0 if all is clear, with 1 if anything would collide, and with 2 if the
-// plan can't be checked to its end.
+// Checks that the start and each head move in a run plan clear the deck, and that no lid or labware
+// is put down on the head. Exits with 0 if all is clear, with 1 if anything would collide, and with
+// 2 if the plan can't be checked to its end.
 data Options {
   plan: cli.File?,  // the run plan, which is read from standard input if this is left out
 }
 
 Options is cli.Cli { plan as "PLAN" }
 
-data Tally { moves: Int = 0, colliding_moves: Int = 0, colliding_placements: Int = 0 }
+data Tally {
+  moves: Int = 0,
+  colliding_moves: Int = 0,
+  colliding_placements: Int = 0,
+  start_collides: Bool = false,
+}
 
-fn Tally.is_clear(self) -> Bool { @colliding_moves == 0 and @colliding_placements == 0 }
+fn Tally.is_clear(self) -> Bool {
+  @colliding_moves == 0 and @colliding_placements == 0 and not @start_collides
+}
 
 fn Tally.closing_line(self) -> Text {
   var verdict = if @is_clear() { "all clear" } else { "{@colliding_moves} would collide" }
@@ -27,6 +34,8 @@ fn Tally.closing_line(self) -> Text {
     placements = report.count_text(@colliding_placements, "placement")
     verdict.add("; {placements} would collide with the head")
   }
+
+  if @start_collides { verdict.add("; the start would collide") }
 
   "{report.count_text(@moves, "move")} checked: {verdict}\n"
 }
@@ -73,6 +82,10 @@ spec fn colliding_placements_found() -> Int {
   Replay.apply.calls.count(call => call.result is some(some(:placement(_))))
 }
 
+spec fn colliding_starts_found() -> Int {
+  Replay.apply.calls.count(call => call.result is some(some(:start(_))))
+}
+
 // Prints each collision as it's found.
 fn check_plan(take input: io.Reader) -> Tally {
   // Lines and steps are passed on unchanged, once each and in order, to one replay.
@@ -112,6 +125,7 @@ fn check_plan(take input: io.Reader) -> Tally {
   claim if succeeds { result.moves == moves_read() and result.moves > 0 }
   claim if succeeds { result.colliding_moves == colliding_moves_found() }
   claim if succeeds { result.colliding_placements == colliding_placements_found() }
+  claim if succeeds { result.start_collides == (colliding_starts_found() > 0) }
 
   var replay = Replay.new(), tally = Tally {}, line_number = 0
   {
@@ -125,6 +139,7 @@ fn check_plan(take input: io.Reader) -> Tally {
       match collision {
         :move(_) => tally.colliding_moves += 1
         :placement(_) => tally.colliding_placements += 1
+        :start(_) => tally.start_collides = true
       }
 
       io.write_stdout(report.collision_text(line_number, collision))
@@ -158,7 +173,10 @@ fn run(options: Options) -> u8 {
   claim check_input.calls.size <= 1
   claim if succeeds {
     last check_input(options.plan) returned checked
-      and result == min(checked.colliding_moves + checked.colliding_placements, 1)
+      and result == min(
+        checked.colliding_moves + checked.colliding_placements + Int(checked.start_collides),
+        1,
+      )
   }
 
   claim if succeeds { io.write_stdout never failed }

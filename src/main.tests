@@ -1373,6 +1373,8 @@ test "the largest head, tips, margin and stack are still exact" with scenarios {
 
     """
   expected = """
+    line 5: the start collides
+      hits rack in slot A at (-1000000, -1000000, 1000000): needs 2000000 mm
     line 7: the move from (-1000000, -1000000, 1000000) to (1000000, 1000000, 0) collides
       carrying 1000000 mm tips from line 6
       hits rack in slot A at (0.001, 0.001, 499999.999): needs 3000000 mm
@@ -1380,7 +1382,7 @@ test "the largest head, tips, margin and stack are still exact" with scenarios {
       safe travel height: 3000000 mm
       the move's start is too low as well: raise it to 3000000 mm
       the move's end is too low as well: raise it to 2000000 mm
-    1 move checked: 1 would collide
+    1 move checked: 1 would collide; the start would collide
 
     """
   with_tool(() => {

@@ -8,7 +8,7 @@ import ./geometry { Footprint, Move, Point, Progress, one_point }
 import ./lengths { Height, Length, max_length, millimeters }
 import ./plan { PlanError, Step, TipLength }
 
-pub type Collision = move(MoveCollision) | placement(PlacementCollision)
+pub type Collision = move(MoveCollision) | placement(PlacementCollision) | start(StartCollision)
 
 // The tips that the head carries, and the line of the plan that picked them up.
 pub data Tips { length: TipLength, line_number: Int }
@@ -30,6 +30,10 @@ pub data MoveCollision {
 // it.
 pub data PlacementCollision { position: Point, tips: Tips?, stack: Stack, needed_height: Height }
 
+// A start that doesn't clear what's under the head. The hits are in the order of their slots.
+pub data StartCollision { position: Point, hits: List<StartHit> }
+pub data StartHit { stack: Stack, needed_height: Height }
+
 pub type Replay {
   deck: Deck,
   has_slot: Bool = false,
@@ -44,6 +48,9 @@ pub type Replay {
 
   // There's never a head to judge without the plan's own margin to judge it by.
   claim if @position is not none { @margin is not none }
+
+  // The head has no tips until after its start.
+  claim if @position is none { @tips is none }
 
 pub fn Replay.new() -> Replay {
   claim result.footprint is none and result.ceiling is none and result.tips is none
@@ -60,8 +67,8 @@ fn Replay.head(self) -> Head {
   Head { footprint: @footprint else one_point, tip_length: @tips?.length else 0 }
 }
 
-// Returns the collision if the step is a move or a placement that has one. The replay can go on
-// after that, as if the step had gone as planned.
+// Returns the collision if the step is a start, a move or a placement that has one. The replay can
+// go on after that, as if the step had gone as planned.
 pub fn Replay.apply(edit self, step: Step, line_number: Int) -> Collision? {
   // Every move is judged, from where the last one ended, by the deck and the stacks that the model
   // has now.
@@ -91,6 +98,13 @@ pub fn Replay.apply(edit self, step: Step, line_number: Int) -> Collision? {
   claim if succeeds and step is :start(_) {
     last Deck.stacks returned stacks
       and (result is none) == every stack in stacks { @is_clear_of(stack) }
+  }
+
+  claim if succeeds and step is :start(point) and result is some(collision) {
+    collision is :start(started)
+      and started.position == point
+      and last Deck.stacks returned stacks
+      and @are_the_start_hits(started.hits, stacks)
   }
 
   // Whatever is put on the deck collides just if the head then doesn't clear the stack that it
@@ -228,11 +242,9 @@ pub fn Replay.apply(edit self, step: Step, line_number: Int) -> Collision? {
     :start(point) => {
       @check_ceiling(point)
       if @position is not none { fail PlanError { message: "the head already has a start" } }
-      if @margin is none {
-        fail PlanError { message: "a margin has to come before the start" }
-      }
-
+      margin = @margin else fail PlanError { message: "a margin has to come before the start" }
       @position = point
+      return @check_start(point, margin)
     }
     :slot(name, area) => {
       @deck.add_slot(name, area) catch e { fail refusal(e, name) }
@@ -274,6 +286,14 @@ spec fn Replay.is_described(self, collision: Collision, stack: Stack) -> Bool {
     and placed.needed_height == needed_over(@head(), :stack(stack), margin)
 }
 
+spec fn Replay.are_the_start_hits(self, hits: [StartHit], stacks: [Stack]) -> Bool {
+  @margin is some(margin)
+    and hits.map(hit => hit.stack) == stacks.filter(stack => not @is_clear_of(stack))
+    and every hit in hits {
+      hit.needed_height == needed_over(@head(), :stack(hit.stack), margin)
+    }
+}
+
 spec fn is_passed_on(step: Step) -> Bool {
   match step {
     :slot(name, area) => Deck.add_slot(_, name, area) returned _
@@ -297,6 +317,7 @@ spec fn Collision.tips(self) -> Tips? {
   match self {
     :move(moved) => moved.tips
     :placement(placed) => placed.tips
+    :start(_) => none
   }
 }
 
@@ -318,7 +339,7 @@ spec fn is_right(
 ) -> Bool {
   match verdict {
     none => every obstacle in with_the_deck(stacks) { clears(move, head, obstacle, margin) }
-    some(:placement(_)) => false
+    some(:placement(_) | :start(_)) => false
     some(:move(collision)) => collision.move == move
       and not collision.hits.is_empty()
       and are_the_hits(collision.hits, move, head, stacks, margin)
@@ -406,6 +427,15 @@ fn Replay.move_to(edit self, to: Point) -> Collision? {
     raised_start: clearance.raised_height(from, head, stacks, margin).map(z => @advise(z)),
     raised_end: clearance.raised_height(to, head, stacks, margin).map(z => @advise(z)),
   })
+}
+
+fn Replay.check_start(self, position: Point, margin: Length) -> Collision? {
+  head = @head()
+  hits = @deck.stacks()
+    .filter(stack => not clears_at(position, head, stack, margin))
+    .map(stack => StartHit { stack, needed_height: head.height_over(stack, margin) })
+  if hits.is_empty() { return none }
+  :start(StartCollision { position, hits })
 }
 
 // `stack` is what stands in the slot after the placement.

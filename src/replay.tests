@@ -13,7 +13,7 @@ const setup = """
   """
 
 // Returns each move's verdict, such as "clear", or "B=26 over 26" for a hit and a travel height. A
-// placement only has one if it collides, such as "placed B=26".
+// placement or a start only has one if it collides, such as "placed B=26" or "started B=19".
 fn verdicts(lines: [Str]) -> List<Text> {
   var replay = Replay.new(), found = List<Text>()
   for index, line in lines {
@@ -39,6 +39,10 @@ fn verdict(collision: Collision) -> Text {
       }
     }
     :placement(placed) => "placed {placed.stack.slot}={millimeters(placed.needed_height)}"
+    :start(started) => {
+      needs = started.hits.map(hit => "{hit.stack.slot}={millimeters(hit.needed_height)}")
+      "started {needs.join(" ")}"
+    }
   }
 }
 
@@ -138,6 +142,18 @@ test "the head's size is given once, before the start" {
   expect verdicts(["head 0 0 0 0", "head 0 0 0 0"]) fails PlanError {
     message: "the head already has a size",
   }
+}
+
+test "a start needs the margin over a stack that's under any part of the head, edges included" {
+  deck = ["margin 5", "head 1 2 3 4", "slot A 10 10 10 10", "lid A 0"]
+  expect verdicts(deck + ["start {each("8 15", "21 15", "15 6", "15 23")} 4.999"])
+    == ["started A=5"]
+  expect verdicts(deck + ["start {each("7.999 15 0", "15 23.001 0", "15 15 5")}"]).is_empty()
+}
+
+test "a start isn't blocked by an empty slot, or by lids that are already gone" {
+  emptied = ["margin 5", "slot A 0 0 9 9", "lid A 40", "remove_lid A"]
+  expect verdicts(emptied + ["start 5 5 0"]).is_empty()
 }
 
 test "a placement under any part of the head collides" {
@@ -310,8 +326,11 @@ test "a run on a changing deck agrees with the plain model at each step" (seed: 
       some(:placement(found)) = collision else panic("a placement was passed, but it collides")
       expect found.position == expected.head and found.needed_height == expected.needed_height
       expect found.stack.slot == expected.slot.name and found.stack.lids == expected.slot.lids.size
+    } else if collision is some(:start(found)) {
+      expect found.hits.map(hit => (hit.stack.slot, Int(hit.needed_height)))
+        == plain.start_crowdings(step).map(each => (each.slot.name, each.needed_height))
     } else {
-      expect collision is none
+      expect collision is none and plain.start_crowdings(step).is_empty()
     }
   }
 }

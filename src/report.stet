@@ -3,13 +3,14 @@ import printf
 import ./clearance { Obstacle }
 import ./deck { Stack }
 import ./lengths { Height, millimeters }
-import ./replay { Advice, Collision, MoveCollision, PlacementCollision, Tips }
+import ./replay { Advice, Collision, MoveCollision, PlacementCollision, StartCollision, Tips }
 import ./vector { Vec3, position, position_along }
 
 pub fn collision_text(line_number: Int, collision: Collision) -> Text {
   text = match collision {
     :move(moved) => move_text(moved)
     :placement(placed) => placement_text(placed)
+    :start(started) => start_text(started)
   }
 
   "line {line_number}: {text}"
@@ -53,6 +54,12 @@ fn raise_text(advice: Advice) -> Text {
 fn placement_text(collision: PlacementCollision) -> Text {
   hit = hit_text(:stack(collision.stack), position(collision.position), collision.needed_height)
   "the placement collides with the head\n{tips_text(collision.tips)}{hit}"
+}
+
+fn start_text(collision: StartCollision) -> Text {
+  at = position(collision.position)
+  hits = collision.hits.map(hit => hit_text(:stack(hit.stack), at, hit.needed_height))
+  "the start collides\n{hits.join("")}"
 }
 
 fn tips_text(carried: Tips?) -> Text {

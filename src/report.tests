@@ -10,12 +10,13 @@ const row = [
   "labware rack B 30",
 ]
 
-// Returns the lines of the reports for a plan that begins with the row above.
+// Returns the lines of the reports for a plan that begins with the row above. Many of these
+// plans start too low, to shape their move's report, so the start's own is left out.
 fn reported(steps: Str) -> List<Text> {
   var replay = Replay.new(), text = ""
   for index, line in "{row.join(";")};{steps}".split(';').list() {
     step = plan.read_step(line) else panic("each line is a step")
-    if replay.apply(step, index + 1) is some(collision) {
+    if replay.apply(step, index + 1) is some(collision) and collision is not :start(_) {
       text.add(collision_text(index + 1, collision))
     }
   }
