@@ -112,7 +112,7 @@ These hold for each move that's replayed, given the stacks that the C model list
   height if the plan has a ceiling, and the head wouldn't be clear even at that.
 - Once the plan has given its start, its margin and a slot, each move begins at that start or where
   the last move ended, and is judged by that margin. It's then refused only if it ends above the
-  ceiling. A move before any slot is refused.
+  ceiling. A move before all three are given is refused.
 
 These hold for each placement that's replayed, given the stack that the C model says it made:
 - It collides if, and only if, some part of the head is over that stack, and the head or its tips
@@ -156,7 +156,6 @@ are checked on every call.
 
 These are only tested too:
 - Reading a line.
-- That a move is refused if the plan hasn't given a start or a margin.
 - That valid steps aren't refused, other than moves, starts and ceilings, for which it's proved.
 - Printing the report: its wording, its closing line, the positions as they're shown, and the order
   of hits that are met at once.

@@ -54,7 +54,7 @@ pub type Replay {
 
 pub fn Replay.new() -> Replay {
   claim result.footprint is none and result.ceiling is none and result.tips is none
-  claim not result.has_slot
+  claim result.margin is none and result.position is none and not result.has_slot
 
   Replay { deck: Deck.new(max_length) }
 }
