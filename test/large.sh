@@ -105,3 +105,28 @@ code=0
 tail -n 3 out | cat - err | diff expected -
 test "$(wc -l < out)" -eq 300000
 test "$code" = 2
+
+# The head starts across 2,500 stacks, and then makes 100 moves. The plan has lost its last two
+# bytes, so there's no closing count.
+awk 'BEGIN {
+  print "margin 5\nhead 0 500 0 500"
+  for (i = 0; i < 2500; i++) {
+    print "slot s" i, 10 * (i % 50), 10 * int(i / 50), 10, 10
+    print "lid s" i, 10
+  }
+  print "start 0 0 14.999"
+  for (i = 0; i < 2500; i++) print "remove_lids s" i
+  for (i = 0; i < 100; i++) print "move 0 0 100"
+  printf "move 0 0 10"
+}' > plan
+
+awk 'BEGIN {
+  print "line 5003: the start collides"
+  for (i = 0; i < 2500; i++) print "  hits 1 lid in slot s" i " at (0, 0, 14.999): needs 15 mm"
+}' > expected
+
+code=0
+"$PROGRAM" plan > out 2> err || code=$?
+diff expected out
+grep -q 'line 7604: the plan may be cut off' err
+test "$code" = 2
