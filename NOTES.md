@@ -1,11 +1,7 @@
 # Notes
 
 ## Open questions about the spec
-- What should a report advise when no height up to the ceiling is safe? SPEC.md gives each colliding
-  move a safe travel height, but the ceiling itself would break rule 3, and anything higher rule 11.
-  For now the report says that there's no such height, and gives none.
-- Is the height that a hit "needs" advice? For now it's taken as a fact about the stack, so it's
-  given in full even if it's above the ceiling, for a placement as for a move.
+None.
 
 ## Rules that must always hold
 1. A move passes only if, at every point on it, every part of the head and its tips clears every
@@ -38,6 +34,9 @@
   `start` or a `move` above it is a mistake, and one exactly at it is fine. Stacks may be taller.
 - A move that can't be cleared at or below the ceiling is a collision, and not a mistake. Its travel
   height and each of its ends are advised apart, so an end may get a height when the path has none.
+- If no height up to the ceiling is safe, the report says so, and gives no height.
+- The height that a hit "needs" is a fact, and not advice. So it's given in full even if it's above
+  the ceiling, for a start, a move or a placement.
 - A Z of over a kilometer is refused as a number that's out of range, with no word of the ceiling.
 - A `start` is judged at its own line, against each stack that's then under any part of the head.
   Its hits are in the order that their slots were added. The check goes on from there, and the first

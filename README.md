@@ -88,10 +88,15 @@ picked up with a LENGTH hang below that, so don't add their length yourself.
 | `remove_lids SLOT` | Takes off the whole stack of lids, and leaves any labware. |
 
 Every step's line has to be ended, the last one too. A step with no line ending is a mistake, since
-the plan may be cut off. A plan needs no closing step, so one that's cut off between steps is still
-a valid shorter plan, and can be called clear. The closing count shows how many moves were checked.
+the plan may be cut off.
 
-NOTES.md has the other limits.
+## Limits
+- A plan needs no closing step, so one that's cut off between steps is still a valid shorter plan,
+  and can be called clear. The closing count shows how many moves were checked.
+- There's no margin sideways, so add any that you want to the head's size.
+- A `pick` with no length is never taken for tips, whatever its labware holds.
+
+NOTES.md has the others.
 
 ## What's proved
 These hold for each move that's replayed, given the stacks that the C model lists at that step:
