@@ -92,7 +92,8 @@ pub fn read_step(line: [u8], has_ending: Bool = true) -> Step? {
   // What's left of a step that was cut off may read as another, such as a lower move.
   if not has_ending {
     fail PlanError {
-      message: "the plan may be cut off, since this line has no ending. If it's whole, end the line",
+      message: "the plan may be cut off, since this line has no ending. "
+        + "If it's whole, end the line",
     }
   }
 
