@@ -272,8 +272,6 @@ pub proof fn a_clear_move_strikes_nothing(move: Move, head: Head, stacks: [Stack
         }
       }
     }
-  } by {
-    prove clears(move, head, :stack(stack), margin)
   }
 }
 
