@@ -30,17 +30,43 @@ const lid_report = """
 
   """
 
-fn with_tool(scene: fn()) {
-  scenarios.run(main, autostart: false, files: [("clear.plan", clear_plan)], scene)
+// Runs the scene on a new machine, where `run_command` and `start_command` run the checker.
+pub fn with_tool(scene: fn()) { scenarios.run(main, autostart: false, scene) }
+
+// Checks a plan that's given as standard input.
+pub fn check(input: [u8]) -> CommandResult {
+  var outcome = CommandResult {}
+  with_tool(() => { outcome = run_command("", input: input) })
+  outcome
+}
+
+pub fn check_file(input: [u8]) -> CommandResult {
+  var outcome = CommandResult {}
+  with_tool(() => {
+    write_file("run.plan", input)
+    outcome = run_command("run.plan")
+  })
+
+  outcome
+}
+
+pub fn check_steps(steps: [Step]) -> CommandResult { check(runs.plan_text(steps)) }
+
+// These are the three ways that a check can end.
+pub fn all_clear(moves: Int) -> CommandResult {
+  CommandResult { stdout: "{printed.amount(moves, "move")} checked: all clear\n" }
+}
+
+pub fn collides(report: Str) -> CommandResult { CommandResult { exit_code: 1, stdout: report } }
+
+pub fn stops(message: Str, report: Str = "") -> CommandResult {
+  CommandResult { exit_code: 2, stdout: report, stderr: "deckcheck: {message}\n" }
 }
 
 test "a clear plan exits with 0, from a file or from standard input" with scenarios {
-  with_tool(() => {
-    clear = CommandResult { stdout: "1 move checked: all clear\n" }
-    expect run_command("clear.plan") == clear
-    expect run_command("", input: clear_plan) == clear
-    expect run_command("", input: "\u{feff}" + clear_plan.replace("\n", "\r\n")) == clear
-  })
+  expect check_file(clear_plan) == all_clear(moves: 1)
+  expect check(clear_plan) == all_clear(moves: 1)
+  expect check("\u{feff}" + clear_plan.replace("\n", "\r\n")) == all_clear(moves: 1)
 }
 
 const assay_plan: [u8] = embed "../examples/assay.plan"
@@ -53,16 +79,12 @@ test "the example plan gets the report that README.md shows" with scenarios {
     3 moves checked: 1 would collide
 
     """
-  with_tool(() => {
-    expect run_command("", input: assay_plan) == CommandResult { exit_code: 1, stdout: expected }
-  })
+  expect check(assay_plan) == collides(expected)
 }
 
 test "a collision exits with 1, even if the moves after it are clear" with scenarios {
-  with_tool(() => {
-    expect run_command("", input: "{clear_plan}lid A 7\nmove 0 5 19.4\nmove 0 5 50\n")
-      == CommandResult { exit_code: 1, stdout: "{lid_report}3 moves checked: 1 would collide\n" }
-  })
+  expect check("{clear_plan}lid A 7\nmove 0 5 19.4\nmove 0 5 50\n")
+    == collides("{lid_report}3 moves checked: 1 would collide\n")
 }
 
 const covered_plate = """
@@ -85,11 +107,7 @@ const covered_plate_report = """
 test "a lid that's put down on the head collides, even if no move meets it" with scenarios {
   (rest, moves) = each(("", "1 move"), ("remove_lid A1\nmove 200 40 20\n", "2 moves"))
   closing = "{moves} checked: 0 would collide; 1 placement would collide with the head\n"
-  with_tool(() => {
-    write_file("run.plan", "{covered_plate}{rest}")
-    expect run_command("run.plan")
-      == CommandResult { exit_code: 1, stdout: covered_plate_report + closing }
-  })
+  expect check_file("{covered_plate}{rest}") == collides(covered_plate_report + closing)
 }
 
 test "a placement may leave exactly the margin, and no less" with scenarios {
@@ -111,9 +129,7 @@ test "a placement may leave exactly the margin, and no less" with scenarios {
     2 moves checked: 0 would collide; 1 placement would collide with the head
 
     """
-  with_tool(() => {
-    expect run_command("", input: input) == CommandResult { exit_code: 1, stdout: expected }
-  })
+  expect check(input) == collides(expected)
 }
 
 test "a placement beside the head, or well below it, is clear" with scenarios {
@@ -129,9 +145,7 @@ test "a placement beside the head, or well below it, is clear" with scenarios {
     lid A1 10
 
     """
-  with_tool(() => {
-    expect run_command("", input: input) == CommandResult { stdout: "3 moves checked: all clear\n" }
-  })
+  expect check(input) == all_clear(moves: 3)
 }
 
 test "a placement on an edge is judged by its own slot, and reported among the moves"
@@ -161,9 +175,7 @@ test "a placement on an edge is judged by its own slot, and reported among the m
     2 moves checked: 1 would collide; 2 placements would collide with the head
 
     """
-  with_tool(() => {
-    expect run_command("", input: input) == CommandResult { exit_code: 1, stdout: expected }
-  })
+  expect check(input) == collides(expected)
 }
 
 test "nothing collides before the start, and the margin can't be left until after it"
@@ -186,17 +198,10 @@ test "nothing collides before the start, and the margin can't be left until afte
     1 move checked: 0 would collide; 1 placement would collide with the head
 
     """
-  with_tool(() => {
-    expect run_command("", input: input) == CommandResult {
-      exit_code: 2,
-      stderr: "deckcheck: line 4: a margin has to come before the start\n",
-    }
+  expect check(input) == stops("line 4: a margin has to come before the start")
 
-    expect run_command(
-      "",
-      input: input.replace("margin 5\n", "").replace("start", "margin 0\nstart"),
-    ) == CommandResult { exit_code: 1, stdout: expected }
-  })
+  expect check(input.replace("margin 5\n", "").replace("start", "margin 0\nstart"))
+    == collides(expected)
 }
 
 test "a start before the margin is a mistake" with scenarios {
@@ -209,12 +214,7 @@ test "a start before the margin is a mistake" with scenarios {
     move 20 5 10
 
     """
-  with_tool(() => {
-    expect run_command("", input: input) == CommandResult {
-      exit_code: 2,
-      stderr: "deckcheck: line 2: a margin has to come before the start\n",
-    }
-  })
+  expect check(input) == stops("line 2: a margin has to come before the start")
 }
 
 test "a head that starts inside lids collides, even if no move meets them" with scenarios {
@@ -233,9 +233,7 @@ test "a head that starts inside lids collides, even if no move meets them" with 
     1 move checked: 0 would collide; the start would collide
 
     """
-  with_tool(() => {
-    expect run_command("", input: input) == CommandResult { exit_code: 1, stdout: expected }
-  })
+  expect check(input) == collides(expected)
 }
 
 test "a start hits each stack under the head in its slots' order, and the check goes on"
@@ -270,9 +268,7 @@ test "a start hits each stack under the head in its slots' order, and the check 
     1 move checked: 1 would collide; 1 placement would collide with the head; the start would collide
 
     """
-  with_tool(() => {
-    expect run_command("", input: input) == CommandResult { exit_code: 1, stdout: expected }
-  })
+  expect check(input) == collides(expected)
 }
 
 test "a mistake after a placement stops the check, and keeps the report so far" with scenarios {
@@ -291,25 +287,17 @@ test "a mistake after a placement stops the check, and keeps the report so far" 
       hits plate with 1 lid in slot A1 at (60, 40, 20): needs 28.4 mm
 
     """
-  with_tool(() => {
-    expect run_command("", input: input) == CommandResult {
-      exit_code: 2,
-      stdout: expected,
-      stderr: "deckcheck: line 7: plate has a lid on it\n",
-    }
-  })
+  expect check(input) == stops("line 7: plate has a lid on it", report: expected)
 }
 
 test "a placement that collides doesn't make up for a plan's having no moves" with scenarios {
-  with_tool(() => {
-    expect run_command("", input: "margin 0\nslot A 0 0 1 1\nstart 0 0 0\nlid A 1\n")
-      == CommandResult {
-        exit_code: 2,
-        stdout: "line 4: the placement collides with the head\n"
-          + "  hits 1 lid in slot A at (0, 0, 0): needs 1 mm\n",
-        stderr: "deckcheck: the plan has no moves to check\n",
-      }
-  })
+  expected = """
+    line 4: the placement collides with the head
+      hits 1 lid in slot A at (0, 0, 0): needs 1 mm
+
+    """
+  expect check("margin 0\nslot A 0 0 1 1\nstart 0 0 0\nlid A 1\n")
+    == stops("the plan has no moves to check", report: expected)
 }
 
 test "a deep head hits labware that's beside its path" with scenarios {
@@ -336,10 +324,7 @@ test "a deep head hits labware that's beside its path" with scenarios {
     4 moves checked: 1 would collide
 
     """
-  with_tool(() => {
-    write_file("run.plan", input)
-    expect run_command("run.plan") == CommandResult { exit_code: 1, stdout: expected }
-  })
+  expect check_file(input) == collides(expected)
 }
 
 test "each side of the head counts, and a diagonal move may pass a corner" with scenarios {
@@ -377,9 +362,7 @@ test "each side of the head counts, and a diagonal move may pass a corner" with 
     10 moves checked: 3 would collide
 
     """
-  with_tool(() => {
-    expect run_command("", input: input) == CommandResult { exit_code: 1, stdout: expected }
-  })
+  expect check(input) == collides(expected)
 }
 
 test "a dispense is refused once a lid is under another part of the head" with scenarios {
@@ -396,12 +379,7 @@ test "a dispense is refused once a lid is under another part of the head" with s
     dispense plate
 
     """
-  with_tool(() => {
-    expect run_command("", input: input) == CommandResult {
-      exit_code: 2,
-      stderr: "deckcheck: line 10: the head is partly over slot A1, which isn't empty\n",
-    }
-  })
+  expect check(input) == stops("line 10: the head is partly over slot A1, which isn't empty")
 }
 
 test "a run that picks up, uses and drops tips is clear" with scenarios {
@@ -429,10 +407,7 @@ test "a run that picks up, uses and drops tips is clear" with scenarios {
     move 154 74 19.4
 
     """
-  with_tool(() => {
-    write_file("run.plan", input)
-    expect run_command("run.plan") == CommandResult { stdout: "8 moves checked: all clear\n" }
-  })
+  expect check_file(input) == all_clear(moves: 8)
 }
 
 test "a placement is judged with the tips on, until they're dropped" with scenarios {
@@ -460,9 +435,7 @@ test "a placement is judged with the tips on, until they're dropped" with scenar
     2 moves checked: 0 would collide; 1 placement would collide with the head
 
     """
-  with_tool(() => {
-    expect run_command("", input: input) == CommandResult { exit_code: 1, stdout: expected }
-  })
+  expect check(input) == collides(expected)
 }
 
 test "a report names the latest tips, and a second set is a mistake" with scenarios {
@@ -487,13 +460,7 @@ test "a report names the latest tips, and a second set is a mistake" with scenar
       the move's end is too low as well: raise it to 129.5 mm
 
     """
-  with_tool(() => {
-    expect run_command("", input: input) == CommandResult {
-      exit_code: 2,
-      stdout: expected,
-      stderr: "deckcheck: line 9: the head already has tips, from line 7\n",
-    }
-  })
+  expect check(input) == stops("line 9: the head already has tips, from line 7", report: expected)
 }
 
 test "the move after a pick is judged with its tips on" with scenarios {
@@ -527,9 +494,7 @@ test "the move after a pick is judged with its tips on" with scenarios {
     3 moves checked: 2 would collide
 
     """
-  with_tool(() => {
-    expect run_command("", input: input) == CommandResult { exit_code: 1, stdout: expected }
-  })
+  expect check(input) == collides(expected)
 }
 
 test "tips hit the deck, which is listed among the other hits" with scenarios {
@@ -577,9 +542,7 @@ test "tips hit the deck, which is listed among the other hits" with scenarios {
     5 moves checked: 4 would collide
 
     """
-  with_tool(() => {
-    expect run_command("", input: input) == CommandResult { exit_code: 1, stdout: expected }
-  })
+  expect check(input) == collides(expected)
 }
 
 test "tips have to stay the margin above the deck, and a bare head may touch it" with scenarios {
@@ -621,9 +584,7 @@ test "tips have to stay the margin above the deck, and a bare head may touch it"
     9 moves checked: 3 would collide
 
     """
-  with_tool(() => {
-    expect run_command("", input: input) == CommandResult { exit_code: 1, stdout: expected }
-  })
+  expect check(input) == collides(expected)
 }
 
 test "tips meet the deck where they come down to the margin" with scenarios {
@@ -650,9 +611,7 @@ test "tips meet the deck where they come down to the margin" with scenarios {
     3 moves checked: 1 would collide
 
     """
-  with_tool(() => {
-    expect run_command("", input: input) == CommandResult { exit_code: 1, stdout: expected }
-  })
+  expect check(input) == collides(expected)
 }
 
 // Checks a plan whose steps begin on line 7, after three slots in a row. The middle one is empty.
@@ -665,8 +624,7 @@ fn check_on_the_bench(steps: [Str]) -> CommandResult {
     labware tips A1 64.5
     labware plate A3 14.4
     """
-  write_file("run.plan", "{bench}\n{steps.join("\n")}\n")
-  run_command("run.plan")
+  check_file("{bench}\n{steps.join("\n")}\n")
 }
 
 const under_the_ceiling_report = """
@@ -677,63 +635,46 @@ const under_the_ceiling_report = """
   """
 
 test "a collision well under the ceiling is reported as usual" with scenarios {
-  with_tool(() => {
-    expect check_on_the_bench(["ceiling 150", "start 60 40 70", "lid A2 72", "move 340 40 70"])
-      == CommandResult {
-        exit_code: 1,
-        stdout: "{under_the_ceiling_report}1 move checked: 1 would collide\n",
-      }
-  })
+  expect check_on_the_bench(["ceiling 150", "start 60 40 70", "lid A2 72", "move 340 40 70"])
+    == collides("{under_the_ceiling_report}1 move checked: 1 would collide\n")
 }
 
 test "a wide head with tips may go exactly to the ceiling" with scenarios {
-  with_tool(() => {
-    expect check_on_the_bench([
-      "ceiling 150", "head 4.5 4.5 36 36", "start 60 40 150", "pick tips 50", "move 340 40 150",
-      "dispense plate",
-    ]) == CommandResult { stdout: "1 move checked: all clear\n" }
-  })
+  expect check_on_the_bench([
+    "ceiling 150", "head 4.5 4.5 36 36", "start 60 40 150", "pick tips 50", "move 340 40 150",
+    "dispense plate",
+  ]) == all_clear(moves: 1)
 }
 
 test "a move above the ceiling stops the check, and keeps the report so far" with scenarios {
-  with_tool(() => {
-    expect check_on_the_bench([
-      "ceiling 150",
-      "start 60 40 70",
-      "lid A2 72",
-      "move 340 40 70",
-      "move 340 40 150.001",
-      "move 340 40 70",
-    ])
-      == CommandResult {
-        exit_code: 2,
-        stdout: under_the_ceiling_report,
-        stderr: "deckcheck: line 11: Z is 150.001 mm, above the ceiling of 150 mm\n",
-      }
-  })
+  expect check_on_the_bench([
+    "ceiling 150",
+    "start 60 40 70",
+    "lid A2 72",
+    "move 340 40 70",
+    "move 340 40 150.001",
+    "move 340 40 70",
+  ])
+    == stops(
+      "line 11: Z is 150.001 mm, above the ceiling of 150 mm",
+      report: under_the_ceiling_report,
+    )
 }
 
 test "a start above the ceiling is a mistake" with scenarios {
-  with_tool(() => {
-    expect check_on_the_bench(["ceiling 150", "start 60 40 400", "move 60 40 100"])
-      == CommandResult {
-        exit_code: 2,
-        stderr: "deckcheck: line 8: Z is 400 mm, above the ceiling of 150 mm\n",
-      }
-  })
+  expect check_on_the_bench(["ceiling 150", "start 60 40 400", "move 60 40 100"])
+    == stops("line 8: Z is 400 mm, above the ceiling of 150 mm")
 }
 
 test "labware may be taller than the ceiling" with scenarios {
-  with_tool(() => {
-    expect check_on_the_bench([
-      "ceiling 150",
-      "labware hotel A2 210",
-      "start 60 40 70",
-      "move 60 120 70",
-      "move 340 120 70",
-      "move 340 40 70",
-    ]) == CommandResult { stdout: "3 moves checked: all clear\n" }
-  })
+  expect check_on_the_bench([
+    "ceiling 150",
+    "labware hotel A2 210",
+    "start 60 40 70",
+    "move 60 120 70",
+    "move 340 120 70",
+    "move 340 40 70",
+  ]) == all_clear(moves: 3)
 }
 
 test "a move that can't be cleared under the ceiling collides, and gets no height" with scenarios {
@@ -744,15 +685,13 @@ test "a move that can't be cleared under the ceiling collides, and gets no heigh
     2 moves checked: 1 would collide
 
     """
-  with_tool(() => {
-    expect check_on_the_bench([
-      "ceiling 150",
-      "labware hotel A2 210",
-      "start 60 40 70",
-      "move 340 40 70",
-      "move 340 40 150",
-    ]) == CommandResult { exit_code: 1, stdout: expected }
-  })
+  expect check_on_the_bench([
+    "ceiling 150",
+    "labware hotel A2 210",
+    "start 60 40 70",
+    "move 340 40 70",
+    "move 340 40 150",
+  ]) == collides(expected)
 }
 
 test "advice may be exactly at the ceiling, and no higher" with scenarios {
@@ -774,22 +713,15 @@ test "advice may be exactly at the ceiling, and no higher" with scenarios {
     1 move checked: 1 would collide
 
     """
-  with_tool(() => {
-    steps = ["ceiling {ceiling}", "start 60 40 70", "pick tips 50", "move 340 40 70"]
-    expect check_on_the_bench(steps) == CommandResult { exit_code: 1, stdout: expected }
-  })
+  steps = ["ceiling {ceiling}", "start 60 40 70", "pick tips 50", "move 340 40 70"]
+  expect check_on_the_bench(steps) == collides(expected)
 }
 
 test "a second ceiling, or one after the start, is a mistake" with scenarios {
-  with_tool(() => {
-    expect check_on_the_bench(["ceiling 150", "ceiling 150", "start 60 40 70", "move 340 40 70"])
-      == CommandResult { exit_code: 2, stderr: "deckcheck: line 8: the ceiling is already set\n" }
-    expect check_on_the_bench(["start 60 40 70", "move 340 40 70", "ceiling 150", "move 60 40 70"])
-      == CommandResult {
-        exit_code: 2,
-        stderr: "deckcheck: line 9: the ceiling has to come before the start\n",
-      }
-  })
+  expect check_on_the_bench(["ceiling 150", "ceiling 150", "start 60 40 70", "move 340 40 70"])
+    == stops("line 8: the ceiling is already set")
+  expect check_on_the_bench(["start 60 40 70", "move 340 40 70", "ceiling 150", "move 60 40 70"])
+    == stops("line 9: the ceiling has to come before the start")
 }
 
 test "counts of a thousand or more have no commas" with scenarios {
@@ -804,54 +736,39 @@ test "counts of a thousand or more have no commas" with scenarios {
     1000 moves checked: 1 would collide
 
     """
-  with_tool(() => {
-    expect run_command("", input: input) == CommandResult { exit_code: 1, stdout: expected }
-  })
+  expect check(input) == collides(expected)
 }
 
 test "every count in a report is right, and in plain digits" with scenarios {
   count = each(1, 2, 999, 1000, 1200)
   lids = "lid A 1\n".repeat(count)
   moves = "move 5 5 0\n".repeat(count)
-  with_tool(() => {
-    input = "margin 5\nslot A 0 0 9 9\nstart 5 5 0\n{lids}{moves}"
-    report = printed.read(run_command("", input: input).stdout)
-    expect report.moves_checked == count and report.collisions.size == count
-    expect report.placements.size == count
-    expect report.collisions[count - 1].line_number == 2 * count + 3
-    expect report.collisions[count - 1].hits[0].name == "{printed.amount(count, "lid")} in slot A"
-  })
+  input = "margin 5\nslot A 0 0 9 9\nstart 5 5 0\n{lids}{moves}"
+  report = printed.read(check(input).stdout)
+  expect report.moves_checked == count and report.collisions.size == count
+  expect report.placements.size == count
+  expect report.collisions[count - 1].line_number == 2 * count + 3
+  expect report.collisions[count - 1].hits[0].name == "{printed.amount(count, "lid")} in slot A"
 }
 
 test "a plan that can't be checked to its end exits with 2, and gets no verdict" with scenarios {
+  expect check("{clear_plan}move 0 5\n") == stops("line 8: expected move X Y Z")
+  expect check("{clear_plan}lid A 7\nmove 0 5 19.4\nlid B 7\n")
+    == stops("line 10: there's no slot called B", report: lid_report)
+  expect check(each("", "margin 5\n")) == stops("the plan has no moves to check")
   with_tool(() => {
-    expect run_command("", input: "{clear_plan}move 0 5\n")
-      == CommandResult { exit_code: 2, stderr: "deckcheck: line 8: expected move X Y Z\n" }
-    expect run_command("", input: "{clear_plan}lid A 7\nmove 0 5 19.4\nlid B 7\n")
-      == CommandResult {
-        exit_code: 2,
-        stdout: lid_report,
-        stderr: "deckcheck: line 10: there's no slot called B\n",
-      }
-
-    expect run_command("", input: each("", "margin 5\n"))
-      == CommandResult { exit_code: 2, stderr: "deckcheck: the plan has no moves to check\n" }
-    expect run_command("x")
-      == CommandResult { exit_code: 2, stderr: "deckcheck: \"x\": no such file or folder\n" }
+    expect run_command("x") == stops("\"x\": no such file or folder")
   })
 }
 
 fn cut_off_message(line_number: Int) -> Text {
-  "deckcheck: line {line_number}: the plan may be cut off, since this line has no ending. "
-    + "If it's whole, end the line\n"
+  "line {line_number}: the plan may be cut off, since this line has no ending. "
+    + "If it's whole, end the line"
 }
 
 test "a move that has lost its last digit isn't called clear" with scenarios {
   input = "margin 5\nslot A 0 0 10 10\nceiling 150\nstart 0 0 70\nmove 9 9 40"
-  with_tool(() => {
-    expect run_command("", input: input)
-      == CommandResult { exit_code: 2, stderr: cut_off_message(5) }
-  })
+  expect check(input) == stops(cut_off_message(5))
 }
 
 test "a step with no line ending isn't checked, and the report so far is kept" with scenarios {
@@ -865,40 +782,28 @@ test "a step with no line ending isn't checked, and the report so far is kept" w
       the move's end is too low as well: raise it to 25 mm
 
     """
-  with_tool(() => {
-    write_file("run.plan", steps + last_line)
-    expect run_command("run.plan")
-      == CommandResult { exit_code: 2, stdout: expected, stderr: cut_off_message(7) }
-  })
+  expect check_file(steps + last_line) == stops(cut_off_message(7), report: expected)
 }
 
 test "a last line that's blank or only a comment needs no ending" with scenarios {
   last_line = each(" \t", "\r", "# The end", "  # move 0 5 1")
-  with_tool(() => {
-    expect run_command("", input: clear_plan + last_line)
-      == CommandResult { stdout: "1 move checked: all clear\n" }
-  })
+  expect check(clear_plan + last_line) == all_clear(moves: 1)
 }
 
 test "a move before any slot is a mistake" with scenarios {
   deck = each("", "slot A 10 0 10 10\nlabware plate A 60\n")
-  with_tool(() => {
-    expect run_command("", input: "margin 5\nstart 0 5 10\nmove 30 5 10\n{deck}") == CommandResult {
-      exit_code: 2,
-      stderr: "deckcheck: line 3: a slot has to come before the first move\n",
-    }
-  })
+  expect check("margin 5\nstart 0 5 10\nmove 30 5 10\n{deck}")
+    == stops("line 3: a slot has to come before the first move")
 }
 
 test "an empty slot is enough for a move, and it may come after the start" with scenarios {
   input = "margin 5\nstart 0 5 10\nslot A 10 0 10 10\nmove 30 5 10\nlabware plate A 60\n# The end"
-  with_tool(() => {
-    expect run_command("", input: input) == CommandResult { stdout: "1 move checked: all clear\n" }
-  })
+  expect check(input) == all_clear(moves: 1)
 }
 
 test "a second plan is refused, and never left unchecked" with scenarios {
   with_tool(() => {
+    write_file("clear.plan", clear_plan)
     outcome = run_command("clear.plan clear.plan")
     expect outcome.exit_code == 2 and outcome.stdout == ""
   })
@@ -919,6 +824,7 @@ test "there's no verdict until the input ends" with scenarios {
 
 test "a verdict that nobody could read isn't a success" with scenarios {
   with_tool(() => {
+    write_file("clear.plan", clear_plan)
     process = start_command("clear.plan")
     process.close_output()
     expect process.wait_for_exit(1m) == 2
@@ -1002,7 +908,7 @@ fn modeled_outcome(input: [u8]) -> (Int, List<Int>, List<Int>)? {
 }
 
 fn expect_whole_check(input: [u8]) {
-  outcome = run_command("", input: input)
+  outcome = check(input)
   report = printed.read(outcome.stdout)
   has_stray_return = input.split('\n').any(line => line.trim().has('\r'))
   if modeled_outcome(input) is some((moves, colliding, crowding)) and not has_stray_return {
@@ -1022,15 +928,13 @@ test "a damaged plan gets a verdict or a message" (position: u16, new_byte: u8?)
   var input = copy "{clear_plan}lid A 7\nlid A 7\nremove_lid A\nmove 0 5 9\nremove_lids A\n".bytes
   index = Int(position) % input.size
   if new_byte is some(byte) { input[index] = byte } else { input.truncate(index) }
-  with_tool(() => {
-    outcome = run_command("", input: input)
-    expect outcome.exit_code is 0 | 1 | 2
-    expect (outcome.exit_code == 0) == outcome.stdout.ends_with("all clear\n")
-    endings = ["would collide\n", "would collide with the head\n"]
-    expect (outcome.exit_code == 1) == endings.any(ending => outcome.stdout.ends_with(ending))
-    expect (outcome.exit_code == 2) == outcome.stderr.starts_with("deckcheck: ")
-    expect_whole_check(input)
-  })
+  outcome = check(input)
+  expect outcome.exit_code is 0 | 1 | 2
+  expect (outcome.exit_code == 0) == outcome.stdout.ends_with("all clear\n")
+  endings = ["would collide\n", "would collide with the head\n"]
+  expect (outcome.exit_code == 1) == endings.any(ending => outcome.stdout.ends_with(ending))
+  expect (outcome.exit_code == 2) == outcome.stderr.starts_with("deckcheck: ")
+  expect_whole_check(input)
 }
 
 // Only the last move collides, so a check that stops early or skips it would say that all is clear.
@@ -1048,12 +952,10 @@ const commented_plan = """
 test "wherever a plan is damaged, a verdict counts every move in it" with scenarios {
   set_time_limit(120s)
   damage = each("", "\n", "\r", "#", " ", "\0", "\u{1a}")
-  with_tool(() => {
-    for index in 0..commented_plan.size {
-      expect_whole_check(commented_plan[..index] + damage + commented_plan[index + 1..])
-      expect_whole_check(commented_plan[..index] + damage)
-    }
-  })
+  for index in 0..commented_plan.size {
+    expect_whole_check(commented_plan[..index] + damage + commented_plan[index + 1..])
+    expect_whole_check(commented_plan[..index] + damage)
+  }
 }
 
 // This cuts one line of a plan at each of its bytes, which may be inside a number, a character, a
@@ -1065,50 +967,35 @@ test "wherever a step is cut off, the check stops before it" (seed: u64, grid: G
   index = Int(choice) % steps.size
   whole_lines = mark + runs.plan_text(steps[..index]).replace("\n", ending)
   last_line = runs.plan_text([steps[index]]).replace("\n", ending)
-  with_tool(() => {
-    before = printed.read(run_command("", input: whole_lines).stdout)
-    for size in 1..last_line.size {
-      outcome = run_command("", input: concat([whole_lines, last_line.bytes[..size]]))
-      expect outcome.exit_code == 2 and outcome.stderr == cut_off_message(index + 1)
-      expect printed.read(outcome.stdout) == Report { ..before, moves_checked: none }
-    }
-  })
+  before = printed.read(check(whole_lines).stdout)
+  for size in 1..last_line.size {
+    outcome = check(concat([whole_lines, last_line.bytes[..size]]))
+    expect outcome.exit_code == 2 and outcome.stderr == "deckcheck: {cut_off_message(index + 1)}\n"
+    expect printed.read(outcome.stdout) == Report { ..before, moves_checked: none }
+  }
 }
 
 test "however a line is ended, the step after it is checked or there's no verdict" with scenarios {
   line_breaks = model.all_characters().filter(model.ends_a_line)
-  with_tool(() => {
-    for index, byte in commented_plan.bytes {
-      if byte != '\n' { continue }
-      for line_break in line_breaks {
-        input = "{commented_plan[..index]}{line_break}{commented_plan[index + 1..]}"
-        outcome = run_command("", input: input)
-        expect outcome.exit_code == 2 and outcome.stdout == ""
-          or outcome.exit_code == 1
-            and outcome.stdout.ends_with("2 moves checked: 1 would collide\n")
-      }
+  for index, byte in commented_plan.bytes {
+    if byte != '\n' { continue }
+    for line_break in line_breaks {
+      input = "{commented_plan[..index]}{line_break}{commented_plan[index + 1..]}"
+      outcome = check(input)
+      expect outcome.exit_code == 2 and outcome.stdout == ""
+        or outcome.exit_code == 1 and outcome.stdout.ends_with("2 moves checked: 1 would collide\n")
     }
-  })
+  }
 }
 
 test "a move can't hide in a comment that ends with a carriage return" with scenarios {
-  with_tool(() => {
-    expect run_command("", input: "{clear_plan.trim_end()} # over the plate\rmove 0 5 1\n")
-      == CommandResult {
-        exit_code: 2,
-        stderr: "deckcheck: line 7: there's a carriage return inside the line\n",
-      }
-  })
+  expect check("{clear_plan.trim_end()} # over the plate\rmove 0 5 1\n")
+    == stops("line 7: there's a carriage return inside the line")
 }
 
 test "a move can't hide in a comment that ends with a line separator" with scenarios {
-  with_tool(() => {
-    expect run_command("", input: "{clear_plan.trim_end()} # over the plate\u{2028}move 0 5 1\n")
-      == CommandResult {
-        exit_code: 2,
-        stderr: "deckcheck: line 7: there's a line separator (U+2028) inside the line\n",
-      }
-  })
+  expect check("{clear_plan.trim_end()} # over the plate\u{2028}move 0 5 1\n")
+    == stops("line 7: there's a line separator (U+2028) inside the line")
 }
 
 fn stack_name(slot: Slot) -> Text {
@@ -1171,20 +1058,18 @@ test "a generated plan gets the plain model's report" (seed: u64, grid: Grid) wi
     }
   }
 
-  with_tool(() => {
-    outcome = run_command("", input: runs.plan_text(steps))
-    report = printed.read(outcome.stdout)
-    expect report.collisions.map(each => each.line_number) == expected.map(each => each.0)
-    for index, collision in report.collisions {
-      expect_collision(collision, expected[index].1, plain.size)
-      expect collision.tips == tips_at(steps, collision.line_number)
-    }
+  outcome = check_steps(steps)
+  report = printed.read(outcome.stdout)
+  expect report.collisions.map(each => each.line_number) == expected.map(each => each.0)
+  for index, collision in report.collisions {
+    expect_collision(collision, expected[index].1, plain.size)
+    expect collision.tips == tips_at(steps, collision.line_number)
+  }
 
-    expect report.placements == placements and report.start == start
-    expect report.moves_checked == if moves == 0 { none } else { moves }
-    collisions = expected.size + placements.size + Int(start is not none)
-    expect outcome.exit_code == if moves == 0 { 2 } else { min(collisions, 1) }
-  })
+  expect report.placements == placements and report.start == start
+  expect report.moves_checked == if moves == 0 { none } else { moves }
+  collisions = expected.size + placements.size + Int(start is not none)
+  expect outcome.exit_code == if moves == 0 { 2 } else { min(collisions, 1) }
 }
 
 test "a plan with clear moves is only clear if its start and its placements are" (
@@ -1193,11 +1078,9 @@ test "a plan with clear moves is only clear if its start and its placements are"
 ) with scenarios {
   (steps, crowdings) = runs.with_clear_moves(seed, grid, most: each(0, 1))
   has_moves = steps.any(step => step is :move(_))
-  with_tool(() => {
-    outcome = run_command("", input: runs.plan_text(steps))
-    expect outcome.exit_code == if has_moves { crowdings } else { 2 }
-    expect outcome.stdout.contains("all clear") == (has_moves and crowdings == 0)
-  })
+  outcome = check_steps(steps)
+  expect outcome.exit_code == if has_moves { crowdings } else { 2 }
+  expect outcome.stdout.contains("all clear") == (has_moves and crowdings == 0)
 }
 
 // Takes a step that puts the head somewhere. It may be higher already.
@@ -1269,12 +1152,9 @@ fn mendable_part(steps: [Step]) -> List<Step> {
 
 test "a plan that's mended as its report says is clear" (seed: u64, grid: Grid) with scenarios {
   steps = mendable_part(runs.without_mistakes(seed, grid))
-  with_tool(() => {
-    report = printed.read(run_command("", input: runs.plan_text(steps)).stdout)
-    moves = (report.moves_checked else return) + 2 * report.collisions.size
-    expect run_command("", input: runs.plan_text(mended(steps, report)))
-      == CommandResult { stdout: "{printed.amount(moves, "move")} checked: all clear\n" }
-  })
+  report = printed.read(check_steps(steps).stdout)
+  moves = (report.moves_checked else return) + 2 * report.collisions.size
+  expect check_steps(mended(steps, report)) == all_clear(moves)
 }
 
 fn highest_z(steps: [Step]) -> Length? {
@@ -1292,11 +1172,9 @@ test "a plan whose deck comes after its moves gets no verdict" (seed: u64, grid:
   travel = steps.filter(step => step is :margin(_) | :head(_) | :ceiling(_) | :start(_) | :move(_))
   deck = steps.filter(step => step is :slot(_, _))
   first_move = travel.find_where(step => step is :move(_)) else return
-  with_tool(() => {
-    outcome = run_command("", input: runs.plan_text(travel + deck))
-    expect outcome.exit_code == 2 and outcome.stdout == ""
-    expect outcome.stderr.starts_with("deckcheck: line {first_move + 1}: ")
-  })
+  outcome = check_steps(travel + deck)
+  expect outcome.exit_code == 2 and outcome.stdout == ""
+  expect outcome.stderr.starts_with("deckcheck: line {first_move + 1}: ")
 }
 
 test "a plan that goes a micrometer above its ceiling gets no verdict" (seed: u64, grid: Grid)
@@ -1304,13 +1182,11 @@ test "a plan that goes a micrometer above its ceiling gets no verdict" (seed: u6
   steps = without_its_ceiling(runs.with_clear_moves(seed, grid, most: 0).0)
   if not steps.any(step => step is :move(_)) { return }
   highest = highest_z(steps) else panic("a move has a Z")
-  with_tool(() => {
-    expect run_command("", input: runs.plan_text([:ceiling(highest)] + steps)).exit_code == 0
-    if highest == 0 { return }
-    outcome = run_command("", input: runs.plan_text([:ceiling(highest - 1)] + steps))
-    expect outcome.exit_code == 2 and outcome.stdout == ""
-    expect outcome.stderr.ends_with("the ceiling of {millimeters(highest - 1)} mm\n")
-  })
+  expect check_steps([:ceiling(highest)] + steps).exit_code == 0
+  if highest == 0 { return }
+  outcome = check_steps([:ceiling(highest - 1)] + steps)
+  expect outcome.exit_code == 2 and outcome.stdout == ""
+  expect outcome.stderr.ends_with("the ceiling of {millimeters(highest - 1)} mm\n")
 }
 
 fn kept_under(ceiling: Length, advice: Advice?) -> Advice? {
@@ -1327,38 +1203,32 @@ test "a ceiling takes away the advice above it, and changes nothing else" (seed:
     else => step
   })
 
-  with_tool(() => {
-    free = run_command("", input: "\n{runs.plan_text(steps)}")
-    limited = run_command("", input: runs.plan_text([:ceiling(ceiling)] + steps))
-    var expected = printed.read(free.stdout)
-    for edit collision in expected.collisions {
-      collision.travel_height = kept_under(ceiling, collision.travel_height)
-      collision.raised_start = kept_under(ceiling, collision.raised_start)
-      collision.raised_end = kept_under(ceiling, collision.raised_end)
-    }
+  free = check("\n{runs.plan_text(steps)}")
+  limited = check_steps([:ceiling(ceiling)] + steps)
+  var expected = printed.read(free.stdout)
+  for edit collision in expected.collisions {
+    collision.travel_height = kept_under(ceiling, collision.travel_height)
+    collision.raised_start = kept_under(ceiling, collision.raised_start)
+    collision.raised_end = kept_under(ceiling, collision.raised_end)
+  }
 
-    expect printed.read(limited.stdout) == expected
-    expect limited.exit_code == free.exit_code and limited.stderr == free.stderr
-    expect not free.stdout.contains("ceiling")
-  })
+  expect printed.read(limited.stdout) == expected
+  expect limited.exit_code == free.exit_code and limited.stderr == free.stderr
+  expect not free.stdout.contains("ceiling")
 }
 
 test "a point between two moves can get a height from each" with scenarios {
-  with_tool(() => {
-    input = "{clear_plan}lid A 7\nmove 15 5 9\nremove_lid A\nmove 0 5 9\n"
-    report = printed.read(run_command("", input: input).stdout)
-    expect report.collisions.map(each => (each.raised_start, each.raised_end))
-      == [(none, :go_to(26_400)), (:go_to(19_400), none)]
-  })
+  input = "{clear_plan}lid A 7\nmove 15 5 9\nremove_lid A\nmove 0 5 9\n"
+  report = printed.read(check(input).stdout)
+  expect report.collisions.map(each => (each.raised_start, each.raised_end))
+    == [(none, :go_to(26_400)), (:go_to(19_400), none)]
 }
 
 test "a height that no plan can hold is still given in full" with scenarios {
-  with_tool(() => {
-    tower = "{clear_plan}lid A 999985.6\nmove 0 5 9\n"
-    report = printed.read(run_command("", input: tower).stdout)
-    expect report.collisions.map(each => each.travel_height) == [:go_to(1_000_005_000)]
-    expect run_command("", input: "{clear_plan}move 30 5 1000005\n").exit_code == 2
-  })
+  tower = "{clear_plan}lid A 999985.6\nmove 0 5 9\n"
+  report = printed.read(check(tower).stdout)
+  expect report.collisions.map(each => each.travel_height) == [:go_to(1_000_005_000)]
+  expect check("{clear_plan}move 30 5 1000005\n").exit_code == 2
 }
 
 test "the largest head, tips, margin and stack are still exact" with scenarios {
@@ -1385,9 +1255,7 @@ test "the largest head, tips, margin and stack are still exact" with scenarios {
     1 move checked: 1 would collide; the start would collide
 
     """
-  with_tool(() => {
-    expect run_command("", input: input) == CommandResult { exit_code: 1, stdout: expected }
-  })
+  expect check(input) == collides(expected)
 }
 
 test "one mistake anywhere in a generated plan stops the check there" (
@@ -1407,10 +1275,8 @@ test "one mistake anywhere in a generated plan stops the check there" (
 
   (index, mistake) = mistakes[Int(choice) % mistakes.size]
   steps.insert(index, mistake)
-  with_tool(() => {
-    before = printed.read(run_command("", input: runs.plan_text(steps[..index])).stdout)
-    outcome = run_command("", input: runs.plan_text(steps))
-    expect printed.read(outcome.stdout) == Report { ..before, moves_checked: none }
-    expect outcome.exit_code == 2 and outcome.stderr.starts_with("deckcheck: line {index + 1}: ")
-  })
+  before = printed.read(check_steps(steps[..index]).stdout)
+  outcome = check_steps(steps)
+  expect printed.read(outcome.stdout) == Report { ..before, moves_checked: none }
+  expect outcome.exit_code == 2 and outcome.stderr.starts_with("deckcheck: line {index + 1}: ")
 }
