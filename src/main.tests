@@ -178,17 +178,16 @@ test "a placement on an edge is judged by its own slot, and reported among the m
   expect check(input) == collides(expected)
 }
 
-test "nothing collides before the start, and the margin can't be left until after it"
-    with scenarios {
+test "nothing collides before the start" with scenarios {
   input = """
     slot A1 0 0 128 86
     lid A1 40
     remove_lid A1
+    margin 0
     start 60 40 20
     lid A1 20
     lid A1 1
     remove_lids A1
-    margin 5
     move 200 40 20
 
     """
@@ -198,23 +197,21 @@ test "nothing collides before the start, and the margin can't be left until afte
     1 move checked: 0 would collide; 1 placement would collide with the head
 
     """
-  expect check(input) == stops("line 4: a margin has to come before the start")
-
-  expect check(input.replace("margin 5\n", "").replace("start", "margin 0\nstart"))
-    == collides(expected)
+  expect check(input) == collides(expected)
 }
 
 test "a start before the margin is a mistake" with scenarios {
+  (earlier, line_number) = each(("", 2), ("lid A 40\nremove_lid A\n", 4))
   input = """
     slot A 0 0 10 10
-    start 5 5 10
+    {earlier}start 5 5 10
     lid A 10
     margin 5
     remove_lids A
     move 20 5 10
 
     """
-  expect check(input) == stops("line 2: a margin has to come before the start")
+  expect check(input) == stops("line {line_number}: a margin has to come before the start")
 }
 
 test "a head that starts inside lids collides, even if no move meets them" with scenarios {
@@ -724,31 +721,26 @@ test "a second ceiling, or one after the start, is a mistake" with scenarios {
     == stops("line 9: the ceiling has to come before the start")
 }
 
-test "counts of a thousand or more have no commas" with scenarios {
-  lids = "lid A 1\n".repeat(1000)
-  moves = "move 0 0 1\n".repeat(999)
-  input = "margin 5\nslot A 1 0 9 9\n{lids}start 0 0 1\n{moves}move 1 0 1\n"
-  expected = """
-    line 2003: the move from (0, 0, 1) to (1, 0, 1) collides
-      hits 1000 lids in slot A at (1, 0, 1): needs 1005 mm
-      safe travel height: 1005 mm
-      the move's end is too low as well: raise it to 1005 mm
-    1000 moves checked: 1 would collide
+// There are `count` placements and `count` moves. The moves that are clear come before the lids.
+test "every count in a report is right, and in plain digits" with scenarios {
+  (count, colliding) = each((1, 1), (2, 2), (999, 999), (1000, 1000), (1000, 1), (1200, 1200))
+  move = "move 5 5 0\n"
+  steps = move.repeat(count - colliding) + "lid A 1\n".repeat(count) + move.repeat(colliding)
+  outcome = check("margin 5\nslot A 0 0 9 9\nstart 5 5 0\n{steps}")
+  report = printed.read(outcome.stdout)
+  expect report.collisions.size == colliding and report.placements.size == count
+
+  placements = "{printed.amount(count, "placement")} would collide with the head"
+  ending = """
+    line {2 * count + 3}: the move from (5, 5, 0) to (5, 5, 0) collides
+      hits {printed.amount(count, "lid")} in slot A at (5, 5, 0): needs {count + 5} mm
+      safe travel height: {count + 5} mm
+      the move's start is too low as well: raise it to {count + 5} mm
+      the move's end is too low as well: raise it to {count + 5} mm
+    {printed.amount(count, "move")} checked: {colliding} would collide; {placements}
 
     """
-  expect check(input) == collides(expected)
-}
-
-test "every count in a report is right, and in plain digits" with scenarios {
-  count = each(1, 2, 999, 1000, 1200)
-  lids = "lid A 1\n".repeat(count)
-  moves = "move 5 5 0\n".repeat(count)
-  input = "margin 5\nslot A 0 0 9 9\nstart 5 5 0\n{lids}{moves}"
-  report = printed.read(check(input).stdout)
-  expect report.moves_checked == count and report.collisions.size == count
-  expect report.placements.size == count
-  expect report.collisions[count - 1].line_number == 2 * count + 3
-  expect report.collisions[count - 1].hits[0].name == "{printed.amount(count, "lid")} in slot A"
+  expect outcome.stdout.ends_with(ending) and outcome.exit_code == 1 and outcome.stderr == ""
 }
 
 test "a plan that can't be checked to its end exits with 2, and gets no verdict" with scenarios {
@@ -988,14 +980,10 @@ test "however a line is ended, the step after it is checked or there's no verdic
   }
 }
 
-test "a move can't hide in a comment that ends with a carriage return" with scenarios {
-  expect check("{clear_plan.trim_end()} # over the plate\rmove 0 5 1\n")
-    == stops("line 7: there's a carriage return inside the line")
-}
-
-test "a move can't hide in a comment that ends with a line separator" with scenarios {
-  expect check("{clear_plan.trim_end()} # over the plate\u{2028}move 0 5 1\n")
-    == stops("line 7: there's a line separator (U+2028) inside the line")
+test "a move can't hide in a comment that ends with another kind of line break" with scenarios {
+  (line_break, name) = each(("\r", "carriage return"), ("\u{2028}", "line separator (U+2028)"))
+  expect check("{clear_plan.trim_end()} # over the plate{line_break}move 0 5 1\n")
+    == stops("line 7: there's a {name} inside the line")
 }
 
 fn stack_name(slot: Slot) -> Text {
