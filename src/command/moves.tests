@@ -1,0 +1,83 @@
+// Worked plans of moves with no tips, and of the heights that are advised for them.
+import server/scenarios
+import ../main { check, check_file, clear_plan, collides }
+import ../printed
+
+test "a deep head hits labware that's beside its path" with scenarios {
+  input = """
+    margin 5
+    head 0 0 63 0
+    slot A1 0 0 128 86
+    slot B1 0 96 128 86
+    labware tips A1 64.5
+    labware plate B1 14.4
+    start 200 149.001 20
+    move 60 149.001 20
+    dispense plate
+    move 200 149.001 20
+    move 200 149 20
+    move 60 149 20
+
+    """
+  expected = """
+    line 12: the move from (200, 149, 20) to (60, 149, 20) collides
+      hits tips in slot A1 at (128, 149, 20): needs 69.5 mm
+      safe travel height: 69.5 mm
+      the move's end is too low as well: raise it to 69.5 mm
+    4 moves checked: 1 would collide
+
+    """
+  expect check_file(input) == collides(expected)
+}
+
+test "each side of the head counts, and a diagonal move may pass a corner" with scenarios {
+  input = """
+    margin 5
+    slot A 100 100 100 100
+    labware box A 40
+    head 1 2 3 4
+    start 97.999 150 10
+    move 98 150 10
+    move 98 150 45
+    move 201.001 150 45
+    move 201.001 150 10
+    move 201.001 203.001 10
+    move 0 203.001 10
+    move 0 193.999 10
+    move 193.999 0 10
+    move 150 50 10
+    move 150 96 20
+
+    """
+  expected = """
+    line 6: the move from (97.999, 150, 10) to (98, 150, 10) collides
+      hits box in slot A at (98, 150, 10): needs 45 mm
+      safe travel height: 45 mm
+      the move's end is too low as well: raise it to 45 mm
+    line 7: the move from (98, 150, 10) to (98, 150, 45) collides
+      hits box in slot A at (98, 150, 10): needs 45 mm
+      safe travel height: 45 mm
+      the move's start is too low as well: raise it to 45 mm
+    line 15: the move from (150, 50, 10) to (150, 96, 20) collides
+      hits box in slot A at (150, 96, 20): needs 45 mm
+      safe travel height: 45 mm
+      the move's end is too low as well: raise it to 45 mm
+    10 moves checked: 3 would collide
+
+    """
+  expect check(input) == collides(expected)
+}
+
+test "a point between two moves can get a height from each" with scenarios {
+  input = "{clear_plan}lid A 7\nmove 15 5 9\nremove_lid A\nmove 0 5 9\n"
+  report = printed.read(check(input).stdout)
+  expect report.collisions.map(each => (each.raised_start, each.raised_end))
+    == [(none, :go_to(26_400)), (:go_to(19_400), none)]
+}
+
+test "a height that no plan can hold is still given in full" with scenarios {
+  tower = "{clear_plan}lid A 999985.6\nmove 0 5 9\n"
+  report = printed.read(check(tower).stdout)
+  expect report.collisions.map(each => each.travel_height) == [:go_to(1_000_005_000)]
+  expect check("{clear_plan}move 30 5 1000005\n").exit_code == 2
+}
