@@ -3,7 +3,7 @@ import sim
 import tasks
 import server/scenarios { CommandResult, run_command, start_command, write_file }
 import ./geometry { Footprint, Move, Point }
-import ./lengths { Length, max_length, millimeters }
+import ./lengths { Length, max_length }
 import ./model { Crowding, Model, Slot, Strike, Verdict }
 import ./plan { Step }
 import ./printed {
@@ -23,7 +23,8 @@ pub const clear_plan = """
 
   """
 
-const lid_report = """
+// What `clear_plan` gets if it goes on with `lid A 7` and `move 0 5 19.4`.
+pub const lid_report = """
   line 9: the move from (30, 5, 19.4) to (0, 5, 19.4) collides
     hits plate with 1 lid in slot A at (20, 5, 19.4): needs 26.4 mm
     safe travel height: 26.4 mm
@@ -87,176 +88,6 @@ test "a collision exits with 1, even if the moves after it are clear" with scena
     == collides("{lid_report}3 moves checked: 1 would collide\n")
 }
 
-test "a start before the margin is a mistake" with scenarios {
-  (earlier, line_number) = each(("", 2), ("lid A 40\nremove_lid A\n", 4))
-  input = """
-    slot A 0 0 10 10
-    {earlier}start 5 5 10
-    lid A 10
-    margin 5
-    remove_lids A
-    move 20 5 10
-
-    """
-  expect check(input) == stops("line {line_number}: a margin has to come before the start")
-}
-
-test "a mistake after a placement stops the check, and keeps the report so far" with scenarios {
-  input = """
-    margin 5
-    slot A1 0 0 128 86
-    labware plate A1 14.4
-    start 200 40 20
-    move 60 40 20
-    lid A1 9
-    dispense plate
-
-    """
-  expected = """
-    line 6: the placement collides with the head
-      hits plate with 1 lid in slot A1 at (60, 40, 20): needs 28.4 mm
-
-    """
-  expect check(input) == stops("line 7: plate has a lid on it", report: expected)
-}
-
-test "a placement that collides doesn't make up for a plan's having no moves" with scenarios {
-  expected = """
-    line 4: the placement collides with the head
-      hits 1 lid in slot A at (0, 0, 0): needs 1 mm
-
-    """
-  expect check("margin 0\nslot A 0 0 1 1\nstart 0 0 0\nlid A 1\n")
-    == stops("the plan has no moves to check", report: expected)
-}
-
-test "a dispense is refused once a lid is under another part of the head" with scenarios {
-  input = """
-    margin 5
-    head 0 0 63 0
-    slot A1 0 0 128 86
-    slot B1 0 96 128 86
-    labware plate B1 14.4
-    start 200 120 80
-    move 14 120 80
-    dispense plate
-    lid A1 9
-    dispense plate
-
-    """
-  expect check(input) == stops("line 10: the head is partly over slot A1, which isn't empty")
-}
-
-// Checks a plan whose steps begin on line 7, after three slots in a row. The middle one is empty.
-fn check_on_the_bench(steps: [Str]) -> CommandResult {
-  bench = """
-    margin 5
-    slot A1 0 0 127.76 85.48
-    slot A2 140 0 127.76 85.48
-    slot A3 280 0 127.76 85.48
-    labware tips A1 64.5
-    labware plate A3 14.4
-    """
-  check_file("{bench}\n{steps.join("\n")}\n")
-}
-
-const under_the_ceiling_report = """
-  line 10: the move from (60, 40, 70) to (340, 40, 70) collides
-    hits 1 lid in slot A2 at (140, 40, 70): needs 77 mm
-    safe travel height: 77 mm
-
-  """
-
-test "a collision well under the ceiling is reported as usual" with scenarios {
-  expect check_on_the_bench(["ceiling 150", "start 60 40 70", "lid A2 72", "move 340 40 70"])
-    == collides("{under_the_ceiling_report}1 move checked: 1 would collide\n")
-}
-
-test "a wide head with tips may go exactly to the ceiling" with scenarios {
-  expect check_on_the_bench([
-    "ceiling 150", "head 4.5 4.5 36 36", "start 60 40 150", "pick tips 50", "move 340 40 150",
-    "dispense plate",
-  ]) == all_clear(moves: 1)
-}
-
-test "a move above the ceiling stops the check, and keeps the report so far" with scenarios {
-  expect check_on_the_bench([
-    "ceiling 150",
-    "start 60 40 70",
-    "lid A2 72",
-    "move 340 40 70",
-    "move 340 40 150.001",
-    "move 340 40 70",
-  ])
-    == stops(
-      "line 11: Z is 150.001 mm, above the ceiling of 150 mm",
-      report: under_the_ceiling_report,
-    )
-}
-
-test "a start above the ceiling is a mistake" with scenarios {
-  expect check_on_the_bench(["ceiling 150", "start 60 40 400", "move 60 40 100"])
-    == stops("line 8: Z is 400 mm, above the ceiling of 150 mm")
-}
-
-test "labware may be taller than the ceiling" with scenarios {
-  expect check_on_the_bench([
-    "ceiling 150",
-    "labware hotel A2 210",
-    "start 60 40 70",
-    "move 60 120 70",
-    "move 340 120 70",
-    "move 340 40 70",
-  ]) == all_clear(moves: 3)
-}
-
-test "a move that can't be cleared under the ceiling collides, and gets no height" with scenarios {
-  expected = """
-    line 10: the move from (60, 40, 70) to (340, 40, 70) collides
-      hits hotel in slot A2 at (140, 40, 70): needs 215 mm
-      no height up to the ceiling of 150 mm clears this path
-    2 moves checked: 1 would collide
-
-    """
-  expect check_on_the_bench([
-    "ceiling 150",
-    "labware hotel A2 210",
-    "start 60 40 70",
-    "move 340 40 70",
-    "move 340 40 150",
-  ]) == collides(expected)
-}
-
-test "advice may be exactly at the ceiling, and no higher" with scenarios {
-  (ceiling, travel, raise) = each(
-    ("119.5", "safe travel height: 119.5 mm", "raise it to 119.5 mm"),
-    (
-      "119.499",
-      "no height up to the ceiling of 119.499 mm clears this path",
-      "no height up to the ceiling of 119.499 mm is clear there",
-    ),
-  )
-
-  expected = """
-    line 10: the move from (60, 40, 70) to (340, 40, 70) collides
-      carrying 50 mm tips from line 9
-      hits tips in slot A1 at (60, 40, 70): needs 119.5 mm
-      {travel}
-      the move's start is too low as well: {raise}
-    1 move checked: 1 would collide
-
-    """
-  steps = ["ceiling {ceiling}", "start 60 40 70", "pick tips 50", "move 340 40 70"]
-  expect check_on_the_bench(steps) == collides(expected)
-}
-
-test "a second ceiling, or one after the start, is a mistake" with scenarios {
-  expect check_on_the_bench(["ceiling 150", "ceiling 150", "start 60 40 70", "move 340 40 70"])
-    == stops("line 8: the ceiling is already set")
-  expect check_on_the_bench(["start 60 40 70", "move 340 40 70", "ceiling 150", "move 60 40 70"])
-    == stops("line 9: the ceiling has to come before the start")
-}
-
 // There are `count` placements and `count` moves. The moves that are clear come before the lids.
 test "every count in a report is right, and in plain digits" with scenarios {
   (count, colliding) = each((1, 1), (2, 2), (999, 999), (1000, 1000), (1000, 1), (1200, 1200))
@@ -277,16 +108,6 @@ test "every count in a report is right, and in plain digits" with scenarios {
 
     """
   expect outcome.stdout.ends_with(ending) and outcome.exit_code == 1 and outcome.stderr == ""
-}
-
-test "a plan that can't be checked to its end exits with 2, and gets no verdict" with scenarios {
-  expect check("{clear_plan}move 0 5\n") == stops("line 8: expected move X Y Z")
-  expect check("{clear_plan}lid A 7\nmove 0 5 19.4\nlid B 7\n")
-    == stops("line 10: there's no slot called B", report: lid_report)
-  expect check(each("", "margin 5\n")) == stops("the plan has no moves to check")
-  with_tool(() => {
-    expect run_command("x") == stops("\"x\": no such file or folder")
-  })
 }
 
 fn cut_off_message(line_number: Int) -> Text {
@@ -316,17 +137,6 @@ test "a step with no line ending isn't checked, and the report so far is kept" w
 test "a last line that's blank or only a comment needs no ending" with scenarios {
   last_line = each(" \t", "\r", "# The end", "  # move 0 5 1")
   expect check(clear_plan + last_line) == all_clear(moves: 1)
-}
-
-test "a move before any slot is a mistake" with scenarios {
-  deck = each("", "slot A 10 0 10 10\nlabware plate A 60\n")
-  expect check("margin 5\nstart 0 5 10\nmove 30 5 10\n{deck}")
-    == stops("line 3: a slot has to come before the first move")
-}
-
-test "an empty slot is enough for a move, and it may come after the start" with scenarios {
-  input = "margin 5\nstart 0 5 10\nslot A 10 0 10 10\nmove 30 5 10\nlabware plate A 60\n# The end"
-  expect check(input) == all_clear(moves: 1)
 }
 
 test "a second plan is refused, and never left unchecked" with scenarios {
@@ -679,87 +489,4 @@ test "a plan that's mended as its report says is clear" (seed: u64, grid: Grid) 
   report = printed.read(check_steps(steps).stdout)
   moves = (report.moves_checked else return) + 2 * report.collisions.size
   expect check_steps(mended(steps, report)) == all_clear(moves)
-}
-
-fn highest_z(steps: [Step]) -> Length? {
-  steps.filter_map(step => if step is :start(at) | :move(at) { at.z } else { none }).max()
-}
-
-fn without_its_ceiling(steps: [Step]) -> List<Step> {
-  steps.filter(step => step is not :ceiling(_))
-}
-
-// This is what joining a deck's file and a run's file in the wrong order gives.
-test "a plan whose deck comes after its moves gets no verdict" (seed: u64, grid: Grid)
-    with scenarios {
-  steps = runs.without_mistakes(seed, grid)
-  travel = steps.filter(step => step is :margin(_) | :head(_) | :ceiling(_) | :start(_) | :move(_))
-  deck = steps.filter(step => step is :slot(_, _))
-  first_move = travel.find_where(step => step is :move(_)) else return
-  outcome = check_steps(travel + deck)
-  expect outcome.exit_code == 2 and outcome.stdout == ""
-  expect outcome.stderr.starts_with("deckcheck: line {first_move + 1}: ")
-}
-
-test "a plan that goes a micrometer above its ceiling gets no verdict" (seed: u64, grid: Grid)
-    with scenarios {
-  steps = without_its_ceiling(runs.with_clear_moves(seed, grid, most: 0).0)
-  if not steps.any(step => step is :move(_)) { return }
-  highest = highest_z(steps) else panic("a move has a Z")
-  expect check_steps([:ceiling(highest)] + steps).exit_code == 0
-  if highest == 0 { return }
-  outcome = check_steps([:ceiling(highest - 1)] + steps)
-  expect outcome.exit_code == 2 and outcome.stdout == ""
-  expect outcome.stderr.ends_with("the ceiling of {millimeters(highest - 1)} mm\n")
-}
-
-fn kept_under(ceiling: Length, advice: Advice?) -> Advice? {
-  if advice is some(:go_to(height)) and height > ceiling { :out_of_reach(ceiling) } else { advice }
-}
-
-// The head is kept low, so that much of the advice would be above the ceiling.
-test "a ceiling takes away the advice above it, and changes nothing else" (seed: u64, grid: Grid)
-    with scenarios {
-  ceiling = each(2, 5) * grid.upward
-  steps = without_its_ceiling(runs.without_mistakes(seed, grid)).map(step => match step {
-    :start(point) => :start(Point { ..point, z: min(point.z, ceiling) })
-    :move(point) => :move(Point { ..point, z: min(point.z, ceiling) })
-    else => step
-  })
-
-  free = check("\n{runs.plan_text(steps)}")
-  limited = check_steps([:ceiling(ceiling)] + steps)
-  var expected = printed.read(free.stdout)
-  for edit collision in expected.collisions {
-    collision.travel_height = kept_under(ceiling, collision.travel_height)
-    collision.raised_start = kept_under(ceiling, collision.raised_start)
-    collision.raised_end = kept_under(ceiling, collision.raised_end)
-  }
-
-  expect printed.read(limited.stdout) == expected
-  expect limited.exit_code == free.exit_code and limited.stderr == free.stderr
-  expect not free.stdout.contains("ceiling")
-}
-
-test "one mistake anywhere in a generated plan stops the check there" (
-  seed: u64,
-  grid: Grid,
-  choice: u8,
-) with scenarios {
-  var plain = Model {}, steps = List<Step>(), mistakes = List<(Int, Step)>()
-  for step in runs.with_mistakes(seed, grid) {
-    if plain.allows(step) {
-      _ = plain.apply(step)
-      steps.push(step)
-    } else {
-      mistakes.push((steps.size, step))
-    }
-  }
-
-  (index, mistake) = mistakes[Int(choice) % mistakes.size]
-  steps.insert(index, mistake)
-  before = printed.read(check_steps(steps[..index]).stdout)
-  outcome = check_steps(steps)
-  expect printed.read(outcome.stdout) == Report { ..before, moves_checked: none }
-  expect outcome.exit_code == 2 and outcome.stderr.starts_with("deckcheck: line {index + 1}: ")
 }
