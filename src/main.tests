@@ -1,14 +1,10 @@
-// These tests run the real main, with the real model in C, on a simulated machine.
+// Runs the real main, with the real model in C, on a simulated machine. This file tests the command
+// line, the exit codes and the closing line. Each other subject has a file in command/, which uses
+// these helpers.
 import server/scenarios { CommandResult, run_command, start_command, write_file }
-import ./geometry { Footprint, Move, Point }
-import ./lengths { Length, max_length }
-import ./model { Crowding, Model, Slot, Strike, Verdict }
 import ./plan { Step }
-import ./printed {
-  PrintedCollision, PrintedHit, PrintedPlacement, PrintedStart, PrintedTips, Report,
-}
-import ./replay { Advice }
-import ./runs { Grid }
+import ./printed
+import ./runs
 
 pub const clear_plan = """
   # One plate, and one move over it.
@@ -136,163 +132,4 @@ test "a verdict that nobody could read isn't a success" with scenarios {
     process.close_output()
     expect process.wait_for_exit(1m) == 2
   })
-}
-
-fn stack_name(slot: Slot) -> Text {
-  lids = if slot.lids.is_empty() { none } else { printed.amount(slot.lids.size, "lid") }
-  contents = [slot.labware.map(labware => labware.0), lids].filter_map(part => part).join(" with ")
-  "{contents} in slot {slot.name}"
-}
-
-fn expect_hit(hit: PrintedHit, strike: Strike, size: Footprint?) {
-  expect hit.name == (strike.slot.map(stack_name) else "the deck")
-  expect hit.needed_height == strike.needed_height
-
-  lowest = strike.lowest
-  expect hit.at.z == lowest.z / lowest.whole and hit.at.z < hit.needed_height
-  if strike.slot is some(slot) { expect slot.is_under(hit.at, size) }
-
-  // X and Y are floats, so one that's within a millionth of halfway may be rounded either way.
-  for (shown, exact) in [(hit.at.x, lowest.x), (hit.at.y, lowest.y)] {
-    expect (shown * lowest.whole - exact).abs() * 1_000_000 <= 500_001 * lowest.whole
-  }
-}
-
-fn expect_collision(collision: PrintedCollision, verdict: Verdict, size: Footprint?) {
-  expect collision.move == verdict.move and collision.travel_height == verdict.travel_height
-  expect collision.hits.size == verdict.strikes.size
-  for index, hit in collision.hits { expect_hit(hit, verdict.strikes[index], size) }
-  expect collision.raised_start == verdict.raised_start
-  expect collision.raised_end == verdict.raised_end
-}
-
-// Looks back from a step for the last pick of tips, unless there's been a drop since.
-fn tips_at(steps: [Step], line_number: Int) -> PrintedTips? {
-  for index, step in reverse steps[..line_number] {
-    if step is :drop(_) { return none }
-    if step is :pick_tips(_, length) { return PrintedTips { length, line_number: index + 1 } }
-  }
-
-  none
-}
-
-fn printed_hit(crowding: Crowding) -> PrintedHit {
-  Crowding { slot, head, needed_height } = crowding
-  PrintedHit { name: stack_name(slot), at: head, needed_height }
-}
-
-test "a generated plan gets the plain model's report" (seed: u64, grid: Grid) with scenarios {
-  steps = runs.without_mistakes(seed, grid)
-  var plain = Model {}, moves = 0, expected = List<(Int, Verdict)>()
-  var placements = List<PrintedPlacement>(), start: PrintedStart? = none
-  for index, step in steps {
-    if plain.apply(step) is some(verdict) {
-      moves += 1
-      if not verdict.strikes.is_empty() { expected.push((index + 1, verdict)) }
-    } else if plain.crowding(step) is some(crowding) {
-      tips = tips_at(steps, index + 1)
-      placements.push(PrintedPlacement { line_number: index + 1, tips, hit: printed_hit(crowding) })
-    } else {
-      hits = plain.start_crowdings(step).map(printed_hit)
-      if not hits.is_empty() { start = PrintedStart { line_number: index + 1, hits } }
-    }
-  }
-
-  outcome = check_steps(steps)
-  report = printed.read(outcome.stdout)
-  expect report.collisions.map(each => each.line_number) == expected.map(each => each.0)
-  for index, collision in report.collisions {
-    expect_collision(collision, expected[index].1, plain.size)
-    expect collision.tips == tips_at(steps, collision.line_number)
-  }
-
-  expect report.placements == placements and report.start == start
-  expect report.moves_checked == if moves == 0 { none } else { moves }
-  collisions = expected.size + placements.size + Int(start is not none)
-  expect outcome.exit_code == if moves == 0 { 2 } else { min(collisions, 1) }
-}
-
-test "a plan with clear moves is only clear if its start and its placements are" (
-  seed: u64,
-  grid: Grid,
-) with scenarios {
-  (steps, crowdings) = runs.with_clear_moves(seed, grid, most: each(0, 1))
-  has_moves = steps.any(step => step is :move(_))
-  outcome = check_steps(steps)
-  expect outcome.exit_code == if has_moves { crowdings } else { 2 }
-  expect outcome.stdout.contains("all clear") == (has_moves and crowdings == 0)
-}
-
-// Takes a step that puts the head somewhere. It may be higher already.
-fn raised(arrival: Step, z: Length) -> Step {
-  match arrival {
-    :move(point) => :move(Point { ..point, z: max(point.z, z) })
-    :start(point) => :start(Point { ..point, z: max(point.z, z) })
-    else => panic("only a start or a move takes the head somewhere")
-  }
-}
-
-fn advised_height(advice: Advice?) -> Int? {
-  if advice is some(:go_to(height)) { height } else { none }
-}
-
-// Rewrites a plan as its report says to. A colliding move becomes three: straight to the travel
-// height, across, and straight to its end. A move's start, or the head over a placement, is raised
-// in the step that took the head there. A start that collides is raised for each of its hits.
-fn mended(steps: [Step], report: Report) -> List<Step> {
-  var plan = List<Step>(), last_arrival = 0
-  for index, step in steps {
-    if report.collisions.first_where(each => each.line_number == index + 1) is some(advice) {
-      Move { from, to } = advice.move
-      height = advised_height(advice.travel_height) else panic("a collision has a travel height")
-      if advice.raised_start is some(:go_to(z)) {
-        plan[last_arrival] = raised(plan[last_arrival], z)
-      }
-
-      plan.push(:move(Point { ..from, z: height }))
-      plan.push(:move(Point { ..to, z: height }))
-      plan.push(:move(Point { ..to, z: advised_height(advice.raised_end) else to.z }))
-    } else {
-      plan.push(step)
-    }
-
-    if report.placements.first_where(each => each.line_number == index + 1) is some(placement) {
-      plan[last_arrival] = raised(plan[last_arrival], placement.hit.needed_height)
-    }
-
-    if step is :start(_) | :move(_) { last_arrival = plan.size - 1 }
-    if step is :start(_) and report.start is some(start) {
-      for hit in start.hits {
-        plan[last_arrival] = raised(plan[last_arrival], hit.needed_height)
-      }
-    }
-  }
-
-  plan
-}
-
-// A plan can't hold a height of over a kilometer, or above its ceiling, so this leaves out the run
-// from the first step that needs the head to go that high.
-fn mendable_part(steps: [Step]) -> List<Step> {
-  var plain = Model {}
-  for index, step in steps {
-    needed = match plain.apply(step) {
-      some(verdict) if not verdict.strikes.is_empty() =>
-        advised_height(verdict.travel_height) else return steps[..index]
-      else => plain.crowding(step)?.needed_height
-        else plain.start_crowdings(step).map(each => each.needed_height).max()
-        else 0
-    }
-
-    if needed > max_length or not plain.reaches(needed) { return steps[..index] }
-  }
-
-  steps
-}
-
-test "a plan that's mended as its report says is clear" (seed: u64, grid: Grid) with scenarios {
-  steps = mendable_part(runs.without_mistakes(seed, grid))
-  report = printed.read(check_steps(steps).stdout)
-  moves = (report.moves_checked else return) + 2 * report.collisions.size
-  expect check_steps(mended(steps, report)) == all_clear(moves)
 }
