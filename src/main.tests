@@ -64,6 +64,20 @@ test "a clear plan exits with 0, from a file or from standard input" with scenar
   expect check("\u{feff}" + clear_plan.replace("\n", "\r\n")) == all_clear(moves: 1)
 }
 
+test "a plan may have a byte-order mark, CR LF, tabs and comments that aren't ASCII"
+    with scenarios {
+  input = "\u{feff}# Saved with CR LF.\r\nmargin 5\r\n\r\n\tslot  A 10 0 10 10 # 50 µl\r\n"
+    + "lid A 14.4\r\nstart 0 5 19.399\r\nmove 30 5 19.399\r\n"
+  expected = """
+    line 7: the move from (0, 5, 19.399) to (30, 5, 19.399) collides
+      hits 1 lid in slot A at (10, 5, 19.399): needs 19.4 mm
+      safe travel height: 19.4 mm
+    1 move checked: 1 would collide
+
+    """
+  expect check_file(input) == collides(expected)
+}
+
 const assay_plan: [u8] = embed "../examples/assay.plan"
 
 test "the example plan gets the report that README.md shows" with scenarios {

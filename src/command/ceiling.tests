@@ -111,6 +111,36 @@ test "advice may be exactly at the ceiling, and no higher" with scenarios {
   expect check_on_the_bench(steps) == collides(expected)
 }
 
+test "a move's path and each of its ends are advised apart" with scenarios {
+  input = """
+    margin 5
+    ceiling 34.999
+    slot A 10 0 10 10
+    slot B 20 0 10 10
+    labware plate A 14.4
+    labware rack B 30
+    start 15 5 20
+    move 15 5 19
+    move 25 5 34.999
+
+    """
+  expected = """
+    line 8: the move from (15, 5, 20) to (15, 5, 19) collides
+      hits plate in slot A at (15, 5, 19): needs 19.4 mm
+      safe travel height: 19.4 mm
+      the move's end is too low as well: raise it to 19.4 mm
+    line 9: the move from (15, 5, 19) to (25, 5, 34.999) collides
+      hits plate in slot A at (15, 5, 19): needs 19.4 mm
+      hits rack in slot B at (20, 5, 26.999): needs 35 mm
+      no height up to the ceiling of 34.999 mm clears this path
+      the move's start is too low as well: raise it to 19.4 mm
+      the move's end is too low as well: no height up to the ceiling of 34.999 mm is clear there
+    2 moves checked: 2 would collide
+
+    """
+  expect check(input) == collides(expected)
+}
+
 test "a second ceiling, or one after the start, is a mistake" with scenarios {
   expect check_on_the_bench(["ceiling 150", "ceiling 150", "start 60 40 70", "move 340 40 70"])
     == stops("line 8: the ceiling is already set")

@@ -142,6 +142,11 @@ test "however a line is ended, the step after it is checked or there's no verdic
 
 test "a move can't hide in a comment that ends with another kind of line break" with scenarios {
   (line_break, name) = each(("\r", "carriage return"), ("\u{2028}", "line separator (U+2028)"))
-  expect check("{clear_plan.trim_end()} # over the plate{line_break}move 0 5 1\n")
-    == stops("line 7: there's a {name} inside the line")
+  (steps, line_number) = each(
+    (clear_plan.trim_end(), 7),
+    ("margin 5\nslot A 10 0 10 10\nlabware plate A 14.4\nstart 0 5 20\nmove 30 5 20", 5),
+  )
+
+  expect check("{steps} # over the plate{line_break}move 0 5 1\n")
+    == stops("line {line_number}: there's a {name} inside the line")
 }

@@ -90,12 +90,13 @@ test "a mistake after a placement stops the check, and keeps the report so far" 
 }
 
 test "a placement that collides doesn't make up for a plan's having no moves" with scenarios {
+  (size, at) = each((1, 0), (10, 5))
   expected = """
     line 4: the placement collides with the head
-      hits 1 lid in slot A at (0, 0, 0): needs 1 mm
+      hits 1 lid in slot A at ({at}, {at}, 0): needs 1 mm
 
     """
-  expect check("margin 0\nslot A 0 0 1 1\nstart 0 0 0\nlid A 1\n")
+  expect check("margin 0\nslot A 0 0 {size} {size}\nstart {at} {at} 0\nlid A 1\n")
     == stops("the plan has no moves to check", report: expected)
 }
 

@@ -3,6 +3,79 @@ import server/scenarios
 import ../main { check, check_file, clear_plan, collides }
 import ../printed
 
+test "a move is judged by the lids that are there at its own line" with scenarios {
+  input = """
+    margin 5
+    slot A 10 0 10 10
+    labware plate A 14
+    start 0 5 26
+    move 30 5 26
+    lid A 7
+    lid A 3
+    move 0 5 26
+    remove_lid A
+    move 30 5 26
+    lid A 2
+    move 30 5 19
+    move 0 5 19
+    remove_lids A
+    move 30 5 19
+
+    """
+  expected = """
+    line 8: the move from (30, 5, 26) to (0, 5, 26) collides
+      hits plate with 2 lids in slot A at (20, 5, 26): needs 29 mm
+      safe travel height: 29 mm
+    line 13: the move from (30, 5, 19) to (0, 5, 19) collides
+      hits plate with 2 lids in slot A at (20, 5, 19): needs 28 mm
+      safe travel height: 28 mm
+    6 moves checked: 2 would collide
+
+    """
+  expect check_file(input) == collides(expected)
+}
+
+test "the travel height also clears a stack that the move passed over" with scenarios {
+  input = """
+    margin 5
+    slot A 10 0 10 10
+    slot C 70 0 10 10
+    labware rack A 60
+    labware plate C 30
+    start 0 5 114
+    move 100 5 14
+
+    """
+  expected = """
+    line 7: the move from (0, 5, 114) to (100, 5, 14) collides
+      hits plate in slot C at (80, 5, 34): needs 35 mm
+      safe travel height: 65 mm
+    1 move checked: 1 would collide
+
+    """
+  expect check(input) == collides(expected)
+}
+
+test "a hit at negative coordinates is shown to the micrometer, with Z rounded down"
+    with scenarios {
+  input = """
+    margin 0
+    slot A -20 -30 10 40
+    labware box A 20
+    start 0 0 20
+    move -30 -10 19
+
+    """
+  expected = """
+    line 5: the move from (0, 0, 20) to (-30, -10, 19) collides
+      hits box in slot A at (-20, -6.667, 19.333): needs 20 mm
+      safe travel height: 20 mm
+    1 move checked: 1 would collide
+
+    """
+  expect check(input) == collides(expected)
+}
+
 test "a deep head hits labware that's beside its path" with scenarios {
   input = """
     margin 5

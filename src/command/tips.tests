@@ -117,6 +117,21 @@ test "a report names the latest tips, and a second set is a mistake" with scenar
   expect check(input) == stops("line 9: the head already has tips, from line 7", report: expected)
 }
 
+test "tips may be as long as their labware is tall, and a longer set is a mistake" with scenarios {
+  input = """
+    margin 5
+    slot A 0 0 10 10
+    labware rack A 50
+    start 5 5 120
+    pick rack 50
+    drop rack
+    move 6 5 120
+    pick rack 50.001
+
+    """
+  expect check(input) == stops("line 8: the tips are longer than rack, which is 50 mm tall")
+}
+
 test "tips hit the deck, which is listed among the other hits" with scenarios {
   input = """
     margin 5
