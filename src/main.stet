@@ -40,32 +40,6 @@ fn Tally.closing_line(self) -> Text {
   "{report.count_text(@moves, "move")} checked: {verdict}\n"
 }
 
-const byte_order_mark = "\u{feff}"
-
-// The bytes leave out the LF. The CR of a CR LF stays, and is read as a space.
-data Line { bytes: List<u8>, has_ending: Bool }
-
-// This can't use the reader's read_line, which doesn't show whether a line had an ending.
-fn next_line(edit input: io.Reader) -> Line? {
-  claim io.Reader.read_until.calls.size == 1
-  claim if succeeds {
-    last io.Reader.read_until returned read and match (read, result) {
-      (some(whole), some(line)) =>
-        whole == line.bytes or whole == byte_order_mark.bytes + line.bytes
-      else => read is none and result is none
-    }
-  }
-
-  start = input.position()
-  var bytes = try input.read_until('\n')
-  has_ending = input.position() - start > bytes.size
-  if start == 0 and bytes.starts_with(byte_order_mark) {
-    bytes.remove_range(0, byte_order_mark.size)
-  }
-
-  Line { bytes, has_ending }
-}
-
 spec fn steps_read() -> Int {
   plan.read_step.calls.count(call => call.result is some(some(_)))
 }
@@ -89,12 +63,10 @@ spec fn colliding_starts_found() -> Int {
 // Prints each collision as it's found.
 fn check_plan(take input: io.Reader) -> Tally {
   // Lines and steps are passed on unchanged, once each and in order, to one replay.
-  claim before plan.read_step(bytes, has_ending) {
-    last next_line returned read
-      and read is some(line)
-      and line.bytes == bytes
-      and line.has_ending == has_ending
-      and plan.read_step.calls.size == next_line.calls.size - 1
+  claim before plan.read_step(line) {
+    last plan.next_line returned read
+      and read == line
+      and plan.read_step.calls.size == plan.next_line.calls.size - 1
   }
 
   claim before Replay.apply(_, step, number) {
@@ -106,17 +78,17 @@ fn check_plan(take input: io.Reader) -> Tally {
 
   // No step is replayed from a line that may have been cut off.
   claim before Replay.apply(_, _, _) {
-    last next_line returned read and read is some(line) and line.has_ending
+    last plan.next_line returned read and read is some(line) and line.has_ending
   }
 
   claim Replay.new.calls.size <= 1
 
   // There's only a tally if the input was read to its end, and nothing was skipped or went wrong.
   claim if succeeds {
-    last next_line returned none
-      and plan.read_step.calls.size == next_line.calls.size - 1
+    last plan.next_line returned none
+      and plan.read_step.calls.size == plan.next_line.calls.size - 1
       and Replay.apply.calls.size == steps_read()
-      and next_line never failed
+      and plan.next_line never failed
       and plan.read_step never failed
       and Replay.apply never failed
       and io.write_stdout never failed
@@ -129,11 +101,11 @@ fn check_plan(take input: io.Reader) -> Tally {
 
   var replay = Replay.new(), tally = Tally {}, line_number = 0
   {
-    while next_line(edit input) is some(line) {
+    while plan.next_line(edit input) is some(line) {
       invariant tally.moves == moves_read()  // Stating this keeps the proof quick.
 
       line_number += 1
-      step = plan.read_step(line.bytes, line.has_ending) else continue
+      step = plan.read_step(line) else continue
       if step is :move(_) { tally.moves += 1 }
       collision = replay.apply(step, line_number) else continue
       match collision {

@@ -1,4 +1,5 @@
-// Reads the lines of a run plan. README.md describes them.
+// Splits a run plan into lines, and reads each as a step. README.md describes the steps.
+import io
 import unicode
 import ./geometry { Area, Footprint, Point, Span }
 import ./lengths { Coordinate, Length, max_length, millimeters, read_millimeters }
@@ -23,6 +24,35 @@ pub type Step =
 
 // Why a line can't be read or carried out, in words for the plan's author.
 pub data PlanError { message: Text }
+
+const byte_order_mark = "\u{feff}"
+
+// The bytes leave out the LF. The CR of a CR LF stays, and is read as a space.
+pub data Line { bytes: List<u8>, has_ending: Bool }
+
+// This can't use the reader's read_line, which doesn't show whether a line had an ending.
+pub fn next_line(edit input: io.Reader) -> Line? {
+  claim io.Reader.read_until.calls.size == 1
+  claim if succeeds {
+    last io.Reader.read_until returned read and match (read, result) {
+      (some(whole), some(line)) =>
+        whole == line.bytes or whole == byte_order_mark.bytes + line.bytes
+      else => read is none and result is none
+    }
+  }
+
+  start = input.position()
+  var bytes = try input.read_until('\n')
+
+  // The reader moves past an LF without returning it, so it only goes further than the bytes if
+  // there was one. They have to be counted before the byte-order mark is removed.
+  has_ending = input.position() - start > bytes.size
+  if start == 0 and bytes.starts_with(byte_order_mark) {
+    bytes.remove_range(0, byte_order_mark.size)
+  }
+
+  Line { bytes, has_ending }
+}
 
 table Keyword | operands: Str {
   margin      | "HEIGHT"
@@ -75,22 +105,22 @@ table line_break_name(c: Char) -> Str? {
 }
 
 // Returns none for a line that has only a comment, or nothing.
-pub fn read_step(line: [u8], has_ending: Bool = true) -> Step? {
-  claim if succeeds and not has_ending { result is none }
+pub fn read_step(line: Line) -> Step? {
+  claim if succeeds and not line.has_ending { result is none }
 
   // An editor may show what follows a line break as a line of its own, though here it could be part
   // of a comment.
-  for c in unicode.trim(line.utf8_lossy()).chars {
+  for c in unicode.trim(line.bytes.utf8_lossy()).chars {
     if line_break_name(c) is some(name) {
       fail PlanError { message: "there's a {name} inside the line" }
     }
   }
 
-  before_comment = line.cut('#').0
+  before_comment = line.bytes.cut('#').0
   if before_comment.words().first() is none { return none }
 
   // What's left of a step that was cut off may read as another, such as a lower move.
-  if not has_ending {
+  if not line.has_ending {
     fail PlanError {
       message: "the plan may be cut off, since this line has no ending. "
         + "If it's whole, end the line",

@@ -1,36 +1,39 @@
 import ./model
 
+// Reads a line that has its ending.
+pub fn step_on(line: [u8]) -> Step? { read_step(Line { bytes: line, has_ending: true }) }
+
 fn refusal(line: [u8]) -> Text {
-  _ = read_step(line) catch e { return e.message }
+  _ = step_on(line) catch e { return e.message }
   "accepted"
 }
 
 test "each kind of step is read" {
-  expect read_step("margin 2.5") == :margin(2500)
-  expect read_step("slot A1 -10 20 127.76 85.48") == :slot("A1", Area {
+  expect step_on("margin 2.5") == :margin(2500)
+  expect step_on("slot A1 -10 20 127.76 85.48") == :slot("A1", Area {
     x: Span { low: -10_000, high: 117_760 },
     y: Span { low: 20_000, high: 105_480 },
   })
 
-  expect read_step("labware plate A1 14.4") == :labware("plate", "A1", 14_400)
-  expect read_step("head 0 1 63 2.5")
+  expect step_on("labware plate A1 14.4") == :labware("plate", "A1", 14_400)
+  expect step_on("head 0 1 63 2.5")
     == :head(Footprint { left: 0, right: 1000, front: 63_000, back: 2500 })
-  expect read_step("ceiling 119.5") == :ceiling(119_500)
-  expect read_step("start 1 2 3") == :start(Point { x: 1000, y: 2000, z: 3000 })
-  expect read_step("move -1 0.002 0") == :move(Point { x: -1000, y: 2, z: 0 })
-  expect read_step("pick tips") == :pick("tips")
-  expect read_step("pick tips 50.5") == :pick_tips("tips", 50_500)
-  expect read_step("drop trash") == :drop("trash")
-  expect read_step("dispense plate") == :dispense("plate")
-  expect read_step("lid A1 7") == :lid("A1", 7000)
-  expect read_step("remove_lid A1") == :remove_lid("A1")
-  expect read_step("remove_lids A1") == :remove_lids("A1")
+  expect step_on("ceiling 119.5") == :ceiling(119_500)
+  expect step_on("start 1 2 3") == :start(Point { x: 1000, y: 2000, z: 3000 })
+  expect step_on("move -1 0.002 0") == :move(Point { x: -1000, y: 2, z: 0 })
+  expect step_on("pick tips") == :pick("tips")
+  expect step_on("pick tips 50.5") == :pick_tips("tips", 50_500)
+  expect step_on("drop trash") == :drop("trash")
+  expect step_on("dispense plate") == :dispense("plate")
+  expect step_on("lid A1 7") == :lid("A1", 7000)
+  expect step_on("remove_lid A1") == :remove_lid("A1")
+  expect step_on("remove_lids A1") == :remove_lids("A1")
 }
 
 test "comments and extra spaces are skipped" {
-  expect read_step(each("", " \t", "# move 1 2 3", "## a # b")) is none
-  expect read_step(each("lid A1 7\r", "\rlid A1 7 # and a stray return\r")) == :lid("A1", 7000)
-  expect read_step("\tlid   A1 7  # to keep the dust out") == :lid("A1", 7000)
+  expect step_on(each("", " \t", "# move 1 2 3", "## a # b")) is none
+  expect step_on(each("lid A1 7\r", "\rlid A1 7 # and a stray return\r")) == :lid("A1", 7000)
+  expect step_on("\tlid   A1 7  # to keep the dust out") == :lid("A1", 7000)
 }
 
 test "a comment can hold any character but one that ends a line" {
@@ -44,7 +47,7 @@ test "a comment can hold any character but one that ends a line" {
 test "a comment needn't be UTF-8, but can't hide a step that way" {
   // In Windows-1252, these are a micro sign and an ellipsis.
   comment = concat(["lid A1 7 # 50 ", [0xb5, 'l', 0x85], " or so"])
-  expect read_step(comment) == :lid("A1", 7000)
+  expect step_on(comment) == :lid("A1", 7000)
   expect refusal(concat([comment, "\u{2028}lid A1 7"])) != "accepted"
 }
 
@@ -68,7 +71,7 @@ test "the head has four sizes, and none is negative" {
 
 test "a ceiling has one height, which may be 0" {
   expect refusal(each("ceiling", "ceiling 150 mm")) == "expected ceiling HEIGHT"
-  expect read_step("ceiling 0") == :ceiling(0)
+  expect step_on("ceiling 0") == :ceiling(0)
 }
 
 test "only a pick has a length, which is above 0" {

@@ -17,7 +17,7 @@ const setup = """
 fn verdicts(lines: [Str]) -> List<Text> {
   var replay = Replay.new(), found = List<Text>()
   for index, line in lines {
-    step = plan.read_step(line) else panic("each line is a step")
+    step = plan.step_on(line) else panic("each line is a step")
     collision = replay.apply(step, index + 1)
     if step is :move(_) or collision is not none { found.push(collision.map(verdict) else "clear") }
   }

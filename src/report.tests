@@ -15,7 +15,7 @@ const row = [
 fn reported(steps: Str) -> List<Text> {
   var replay = Replay.new(), text = ""
   for index, line in "{row.join(";")};{steps}".split(';').list() {
-    step = plan.read_step(line) else panic("each line is a step")
+    step = plan.step_on(line) else panic("each line is a step")
     if replay.apply(step, index + 1) is some(collision) and collision is not :start(_) {
       text.add(collision_text(index + 1, collision))
     }

@@ -61,7 +61,7 @@ fn modeled_outcome(input: [u8]) -> (Int, List<Int>, List<Int>)? {
   for index, line in lines {
     for part in line.split('\r') {
       if part.words().first() == "move".bytes { moves += 1 }
-      step = (plan.read_step(part) catch _ { return none }) else continue
+      step = (plan.step_on(part) catch _ { return none }) else continue
       is_cut_off = index == lines.size - 1
       if is_cut_off or not plain.allows(step) { return none }
       if plain.apply(step) is some(verdict) and not verdict.strikes.is_empty() {
