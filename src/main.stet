@@ -6,7 +6,7 @@ import io
 import system
 import ./plan { PlanError }
 import ./replay { Replay }
-import ./report
+import ./report { Tally }
 
 // Checks that the start and each head move in a run plan clear the deck, and that no lid or labware
 // is put down on the head. Exits with 0 if all is clear, with 1 if anything would collide, and with
@@ -16,29 +16,6 @@ data Options {
 }
 
 Options is cli.Cli { plan as "PLAN" }
-
-data Tally {
-  moves: Int = 0,
-  colliding_moves: Int = 0,
-  colliding_placements: Int = 0,
-  start_collides: Bool = false,
-}
-
-fn Tally.is_clear(self) -> Bool {
-  @colliding_moves == 0 and @colliding_placements == 0 and not @start_collides
-}
-
-fn Tally.closing_line(self) -> Text {
-  var verdict = if @is_clear() { "all clear" } else { "{@colliding_moves} would collide" }
-  if @colliding_placements > 0 {
-    placements = report.count_text(@colliding_placements, "placement")
-    verdict.add("; {placements} would collide with the head")
-  }
-
-  if @start_collides { verdict.add("; the start would collide") }
-
-  "{report.count_text(@moves, "move")} checked: {verdict}\n"
-}
 
 spec fn steps_read() -> Int {
   plan.read_step.calls.count(call => call.result is some(some(_)))
@@ -154,7 +131,7 @@ fn run(options: Options) -> u8 {
   claim if succeeds { io.write_stdout never failed }
 
   tally = check_input(options.plan)
-  io.write_stdout(tally.closing_line())
+  io.write_stdout(report.closing_line(tally))
   if tally.is_clear() { 0 } else { 1 }
 }
 

@@ -1,10 +1,22 @@
-// Words a collision for the plan's author.
+// Words the report for the plan's author: each collision, and then the closing line.
 import printf
 import ./clearance { Obstacle }
 import ./deck { Stack }
 import ./lengths { Height, millimeters }
 import ./replay { Advice, Collision, MoveCollision, PlacementCollision, StartCollision, Tips }
 import ./vector { Vec3, position, position_along }
+
+// What a whole check found.
+pub data Tally {
+  moves: Int = 0,
+  colliding_moves: Int = 0,
+  colliding_placements: Int = 0,
+  start_collides: Bool = false,
+}
+
+pub fn Tally.is_clear(self) -> Bool {
+  @colliding_moves == 0 and @colliding_placements == 0 and not @start_collides
+}
 
 pub fn collision_text(line_number: Int, collision: Collision) -> Text {
   text = match collision {
@@ -85,10 +97,20 @@ fn stack_name(stack: Stack) -> Text {
   }
 }
 
-// Counts are in plain digits, so this can't use with_noun, which adds commas.
-pub fn count_text(count: Int, noun: Str) -> Text {
-  "{count} {noun}{if count == 1 { "" } else { "s" }}"
+pub fn closing_line(tally: Tally) -> Text {
+  var verdict = if tally.is_clear() { "all clear" } else { "{tally.colliding_moves} would collide" }
+  if tally.colliding_placements > 0 {
+    placements = count_text(tally.colliding_placements, "placement")
+    verdict.add("; {placements} would collide with the head")
+  }
+
+  if tally.start_collides { verdict.add("; the start would collide") }
+
+  "{count_text(tally.moves, "move")} checked: {verdict}\n"
 }
+
+// Counts are in plain digits, so this can't use with_noun, which adds commas.
+fn count_text(count: Int, noun: Str) -> Text { "{count} {noun}{if count == 1 { "" } else { "s" }}" }
 
 fn position_text(at: Vec3) -> Text {
   rounded = [at.x.round(), at.y.round(), at.z.round()]
