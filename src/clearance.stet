@@ -1,4 +1,6 @@
 // Decides whether one move clears the deck and what stands on it.
+part clearance_harms
+
 import ./deck { Stack }
 import ./geometry {
   Area, Footprint, Fraction, Move, Point, Progress, everywhere, is_in_order, scaled_position,
@@ -230,195 +232,4 @@ pub fn raised_height(point: Point, head: Head, stacks: [Stack], margin: Length) 
   clears_the_stacks = stacks.all(stack => clears_at(point, head, stack, margin))
   if clears_the_stacks and point.z >= head.height_over_the_deck(margin) { return none }
   travel_height(Move { from: point, to: point }, head, stacks, margin)
-}
-
-// A spot on the deck, with its coordinates multiplied by the `whole` of some progress.
-spec data Spot { x: Int, y: Int }
-
-spec fn Spot.is_under_the_head(self, move: Move, footprint: Footprint, t: Progress) -> Bool {
-  rightward = @x - scaled_position(move.from.x, move.to.x, t)
-  backward = @y - scaled_position(move.from.y, move.to.y, t)
-  t.is_on_move()
-    and -footprint.left * t.whole <= rightward <= footprint.right * t.whole
-    and -footprint.front * t.whole <= backward <= footprint.back * t.whole
-}
-
-spec fn Spot.is_in(self, area: Area, t: Progress) -> Bool {
-  area.x.low * t.whole <= @x <= area.x.high * t.whole
-    and area.y.low * t.whole <= @y <= area.y.high * t.whole
-}
-
-// How far the ends of the tips are above the deck, multiplied by `t.whole`.
-spec fn room_below(move: Move, head: Head, t: Progress) -> Int {
-  scaled_position(move.from.z, move.to.z, t) - head.tip_length * t.whole
-}
-
-// The harm to rule out: a move has no hits, and yet a corner of the head, or a tip, strikes
-// something, or a tip scrapes the deck. This looks at each spot under the head by itself.
-pub proof fn a_clear_move_strikes_nothing(move: Move, head: Head, stacks: [Stack], margin: Length) {
-  require hits(move, head, stacks, margin).is_empty()
-
-  claim every t: Progress {
-    if t.is_on_move() and head.tip_length > 0 { room_below(move, head, t) >= margin * t.whole }
-  } by {
-    prove clears(move, head, :deck, margin)
-  }
-
-  claim every stack in stacks {
-    every t: Progress {
-      every spot: Spot {
-        if spot.is_under_the_head(move, head.footprint, t) and spot.is_in(stack.area, t) {
-          room_below(move, head, t) >= (stack.top + margin) * t.whole
-        }
-      }
-    }
-  }
-}
-
-// The opposite harm is a false alarm, such as one for a corner that a diagonal move passes. Where a
-// hit is shown, there really are tips too close to the deck, or some spot of the head is too close
-// to the stack.
-pub proof fn a_hit_is_real(hit: Hit, move: Move, head: Head, stacks: [Stack], margin: Length) {
-  require hits(move, head, stacks, margin).has(hit)
-
-  spec t = hit.lowest.progress()
-  claim match hit.obstacle {
-    :deck => head.tip_length > 0 and room_below(move, head, t) < margin * t.whole
-    :stack(stack) => room_below(move, head, t) < (stack.top + margin) * t.whole and any spot: Spot {
-      spot.is_under_the_head(move, head.footprint, t) and spot.is_in(stack.area, t)
-    }
-  }
-
-  // One such spot is the front left corner of the part that they share.
-  spec area = hit.obstacle.area()
-  spec left = scaled_position(move.from.x, move.to.x, t) - head.footprint.left * t.whole
-  spec front = scaled_position(move.from.y, move.to.y, t) - head.footprint.front * t.whole
-  spec corner = Spot { x: max(left, area.x.low * t.whole), y: max(front, area.y.low * t.whole) }
-  prove corner.is_under_the_head(move, head.footprint, t) and corner.is_in(area, t)
-}
-
-// Another harm: someone takes the advice, and the head still hits something. If the ends of
-// a move are clear, so is going straight to the travel height, across, and straight to the end.
-pub proof fn the_detour_is_clear(
-  move: Move,
-  head: Head,
-  stacks: [Stack],
-  margin: Length,
-  height: Length,
-) {
-  require height == travel_height(move, head, stacks, margin)
-
-  spec above_start = Point { ..move.from, z: height }
-  spec above_end = Point { ..move.to, z: height }
-  claim every obstacle in with_the_deck(stacks) {
-    clears(Move { from: above_start, to: above_end }, head, obstacle, margin)
-  }
-
-  claim every obstacle in with_the_deck(stacks) {
-    if clears(standing_at(move.from), head, obstacle, margin) {
-      clears(Move { from: move.from, to: above_start }, head, obstacle, margin)
-    }
-  } by {
-    // The start is on the path, so the travel height clears what's beneath it.
-    prove if move.is_over(head.footprint, obstacle.area(), Progress { part: 0, whole: 1 }) {
-      height >= needed_over(head, obstacle, margin)
-    }
-  }
-
-  claim every obstacle in with_the_deck(stacks) {
-    if clears(standing_at(move.to), head, obstacle, margin) {
-      clears(Move { from: above_end, to: move.to }, head, obstacle, margin)
-    }
-  } by {
-    // So is the end.
-    prove if move.is_over(head.footprint, obstacle.area(), Progress { part: 1, whole: 1 }) {
-      height >= needed_over(head, obstacle, margin)
-    }
-  }
-}
-
-// The same harm, for any move at all. Once its ends are raised as advised, the whole detour is
-// clear.
-pub proof fn the_advice_is_safe(
-  move: Move,
-  head: Head,
-  stacks: [Stack],
-  margin: Length,
-  start_z: Length,
-  height: Length,
-  end_z: Length,
-) {
-  require start_z == (raised_height(move.from, head, stacks, margin) else move.from.z)
-  require height == travel_height(move, head, stacks, margin)
-  require end_z == (raised_height(move.to, head, stacks, margin) else move.to.z)
-
-  spec above_start = Point { ..move.from, z: height }
-  spec above_end = Point { ..move.to, z: height }
-  claim every obstacle in with_the_deck(stacks) {
-    clears(
-      Move { from: Point { ..move.from, z: start_z }, to: above_start },
-      head,
-      obstacle,
-      margin,
-    )
-      and clears(Move { from: above_start, to: above_end }, head, obstacle, margin)
-      and clears(
-        Move { from: above_end, to: Point { ..move.to, z: end_z } },
-        head,
-        obstacle,
-        margin,
-      )
-  } by {
-    // Both ends are on the path, so the travel height clears what's beneath them.
-    prove move.is_over(head.footprint, obstacle.area(), Progress { part: 0, whole: 1 })
-      == head.footprint.is_over(obstacle.area(), move.from)
-    prove move.is_over(head.footprint, obstacle.area(), Progress { part: 1, whole: 1 })
-      == head.footprint.is_over(obstacle.area(), move.to)
-
-    // Those are the obstacles that the ends are raised over.
-    standing_is_over(move.from, head.footprint, obstacle.area())
-    standing_is_over(move.to, head.footprint, obstacle.area())
-
-    // The way up is then between two heights that are clear,
-    upright_move_is_clear(move.from, start_z, height, head, obstacle, margin)
-
-    // and so is the way down.
-    upright_move_is_clear(move.to, height, end_z, head, obstacle, margin)
-  }
-}
-
-proof fn standing_is_over(point: Point, footprint: Footprint, area: Area) {
-  claim standing_at(point).is_over(footprint, area, Progress { part: 0, whole: 1 })
-    == footprint.is_over(area, point)
-}
-
-proof fn upright_move_is_clear(
-  at: Point,
-  from_z: Length,
-  to_z: Length,
-  head: Head,
-  obstacle: Obstacle,
-  margin: Int,
-) {
-  require if head.footprint.is_over(obstacle.area(), at) {
-    min(from_z, to_z) >= needed_over(head, obstacle, margin)
-  }
-
-  spec upright = Move { from: Point { ..at, z: from_z }, to: Point { ..at, z: to_z } }
-  claim clears(upright, head, obstacle, margin)
-}
-
-// An end that's raised is also an end of the move before or after. That can't make it collide.
-pub proof fn raising_is_harmless(
-  move: Move,
-  head: Head,
-  obstacle: Obstacle,
-  margin: Length,
-  start_z: Length,
-  end_z: Length,
-) {
-  require clears(move, head, obstacle, margin), start_z >= move.from.z, end_z >= move.to.z
-
-  spec raised = Move { from: Point { ..move.from, z: start_z }, to: Point { ..move.to, z: end_z } }
-  claim clears(raised, head, obstacle, margin)
 }
