@@ -1,4 +1,4 @@
-// Decides whether one move clears the deck and what stands on it.
+// Decides whether the head clears each obstacle, and how high it would have to be.
 part clearance_harms
 
 import ./deck { Stack }
@@ -7,21 +7,47 @@ import ./geometry {
 }
 import ./lengths { Height, Length }
 
-// What has to clear the deck. The tips hang under the whole footprint, and their length is 0 if
-// there are none.
+// What has to clear each obstacle. The tips hang under the whole footprint, and their length is 0
+// if there are none.
 pub data Head { footprint: Footprint, tip_length: Length }
 
 // What the head can hit. The deck lies under every point, slots included.
 pub type Obstacle = stack(Stack) | deck
 
-spec fn Obstacle.area(self) -> Area {
+fn Obstacle.area(self) -> Area {
   match self {
     :stack(stack) => stack.area
     :deck => everywhere
   }
 }
 
-// Only claims use this list. Building it for each move would slow the check by a tenth.
+// Returns the lowest Z at which the head may be over the obstacle. Only tips need the margin over
+// the deck, so a head with none never hits it.
+pub fn Head.height_over(self, obstacle: Obstacle, margin: Length) -> Height {
+  match obstacle {
+    :stack(stack) => stack.top + margin + @tip_length
+    :deck => if @tip_length == 0 { 0 } else { margin + @tip_length }
+  }
+}
+
+// These two say the same for claims, which stay apart from the code so that one slip can't change
+// both.
+spec fn area_of(obstacle: Obstacle) -> Area {
+  match obstacle {
+    :stack(stack) => stack.area
+    :deck => everywhere
+  }
+}
+
+pub spec fn needed_over(head: Head, obstacle: Obstacle, margin: Int) -> Int {
+  match obstacle {
+    :stack(stack) => stack.top + margin + head.tip_length
+    :deck => if head.tip_length > 0 { margin + head.tip_length } else { 0 }
+  }
+}
+
+// Only claims use this list. Building it for each move would slow the check by a tenth, so the code
+// goes through the stacks and then the deck.
 pub spec fn with_the_deck(stacks: [Stack]) -> [Obstacle] {
   claim result.has(:deck) and every stack in stacks { result.has(:stack(stack)) }
   claim every obstacle in result {
@@ -29,24 +55,6 @@ pub spec fn with_the_deck(stacks: [Stack]) -> [Obstacle] {
   }
 
   stacks.map(stack => Obstacle.stack(stack)) + [:deck]
-}
-
-// Returns the lowest Z at which the head may be over the stack.
-pub fn Head.height_over(self, stack: Stack, margin: Length) -> Height {
-  stack.top + margin + @tip_length
-}
-
-// The same over the deck. Only tips need the margin there, so a head with none never hits it.
-fn Head.height_over_the_deck(self, margin: Length) -> Height {
-  if @tip_length == 0 { 0 } else { margin + @tip_length }
-}
-
-// Both of those, for claims.
-pub spec fn needed_over(head: Head, obstacle: Obstacle, margin: Int) -> Int {
-  match obstacle {
-    :stack(stack) => stack.top + margin + head.tip_length
-    :deck => if head.tip_length > 0 { margin + head.tip_length } else { 0 }
-  }
 }
 
 // An obstacle that a move doesn't clear. The head comes down to the needed height over it, or
@@ -57,7 +65,7 @@ pub data Hit { obstacle: Obstacle, needed_height: Height, met: Fraction, lowest:
 // to be there.
 pub spec fn clears(move: Move, head: Head, obstacle: Obstacle, margin: Int) -> Bool {
   every t: Progress {
-    if move.is_over(head.footprint, obstacle.area(), t) {
+    if move.is_over(head.footprint, area_of(obstacle), t) {
       not move.is_below(needed_over(head, obstacle, margin), t)
     }
   }
@@ -72,7 +80,7 @@ pub spec fn clears_level(
   margin: Int,
 ) -> Bool {
   every t: Progress {
-    if move.is_over(head.footprint, obstacle.area(), t) {
+    if move.is_over(head.footprint, area_of(obstacle), t) {
       height >= needed_over(head, obstacle, margin)
     }
   }
@@ -81,49 +89,39 @@ pub spec fn clears_level(
 pub spec fn standing_at(point: Point) -> Move { Move { from: point, to: point } }
 
 // The same rule, for the head standing still.
-pub fn clears_at(point: Point, head: Head, stack: Stack, margin: Length) -> Bool {
-  claim result == clears(standing_at(point), head, :stack(stack), margin)
+pub fn clears_at(point: Point, head: Head, obstacle: Obstacle, margin: Length) -> Bool {
+  claim result == clears(standing_at(point), head, obstacle, margin)
 
-  prove standing_at(point).is_over(head.footprint, stack.area, Progress { part: 0, whole: 1 })
-    == head.footprint.is_over(stack.area, point)
-  not head.footprint.is_over(stack.area, point) or point.z >= head.height_over(stack, margin)
+  area = obstacle.area()
+  prove standing_at(point).is_over(head.footprint, area, Progress { part: 0, whole: 1 })
+    == head.footprint.is_over(area, point)
+  not head.footprint.is_over(area, point) or point.z >= head.height_over(obstacle, margin)
 }
 
-spec fn is_described(hit: Hit, move: Move, head: Head, margin: Int) -> Bool {
+spec fn is_right_for_hit(hit: Hit, move: Move, head: Head, margin: Int) -> Bool {
   hit.needed_height == needed_over(head, hit.obstacle, margin)
-    and move.first_meets(hit.needed_height, head.footprint, hit.obstacle.area(), hit.met.progress())
-    and move.is_lowest_over(head.footprint, hit.obstacle.area(), hit.lowest.progress())
+    and move.first_meets(
+      hit.needed_height,
+      head.footprint,
+      area_of(hit.obstacle),
+      hit.met.progress(),
+    )
+    and move.is_lowest_over(head.footprint, area_of(hit.obstacle), hit.lowest.progress())
     and move.is_below(hit.needed_height, hit.lowest.progress())
 }
 
-// If the move dips below the height over the area, returns where it meets that and where it's
-// lowest.
-fn contact(move: Move, height: Height, footprint: Footprint, area: Area) -> (Fraction, Fraction)? {
-  lowest = try move.dip_below(height, footprint, area)
-  met = move.meeting_with(height, footprint, area) else panic("a move meets what it dips into")
-  (met, lowest)
-}
-
-fn hit_on(move: Move, head: Head, stack: Stack, margin: Length) -> Hit? {
-  claim (result is none) == clears(move, head, :stack(stack), margin)
+fn hit_on(move: Move, head: Head, obstacle: Obstacle, margin: Length) -> Hit? {
+  claim (result is none) == clears(move, head, obstacle, margin)
   claim if result is some(hit) {
-    hit.obstacle == :stack(stack) and is_described(hit, move, head, margin)
+    hit.obstacle == obstacle and is_right_for_hit(hit, move, head, margin)
   }
 
-  needed_height = head.height_over(stack, margin)
-  (met, lowest) = try contact(move, needed_height, head.footprint, stack.area)
-  Hit { obstacle: :stack(stack), needed_height, met, lowest }
-}
-
-fn hit_on_the_deck(move: Move, head: Head, margin: Length) -> Hit? {
-  claim (result is none) == clears(move, head, :deck, margin)
-  claim if result is some(hit) {
-    hit.obstacle is :deck and is_described(hit, move, head, margin)
-  }
-
-  needed_height = head.height_over_the_deck(margin)
-  (met, lowest) = try contact(move, needed_height, head.footprint, everywhere)
-  Hit { obstacle: :deck, needed_height, met, lowest }
+  area = obstacle.area()
+  needed_height = head.height_over(obstacle, margin)
+  lowest = try move.dip_below(needed_height, head.footprint, area)
+  met = move.meeting_with(needed_height, head.footprint, area)
+    else panic("a move meets what it dips into")
+  Hit { obstacle, needed_height, met, lowest }
 }
 
 // The hits name each obstacle that the move doesn't clear and no other, with the height that it
@@ -141,7 +139,7 @@ pub spec fn are_the_hits(
     and every hit in found {
       with_the_deck(stacks).has(hit.obstacle)
         and not clears(move, head, hit.obstacle, margin)
-        and is_described(hit, move, head, margin)
+        and is_right_for_hit(hit, move, head, margin)
     }
     and found.size
       == with_the_deck(stacks).count(obstacle => not clears(move, head, obstacle, margin))
@@ -153,13 +151,13 @@ pub spec fn are_the_hits(
 pub fn hits(move: Move, head: Head, stacks: [Stack], margin: Length) -> List<Hit> {
   claim are_the_hits(result, move, head, stacks, margin)
 
-  var found = stacks.filter_map(stack => hit_on(move, head, stack, margin))
+  var found = stacks.filter_map(stack => hit_on(move, head, :stack(stack), margin))
 
   // Counting before the sort keeps the proof quick.
   prove found.size == stacks.count(stack => not clears(move, head, :stack(stack), margin))
 
   // The sort is stable, so the deck stays after any stack that the head meets at once.
-  if hit_on_the_deck(move, head, margin) is some(hit) { found.push(hit) }
+  if hit_on(move, head, :deck, margin) is some(hit) { found.push(hit) }
 
   prove found.size == with_the_deck(stacks).count(each => not clears(move, head, each, margin))
   prove every stack in stacks {
@@ -172,7 +170,7 @@ pub fn hits(move: Move, head: Head, stacks: [Stack], margin: Length) -> List<Hit
 
   prove every hit in found { with_the_deck(stacks).has(hit.obstacle) }
   prove every hit in found { not clears(move, head, hit.obstacle, margin) }
-  prove every hit in found { is_described(hit, move, head, margin) }
+  prove every hit in found { is_right_for_hit(hit, move, head, margin) }
 
   found.sort_with((a, b) => a.met.is_before(b.met))
   found
@@ -189,13 +187,13 @@ pub fn travel_height(move: Move, head: Head, stacks: [Stack], margin: Length) ->
     not clears_level(move, result - 1, head, obstacle, margin)
   }
 
-  var height = head.height_over_the_deck(margin)  // The deck is under every path.
+  var height = head.height_over(:deck, margin)  // The deck is under every path.
   prove move.is_over(head.footprint, everywhere, Progress { part: 0, whole: 1 })
   for stack in stacks {
-    invariant height >= head.height_over_the_deck(margin)
+    invariant height >= head.height_over(:deck, margin)
 
     if move.lowest_over(head.footprint, stack.area) is not none {
-      height = max(height, head.height_over(stack, margin))
+      height = max(height, head.height_over(:stack(stack), margin))
     }
   }
 
@@ -229,7 +227,7 @@ pub spec fn is_the_raise(
 pub fn raised_height(point: Point, head: Head, stacks: [Stack], margin: Length) -> Height? {
   claim is_the_raise(result, point, head, stacks, margin)
 
-  clears_the_stacks = stacks.all(stack => clears_at(point, head, stack, margin))
-  if clears_the_stacks and point.z >= head.height_over_the_deck(margin) { return none }
+  clears_the_stacks = stacks.all(stack => clears_at(point, head, :stack(stack), margin))
+  if clears_the_stacks and clears_at(point, head, :deck, margin) { return none }
   travel_height(Move { from: point, to: point }, head, stacks, margin)
 }

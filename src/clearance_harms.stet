@@ -59,7 +59,7 @@ pub proof fn a_hit_is_real(hit: Hit, move: Move, head: Head, stacks: [Stack], ma
   }
 
   // One such spot is the front left corner of the part that they share.
-  spec area = hit.obstacle.area()
+  spec area = area_of(hit.obstacle)
   spec left = scaled_position(move.from.x, move.to.x, t) - head.footprint.left * t.whole
   spec front = scaled_position(move.from.y, move.to.y, t) - head.footprint.front * t.whole
   spec corner = Spot { x: max(left, area.x.low * t.whole), y: max(front, area.y.low * t.whole) }
@@ -89,7 +89,7 @@ pub proof fn the_detour_is_clear(
     }
   } by {
     // The start is on the path, so the travel height clears what's beneath it.
-    prove if move.is_over(head.footprint, obstacle.area(), Progress { part: 0, whole: 1 }) {
+    prove if move.is_over(head.footprint, area_of(obstacle), Progress { part: 0, whole: 1 }) {
       height >= needed_over(head, obstacle, margin)
     }
   }
@@ -100,7 +100,7 @@ pub proof fn the_detour_is_clear(
     }
   } by {
     // So is the end.
-    prove if move.is_over(head.footprint, obstacle.area(), Progress { part: 1, whole: 1 }) {
+    prove if move.is_over(head.footprint, area_of(obstacle), Progress { part: 1, whole: 1 }) {
       height >= needed_over(head, obstacle, margin)
     }
   }
@@ -139,14 +139,14 @@ pub proof fn the_advice_is_safe(
       )
   } by {
     // Both ends are on the path, so the travel height clears what's beneath them.
-    prove move.is_over(head.footprint, obstacle.area(), Progress { part: 0, whole: 1 })
-      == head.footprint.is_over(obstacle.area(), move.from)
-    prove move.is_over(head.footprint, obstacle.area(), Progress { part: 1, whole: 1 })
-      == head.footprint.is_over(obstacle.area(), move.to)
+    prove move.is_over(head.footprint, area_of(obstacle), Progress { part: 0, whole: 1 })
+      == head.footprint.is_over(area_of(obstacle), move.from)
+    prove move.is_over(head.footprint, area_of(obstacle), Progress { part: 1, whole: 1 })
+      == head.footprint.is_over(area_of(obstacle), move.to)
 
     // Those are the obstacles that the ends are raised over.
-    standing_is_over(move.from, head.footprint, obstacle.area())
-    standing_is_over(move.to, head.footprint, obstacle.area())
+    standing_is_over(move.from, head.footprint, area_of(obstacle))
+    standing_is_over(move.to, head.footprint, area_of(obstacle))
 
     // The way up is then between two heights that are clear,
     upright_move_is_clear(move.from, start_z, height, head, obstacle, margin)
@@ -169,7 +169,7 @@ proof fn upright_move_is_clear(
   obstacle: Obstacle,
   margin: Int,
 ) {
-  require if head.footprint.is_over(obstacle.area(), at) {
+  require if head.footprint.is_over(area_of(obstacle), at) {
     min(from_z, to_z) >= needed_over(head, obstacle, margin)
   }
 

@@ -16,7 +16,7 @@ pub data Tips { length: TipLength, line_number: Int }
 // The lowest height that's safe, unless the head can't go that high.
 pub type Advice = go_to(Height) | out_of_reach(ceiling: Length)
 
-// A move that doesn't clear the deck.
+// A move that doesn't clear some obstacle.
 pub data MoveCollision {
   move: Move,
   tips: Tips?,
@@ -432,8 +432,8 @@ fn Replay.move_to(edit self, to: Point) -> Collision? {
 fn Replay.check_start(self, position: Point, margin: Length) -> Collision? {
   head = @head()
   hits = @deck.stacks()
-    .filter(stack => not clears_at(position, head, stack, margin))
-    .map(stack => StartHit { stack, needed_height: head.height_over(stack, margin) })
+    .filter(stack => not clears_at(position, head, :stack(stack), margin))
+    .map(stack => StartHit { stack, needed_height: head.height_over(:stack(stack), margin) })
   if hits.is_empty() { return none }
   :start(StartCollision { position, hits })
 }
@@ -443,8 +443,8 @@ fn Replay.check_placement(self, stack: Stack) -> Collision? {
   position = try @position
   margin = @margin else panic("the margin comes before the start")
   head = @head()
-  if clears_at(position, head, stack, margin) { return none }
-  needed_height = head.height_over(stack, margin)
+  if clears_at(position, head, :stack(stack), margin) { return none }
+  needed_height = head.height_over(:stack(stack), margin)
   :placement(PlacementCollision { position, tips: @tips, stack, needed_height })
 }
 
