@@ -66,48 +66,8 @@ pub proof fn a_hit_is_real(hit: Hit, move: Move, head: Head, stacks: [Stack], ma
   prove corner.is_under_the_head(move, head.footprint, t) and corner.is_in(area, t)
 }
 
-// Another harm: someone takes the advice, and the head still hits something. If the ends of
-// a move are clear, so is going straight to the travel height, across, and straight to the end.
-pub proof fn the_detour_is_clear(
-  move: Move,
-  head: Head,
-  stacks: [Stack],
-  margin: Length,
-  height: Length,
-) {
-  require height == travel_height(move, head, stacks, margin)
-
-  spec above_start = Point { ..move.from, z: height }
-  spec above_end = Point { ..move.to, z: height }
-  claim every obstacle in with_the_deck(stacks) {
-    clears(Move { from: above_start, to: above_end }, head, obstacle, margin)
-  }
-
-  claim every obstacle in with_the_deck(stacks) {
-    if clears(standing_at(move.from), head, obstacle, margin) {
-      clears(Move { from: move.from, to: above_start }, head, obstacle, margin)
-    }
-  } by {
-    // The start is on the path, so the travel height clears what's beneath it.
-    prove if move.is_over(head.footprint, area_of(obstacle), Progress { part: 0, whole: 1 }) {
-      height >= needed_over(head, obstacle, margin)
-    }
-  }
-
-  claim every obstacle in with_the_deck(stacks) {
-    if clears(standing_at(move.to), head, obstacle, margin) {
-      clears(Move { from: above_end, to: move.to }, head, obstacle, margin)
-    }
-  } by {
-    // So is the end.
-    prove if move.is_over(head.footprint, area_of(obstacle), Progress { part: 1, whole: 1 }) {
-      height >= needed_over(head, obstacle, margin)
-    }
-  }
-}
-
-// The same harm, for any move at all. Once its ends are raised as advised, the whole detour is
-// clear.
+// Another harm: someone takes the advice, and the head still hits something. Once a move's ends are
+// raised as advised, going straight to the travel height, across, and straight to the end is clear.
 pub proof fn the_advice_is_safe(
   move: Move,
   head: Head,
@@ -121,60 +81,50 @@ pub proof fn the_advice_is_safe(
   require height == travel_height(move, head, stacks, margin)
   require end_z == (raised_height(move.to, head, stacks, margin) else move.to.z)
 
-  spec above_start = Point { ..move.from, z: height }
-  spec above_end = Point { ..move.to, z: height }
+  spec start = Point { ..move.from, z: start_z }
+  spec end = Point { ..move.to, z: end_z }
+  spec across = Move { from: Point { ..start, z: height }, to: Point { ..end, z: height } }
   claim every obstacle in with_the_deck(stacks) {
-    clears(
-      Move { from: Point { ..move.from, z: start_z }, to: above_start },
-      head,
-      obstacle,
-      margin,
-    )
-      and clears(Move { from: above_start, to: above_end }, head, obstacle, margin)
-      and clears(
-        Move { from: above_end, to: Point { ..move.to, z: end_z } },
-        head,
-        obstacle,
-        margin,
-      )
+    clears(Move { from: start, to: across.from }, head, obstacle, margin)
+      and clears(across, head, obstacle, margin)
+      and clears(Move { from: across.to, to: end }, head, obstacle, margin)
   } by {
-    // Both ends are on the path, so the travel height clears what's beneath them.
-    prove move.is_over(head.footprint, area_of(obstacle), Progress { part: 0, whole: 1 })
-      == head.footprint.is_over(area_of(obstacle), move.from)
-    prove move.is_over(head.footprint, area_of(obstacle), Progress { part: 1, whole: 1 })
-      == head.footprint.is_over(area_of(obstacle), move.to)
-
-    // Those are the obstacles that the ends are raised over.
-    standing_is_over(move.from, head.footprint, area_of(obstacle))
-    standing_is_over(move.to, head.footprint, area_of(obstacle))
-
-    // The way up is then between two heights that are clear,
-    upright_move_is_clear(move.from, start_z, height, head, obstacle, margin)
-
-    // and so is the way down.
-    upright_move_is_clear(move.to, height, end_z, head, obstacle, margin)
+    upright_moves_are_clear(move, head, obstacle, margin, start, height)
+    upright_moves_are_clear(move, head, obstacle, margin, end, height)
   }
 }
 
-proof fn standing_is_over(point: Point, footprint: Footprint, area: Area) {
-  claim standing_at(point).is_over(footprint, area, Progress { part: 0, whole: 1 })
-    == footprint.is_over(area, point)
-}
-
-proof fn upright_move_is_clear(
-  at: Point,
-  from_z: Length,
-  to_z: Length,
+// At either end of a move, if the head clears an obstacle where it stands, it clears it all the way
+// to and from a height that clears the path.
+proof fn upright_moves_are_clear(
+  move: Move,
   head: Head,
   obstacle: Obstacle,
-  margin: Int,
+  margin: Length,
+  end: Point,
+  height: Length,
 ) {
-  require if head.footprint.is_over(area_of(obstacle), at) {
-    min(from_z, to_z) >= needed_over(head, obstacle, margin)
-  }
+  require (end.x, end.y) == (move.from.x, move.from.y) or (end.x, end.y) == (move.to.x, move.to.y)
+  require clears(standing_at(end), head, obstacle, margin)
+  require clears_level(move, height, head, obstacle, margin)
 
-  spec upright = Move { from: Point { ..at, z: from_z }, to: Point { ..at, z: to_z } }
-  claim clears(upright, head, obstacle, margin)
+  spec above = Point { ..end, z: height }
+  claim clears(Move { from: end, to: above }, head, obstacle, margin)
+  claim clears(Move { from: above, to: end }, head, obstacle, margin)
+
+  // Both ends are on the path, so the height clears what's beneath them.
+  spec area = area_of(obstacle)
+  prove move.is_over(head.footprint, area, Progress { part: 0, whole: 1 })
+    == head.footprint.is_over(area, move.from)
+  prove move.is_over(head.footprint, area, Progress { part: 1, whole: 1 })
+    == head.footprint.is_over(area, move.to)
+
+  // The head is then between two heights that are clear.
+  prove standing_at(end).is_over(head.footprint, area, Progress { part: 0, whole: 1 })
+    == head.footprint.is_over(area, end)
+  prove if head.footprint.is_over(area, end) {
+    min(end.z, height) >= needed_over(head, obstacle, margin)
+  }
 }
 
 // An end that's raised is also an end of the move before or after. That can't make it collide.
