@@ -23,7 +23,7 @@ fn Obstacle.area(self) -> Area {
 
 // Returns the lowest Z at which the head may be over the obstacle. Only tips need the margin over
 // the deck, so a head with none never hits it.
-pub fn Head.height_over(self, obstacle: Obstacle, margin: Length) -> Height {
+fn Head.height_over(self, obstacle: Obstacle, margin: Length) -> Height {
   match obstacle {
     :stack(stack) => stack.top + margin + @tip_length
     :deck => if @tip_length == 0 { 0 } else { margin + @tip_length }
@@ -39,7 +39,7 @@ spec fn area_of(obstacle: Obstacle) -> Area {
   }
 }
 
-pub spec fn needed_over(head: Head, obstacle: Obstacle, margin: Int) -> Int {
+spec fn needed_over(head: Head, obstacle: Obstacle, margin: Int) -> Int {
   match obstacle {
     :stack(stack) => stack.top + margin + head.tip_length
     :deck => if head.tip_length > 0 { margin + head.tip_length } else { 0 }
@@ -87,16 +87,6 @@ pub spec fn clears_level(
 }
 
 pub spec fn standing_at(point: Point) -> Move { Move { from: point, to: point } }
-
-// The same rule, for the head standing still.
-pub fn clears_at(point: Point, head: Head, obstacle: Obstacle, margin: Length) -> Bool {
-  claim result == clears(standing_at(point), head, obstacle, margin)
-
-  area = obstacle.area()
-  prove standing_at(point).is_over(head.footprint, area, Progress { part: 0, whole: 1 })
-    == head.footprint.is_over(area, point)
-  not head.footprint.is_over(area, point) or point.z >= head.height_over(obstacle, margin)
-}
 
 spec fn is_right_for_hit(hit: Hit, move: Move, head: Head, margin: Int) -> Bool {
   hit.needed_height == needed_over(head, hit.obstacle, margin)
@@ -198,6 +188,52 @@ pub fn travel_height(move: Move, head: Head, stacks: [Stack], margin: Length) ->
   }
 
   height
+}
+
+// Says whether the head clears the obstacle while it stands still.
+fn clears_at(point: Point, head: Head, obstacle: Obstacle, margin: Length) -> Bool {
+  claim result == clears(standing_at(point), head, obstacle, margin)
+
+  area = obstacle.area()
+  prove standing_at(point).is_over(head.footprint, area, Progress { part: 0, whole: 1 })
+    == head.footprint.is_over(area, point)
+  not head.footprint.is_over(area, point) or point.z >= head.height_over(obstacle, margin)
+}
+
+// A stack that the head doesn't clear where it stands.
+pub data StandingHit { stack: Stack, needed_height: Height }
+
+// The hits are the stacks that the head doesn't clear, in the same order, with the heights that
+// they need.
+pub spec fn are_the_standing_hits(
+  found: [StandingHit],
+  point: Point,
+  head: Head,
+  stacks: [Stack],
+  margin: Int,
+) -> Bool {
+  found.map(hit => hit.stack)
+      == stacks.filter(stack => not clears(standing_at(point), head, :stack(stack), margin))
+    and every hit in found {
+      hit.needed_height == needed_over(head, :stack(hit.stack), margin)
+    }
+}
+
+pub fn standing_hits(
+  point: Point,
+  head: Head,
+  stacks: [Stack],
+  margin: Length,
+) -> List<StandingHit> {
+  claim are_the_standing_hits(result, point, head, stacks, margin)
+
+  var found = List<StandingHit>()
+  for stack in stacks {
+    if clears_at(point, head, :stack(stack), margin) { continue }
+    found.push(StandingHit { stack, needed_height: head.height_over(:stack(stack), margin) })
+  }
+
+  found
 }
 
 // A point that's clear isn't raised. Any other is raised just enough to clear what's beneath it.

@@ -1,14 +1,14 @@
 // Carries out a plan's steps, in order, on one deck model that stays open throughout.
 import ./clearance {
-  Head, Hit, are_the_hits, clears, clears_at, clears_level, is_the_raise, needed_over, standing_at,
-  with_the_deck,
+  Head, Hit, StandingHit, are_the_hits, are_the_standing_hits, clears, clears_level, is_the_raise,
+  standing_at, with_the_deck,
 }
 import ./deck { Deck, DeckError, Stack }
 import ./geometry { Footprint, Move, Point, Progress, one_point }
 import ./lengths { Height, Length, max_length, millimeters }
 import ./plan { PlanError, Step, TipLength }
 
-pub type Collision = move(MoveCollision) | placement(PlacementCollision) | start(StartCollision)
+pub type Collision = move(MoveCollision) | placement(StandingCollision) | start(StandingCollision)
 
 // The tips that the head carries, and the line of the plan that picked them up.
 pub data Tips { length: TipLength, line_number: Int }
@@ -26,13 +26,9 @@ pub data MoveCollision {
   raised_end: Advice?,
 }
 
-// A lid or labware that's put down under the head without leaving the margin. The stack includes
-// it.
-pub data PlacementCollision { position: Point, tips: Tips?, stack: Stack, needed_height: Height }
-
-// A start that doesn't clear what's under the head. The hits are in the order of their slots.
-pub data StartCollision { position: Point, hits: List<StartHit> }
-pub data StartHit { stack: Stack, needed_height: Height }
+// A head that stands too low over some stacks: at its start, or over the one that a lid or labware
+// has just been put on.
+pub data StandingCollision { position: Point, tips: Tips?, hits: List<StandingHit> }
 
 pub type Replay {
   deck: Deck,
@@ -96,27 +92,14 @@ pub fn Replay.apply(edit self, step: Step, line_number: Int) -> Collision? {
 
   // A start collides just if the head doesn't clear some stack that the model has now.
   claim if succeeds and step is :start(_) {
-    last Deck.stacks returned stacks
-      and (result is none) == every stack in stacks { @is_clear_of(stack) }
-  }
-
-  claim if succeeds and step is :start(point) and result is some(collision) {
-    collision is :start(started)
-      and started.position == point
-      and last Deck.stacks returned stacks
-      and @are_the_start_hits(started.hits, stacks)
+    last Deck.stacks returned stacks and @is_right_for_start(result, stacks)
   }
 
   // Whatever is put on the deck collides just if the head then doesn't clear the stack that it
   // made.
   claim if succeeds {
-    every Deck.place_labware returned stack { (result is none) == @is_clear_of(stack) }
-      and every Deck.place_lid returned stack { (result is none) == @is_clear_of(stack) }
-  }
-
-  claim if succeeds and result is some(collision) {
-    every Deck.place_labware returned stack { @is_described(collision, stack) }
-      and every Deck.place_lid returned stack { @is_described(collision, stack) }
+    every Deck.place_labware returned stack { @is_right_for_placement(result, stack) }
+      and every Deck.place_lid returned stack { @is_right_for_placement(result, stack) }
   }
 
   // The start and the margin are the plan's own. Nothing else moves the head, and the margin never
@@ -242,9 +225,12 @@ pub fn Replay.apply(edit self, step: Step, line_number: Int) -> Collision? {
     :start(point) => {
       @check_ceiling(point)
       if @position is not none { fail PlanError { message: "the head already has a start" } }
-      margin = @margin else fail PlanError { message: "a margin has to come before the start" }
+      if @margin is none {
+        fail PlanError { message: "a margin has to come before the start" }
+      }
+
       @position = point
-      return @check_start(point, margin)
+      return :start(try @check_standing(@deck.stacks()))
     }
     :slot(name, area) => {
       @deck.add_slot(name, area) catch e { fail refusal(e, name) }
@@ -252,11 +238,11 @@ pub fn Replay.apply(edit self, step: Step, line_number: Int) -> Collision? {
     }
     :labware(name, slot, height) => {
       stack = @deck.place_labware(slot, name, height) catch e { fail refusal(e, slot) }
-      return @check_placement(stack)
+      return :placement(try @check_standing([stack]))
     }
     :lid(slot, height) => {
       stack = @deck.place_lid(slot, height) catch e { fail refusal(e, slot) }
-      return @check_placement(stack)
+      return :placement(try @check_standing([stack]))
     }
     :remove_lid(slot) => @deck.remove_top_lid(slot) catch e { fail refusal(e, slot) }
     :remove_lids(slot) => @deck.remove_all_lids(slot) catch e { fail refusal(e, slot) }
@@ -278,20 +264,27 @@ spec fn Replay.is_clear_of(self, stack: Stack) -> Bool {
   }
 }
 
-spec fn Replay.is_described(self, collision: Collision, stack: Stack) -> Bool {
-  collision is :placement(placed)
-    and @position == placed.position
-    and placed.stack == stack
-    and @margin is some(margin)
-    and placed.needed_height == needed_over(@head(), :stack(stack), margin)
+spec fn Replay.is_right_for_start(self, verdict: Collision?, stacks: [Stack]) -> Bool {
+  match verdict {
+    none => every stack in stacks { @is_clear_of(stack) }
+    some(:start(collision)) => @is_right_for_standing(collision, stacks)
+    some(:move(_) | :placement(_)) => false
+  }
 }
 
-spec fn Replay.are_the_start_hits(self, hits: [StartHit], stacks: [Stack]) -> Bool {
-  @margin is some(margin)
-    and hits.map(hit => hit.stack) == stacks.filter(stack => not @is_clear_of(stack))
-    and every hit in hits {
-      hit.needed_height == needed_over(@head(), :stack(hit.stack), margin)
-    }
+spec fn Replay.is_right_for_placement(self, verdict: Collision?, stack: Stack) -> Bool {
+  match verdict {
+    none => @is_clear_of(stack)
+    some(:placement(collision)) => @is_right_for_standing(collision, [stack])
+    some(:move(_) | :start(_)) => false
+  }
+}
+
+spec fn Replay.is_right_for_standing(self, collision: StandingCollision, stacks: [Stack]) -> Bool {
+  @position == collision.position
+    and @margin is some(margin)
+    and not collision.hits.is_empty()
+    and are_the_standing_hits(collision.hits, collision.position, @head(), stacks, margin)
 }
 
 spec fn is_passed_on(step: Step) -> Bool {
@@ -316,8 +309,7 @@ spec fn dips_into(step: Step) -> Text? {
 spec fn Collision.tips(self) -> Tips? {
   match self {
     :move(moved) => moved.tips
-    :placement(placed) => placed.tips
-    :start(_) => none
+    :placement(standing) | :start(standing) => standing.tips
   }
 }
 
@@ -429,23 +421,13 @@ fn Replay.move_to(edit self, to: Point) -> Collision? {
   })
 }
 
-fn Replay.check_start(self, position: Point, margin: Length) -> Collision? {
-  head = @head()
-  hits = @deck.stacks()
-    .filter(stack => not clears_at(position, head, :stack(stack), margin))
-    .map(stack => StartHit { stack, needed_height: head.height_over(:stack(stack), margin) })
-  if hits.is_empty() { return none }
-  :start(StartCollision { position, hits })
-}
-
-// `stack` is what stands in the slot after the placement.
-fn Replay.check_placement(self, stack: Stack) -> Collision? {
-  position = try @position
+// Judges the head where it stands, against just these stacks.
+fn Replay.check_standing(self, stacks: [Stack]) -> StandingCollision? {
+  position = try @position  // Before the start there's no head.
   margin = @margin else panic("the margin comes before the start")
-  head = @head()
-  if clears_at(position, head, :stack(stack), margin) { return none }
-  needed_height = head.height_over(:stack(stack), margin)
-  :placement(PlacementCollision { position, tips: @tips, stack, needed_height })
+  hits = clearance.standing_hits(position, @head(), stacks, margin)
+  if hits.is_empty() { return none }
+  StandingCollision { position, tips: @tips, hits }
 }
 
 fn Replay.pick_up(edit self, tips: Tips, labware: Str) {

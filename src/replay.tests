@@ -29,6 +29,10 @@ fn slot_hit(hit: Hit) -> Text {
   if hit.obstacle is :stack(stack) { stack.slot } else { "deck" }
 }
 
+fn standing_needs(collision: StandingCollision) -> Text {
+  collision.hits.map(hit => "{hit.stack.slot}={millimeters(hit.needed_height)}").join(" ")
+}
+
 fn verdict(collision: Collision) -> Text {
   match collision {
     :move(moved) => {
@@ -38,11 +42,8 @@ fn verdict(collision: Collision) -> Text {
         :out_of_reach(ceiling) => "{needs.join(" ")} not under {millimeters(ceiling)}"
       }
     }
-    :placement(placed) => "placed {placed.stack.slot}={millimeters(placed.needed_height)}"
-    :start(started) => {
-      needs = started.hits.map(hit => "{hit.stack.slot}={millimeters(hit.needed_height)}")
-      "started {needs.join(" ")}"
-    }
+    :placement(placed) => "placed {standing_needs(placed)}"
+    :start(started) => "started {standing_needs(started)}"
   }
 }
 
@@ -324,8 +325,9 @@ test "a run on a changing deck agrees with the plain model at each step" (seed: 
       }
     } else if plain.crowding(step) is some(expected) {
       some(:placement(found)) = collision else panic("a placement was passed, but it collides")
-      expect found.position == expected.head and found.needed_height == expected.needed_height
-      expect found.stack.slot == expected.slot.name and found.stack.lids == expected.slot.lids.size
+      [hit] = found.hits else panic("a placement has one hit")
+      expect found.position == expected.head and hit.needed_height == expected.needed_height
+      expect hit.stack.slot == expected.slot.name and hit.stack.lids == expected.slot.lids.size
     } else if collision is some(:start(found)) {
       expect found.hits.map(hit => (hit.stack.slot, Int(hit.needed_height)))
         == plain.start_crowdings(step).map(each => (each.slot.name, each.needed_height))

@@ -3,7 +3,7 @@ import printf
 import ./clearance { Obstacle }
 import ./deck { Stack }
 import ./lengths { Height, millimeters }
-import ./replay { Advice, Collision, MoveCollision, PlacementCollision, StartCollision, Tips }
+import ./replay { Advice, Collision, MoveCollision, StandingCollision, Tips }
 import ./vector { Vec3, position, position_along }
 
 // What a whole check found.
@@ -21,8 +21,8 @@ pub fn Tally.is_clear(self) -> Bool {
 pub fn collision_text(line_number: Int, collision: Collision) -> Text {
   text = match collision {
     :move(moved) => move_text(moved)
-    :placement(placed) => placement_text(placed)
-    :start(started) => start_text(started)
+    :placement(placed) => "the placement collides with the head\n{standing_text(placed)}"
+    :start(started) => "the start collides\n{standing_text(started)}"
   }
 
   "line {line_number}: {text}"
@@ -63,15 +63,13 @@ fn raise_text(advice: Advice) -> Text {
   }
 }
 
-fn placement_text(collision: PlacementCollision) -> Text {
-  hit = hit_text(:stack(collision.stack), position(collision.position), collision.needed_height)
-  "the placement collides with the head\n{tips_text(collision.tips)}{hit}"
-}
+fn standing_text(collision: StandingCollision) -> Text {
+  var text = tips_text(collision.tips)
+  for hit in collision.hits {
+    text.add(hit_text(:stack(hit.stack), position(collision.position), hit.needed_height))
+  }
 
-fn start_text(collision: StartCollision) -> Text {
-  at = position(collision.position)
-  hits = collision.hits.map(hit => hit_text(:stack(hit.stack), at, hit.needed_height))
-  "the start collides\n{hits.join("")}"
+  text
 }
 
 fn tips_text(carried: Tips?) -> Text {
