@@ -84,8 +84,10 @@ fn Model.can_dip_into(self, labware: Str) -> Bool {
     and slot.lids.is_empty()
 }
 
-// Takes a step that's allowed, and returns the verdict if it's a move.
-pub fn Model.apply(edit self, step: Step) -> Verdict? {
+pub type Crash = move(Verdict) | placement(List<Crowding>) | start(List<Crowding>)
+
+// Takes a step that's allowed, and returns none unless it collides.
+pub fn Model.apply(edit self, step: Step) -> Crash? {
   for edit slot in @slots {
     match step {
       :labware(labware, name, height) if name == slot.name => slot.labware = (labware, height)
@@ -101,13 +103,19 @@ pub fn Model.apply(edit self, step: Step) -> Verdict? {
     :slot(name, area) => @slots.push(Slot { name, area })
     :head(size) => @size = size
     :ceiling(height) => @ceiling = height
-    :start(point) => @head = point
+    :start(point) => {
+      @head = point
+      return :start(try @crowdings(@slots))
+    }
+    :labware(_, name, _) | :lid(name, _) =>
+      return :placement(try @crowdings(@slots.filter(slot => slot.name == name)))
     :pick_tips(_, length) => @tips = length
     :drop(_) => @tips = none
     :move(to) => {
       move = Move { from: @head else panic("a move has a start"), to }
       @head = to
-      return @verdict(move)
+      verdict = @verdict(move)
+      if not verdict.strikes.is_empty() { return :move(verdict) }
     }
     else => {}
   }
@@ -117,23 +125,14 @@ pub fn Model.apply(edit self, step: Step) -> Verdict? {
 
 pub data Crowding { slot: Slot, head: Point, needed_height: Int }
 
-// For a step that has just been taken: says whether it put something too close under the head.
-pub fn Model.crowding(self, step: Step) -> Crowding? {
-  (:lid(name, _) | :labware(_, name, _)) = step else return none
-  @crowding_by(try @slot(name))
-}
-
-// For a step that has just been taken: if it's the start, returns what's too close under the head.
-pub fn Model.start_crowdings(self, step: Step) -> List<Crowding> {
-  if step is not :start(_) { return [] }
-  @slots.filter(slot => not slot.is_empty()).filter_map(slot => @crowding_by(slot))
-}
-
-fn Model.crowding_by(self, slot: Slot) -> Crowding? {
+// Returns each of these slots whose stack is too close under the head, or none if there isn't one.
+fn Model.crowdings(self, slots: [Slot]) -> List<Crowding>? {
   head = try @head
-  needed_height = @needed_over(slot)
-  if not slot.is_under(head, @size) or head.z >= needed_height { return none }
-  Crowding { slot, head, needed_height }
+  found = slots
+    .filter(slot => not slot.is_empty() and slot.is_under(head, @size))
+    .map(slot => Crowding { slot, head, needed_height: @needed_over(slot) })
+    .filter(crowding => head.z < crowding.needed_height)
+  if found.is_empty() { none } else { found }
 }
 
 // The slot is none for a strike on the deck.

@@ -1,5 +1,5 @@
 // These tests replay plans against the real model in C.
-import ./model { Model }
+import ./model { Crowding, Model, Verdict }
 import ./runs { Grid }
 
 // Slots A, B and C are in a row, and B has a 14 mm plate. The head starts to their left.
@@ -303,6 +303,26 @@ test "any run gets the verdicts of a simple model" (actions: List<Action>) {
   expect after_setup(steps.join(";")) == expected.join("; ")
 }
 
+fn expect_strikes(found: MoveCollision, expected: Verdict) {
+  expect found.move == expected.move and found.travel_height == expected.travel_height
+  expect found.hits.size == expected.strikes.size
+  for index, hit in found.hits {
+    strike = expected.strikes[index]
+    struck = if hit.obstacle is :stack(stack) { "{stack.slot} {stack.lids}" } else { none }
+    expect struck == strike.slot.map(slot => "{slot.name} {slot.lids.size}")
+    expect hit.needed_height == strike.needed_height
+  }
+}
+
+fn expect_crowdings(found: StandingCollision, expected: [Crowding]) {
+  expect found.hits.size == expected.size
+  for index, hit in found.hits {
+    Crowding { slot, head, needed_height } = expected[index]
+    expect found.position == head and hit.needed_height == needed_height
+    expect hit.stack.slot == slot.name and hit.stack.lids == slot.lids.size
+  }
+}
+
 // The replay goes on after a mistake here, to show that a refused step changed nothing.
 test "a run on a changing deck agrees with the plain model at each step" (seed: u64, grid: Grid) {
   var replay = Replay.new(), plain = Model {}
@@ -312,27 +332,11 @@ test "a run on a changing deck agrees with the plain model at each step" (seed: 
       continue
     }
 
-    collision = replay.apply(step, index + 1)
-    if plain.apply(step) is some(expected) and not expected.strikes.is_empty() {
-      some(:move(found)) = collision else panic("{expected.move} was passed, but it collides")
-      expect found.move == expected.move and found.travel_height == expected.travel_height
-      expect found.hits.size == expected.strikes.size
-      for at, hit in found.hits {
-        strike = expected.strikes[at]
-        struck = if hit.obstacle is :stack(stack) { "{stack.slot} {stack.lids}" } else { none }
-        expect struck == strike.slot.map(slot => "{slot.name} {slot.lids.size}")
-        expect hit.needed_height == strike.needed_height
-      }
-    } else if plain.crowding(step) is some(expected) {
-      some(:placement(found)) = collision else panic("a placement was passed, but it collides")
-      [hit] = found.hits else panic("a placement has one hit")
-      expect found.position == expected.head and hit.needed_height == expected.needed_height
-      expect hit.stack.slot == expected.slot.name and hit.stack.lids == expected.slot.lids.size
-    } else if collision is some(:start(found)) {
-      expect found.hits.map(hit => (hit.stack.slot, Int(hit.needed_height)))
-        == plain.start_crowdings(step).map(each => (each.slot.name, each.needed_height))
-    } else {
-      expect collision is none and plain.start_crowdings(step).is_empty()
+    match (replay.apply(step, index + 1), plain.apply(step)) {
+      (some(:move(found)), some(:move(expected))) => expect_strikes(found, expected)
+      (some(:placement(found)), some(:placement(expected)))
+        | (some(:start(found)), some(:start(expected))) => expect_crowdings(found, expected)
+      (found, expected) => expect found is none and expected is none
     }
   }
 }

@@ -133,9 +133,8 @@ pub fn with_clear_moves(seed: u64, grid: Grid, most: Int) -> (List<Step>, Int) {
   for step in with_mistakes(seed, grid) {
     if not plain.allows(step) { continue }
     var next = copy plain
-    if next.apply(step) is some(verdict) and not verdict.strikes.is_empty() { continue }
-    if next.crowding(step) is not none or not next.start_crowdings(step).is_empty() {
-      if crowdings == most { continue }
+    if next.apply(step) is some(crash) {
+      if crash is :move(_) or crowdings == most { continue }
       crowdings += 1
     }
 

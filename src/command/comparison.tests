@@ -52,18 +52,21 @@ fn printed_hit(crowding: Crowding) -> PrintedHit {
 
 test "a generated plan gets the plain model's report" (seed: u64, grid: Grid) with scenarios {
   steps = runs.without_mistakes(seed, grid)
-  var plain = Model {}, moves = 0, expected = List<(Int, Verdict)>()
+  moves = steps.count(step => step is :move(_))
+  var plain = Model {}, expected = List<(Int, Verdict)>()
   var placements = List<PrintedPlacement>(), start: PrintedStart? = none
   for index, step in steps {
-    if plain.apply(step) is some(verdict) {
-      moves += 1
-      if not verdict.strikes.is_empty() { expected.push((index + 1, verdict)) }
-    } else if plain.crowding(step) is some(crowding) {
-      tips = tips_at(steps, index + 1)
-      placements.push(PrintedPlacement { line_number: index + 1, tips, hit: printed_hit(crowding) })
-    } else {
-      hits = plain.start_crowdings(step).map(printed_hit)
-      if not hits.is_empty() { start = PrintedStart { line_number: index + 1, hits } }
+    line_number = index + 1
+    match plain.apply(step) {
+      some(:move(verdict)) => expected.push((line_number, verdict))
+      some(:placement(crowdings)) => for hit in crowdings.map(printed_hit) {
+        placements.push(PrintedPlacement { line_number, tips: tips_at(steps, line_number), hit })
+      }
+      some(:start(crowdings)) => start = PrintedStart {
+        line_number,
+        hits: crowdings.map(printed_hit),
+      }
+      none => {}
     }
   }
 

@@ -64,12 +64,11 @@ fn modeled_outcome(input: [u8]) -> (Int, List<Int>, List<Int>)? {
       step = (plan.step_on(part) catch _ { return none }) else continue
       is_cut_off = index == lines.size - 1
       if is_cut_off or not plain.allows(step) { return none }
-      if plain.apply(step) is some(verdict) and not verdict.strikes.is_empty() {
-        colliding.push(index + 1)
+      match plain.apply(step) {
+        some(:move(_)) => colliding.push(index + 1)
+        some(:start(_) | :placement(_)) => crowding.push(index + 1)
+        none => {}
       }
-
-      if not plain.start_crowdings(step).is_empty() { crowding.push(index + 1) }
-      if plain.crowding(step) is not none { crowding.push(index + 1) }
     }
   }
 

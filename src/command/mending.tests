@@ -62,12 +62,11 @@ fn mended(steps: [Step], report: Report) -> List<Step> {
 fn mendable_part(steps: [Step]) -> List<Step> {
   var plain = Model {}
   for index, step in steps {
-    needed = match plain.apply(step) {
-      some(verdict) if not verdict.strikes.is_empty() =>
-        advised_height(verdict.travel_height) else return steps[..index]
-      else => plain.crowding(step)?.needed_height
-        else plain.start_crowdings(step).map(each => each.needed_height).max()
-        else 0
+    crash = plain.apply(step) else continue
+    needed = match crash {
+      :move(verdict) => advised_height(verdict.travel_height) else return steps[..index]
+      :start(crowdings) | :placement(crowdings) =>
+        crowdings.map(each => each.needed_height).max() else panic("a crash has a hit")
     }
 
     if needed > max_length or not plain.reaches(needed) { return steps[..index] }
