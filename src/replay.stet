@@ -6,7 +6,7 @@ import ./clearance {
   standing_at, with_the_deck,
 }
 import ./deck { Deck, DeckError, Stack }
-import ./geometry { Footprint, Move, Point, Progress, one_point }
+import ./geometry { Area, Footprint, Move, Point, Progress, one_point }
 import ./lengths { Height, Length, max_length, millimeters }
 import ./plan { PlanError, Step, TipLength }
 
@@ -196,75 +196,56 @@ pub fn Replay.apply(edit self, step: Step, line_number: Int) -> Collision? {
   }
 
   match step {
+    :margin(margin) => @set_margin(margin)
+    :head(footprint) => @set_footprint(footprint)
+    :ceiling(height) => @set_ceiling(height)
+    :start(point) => return @start_at(point)
     :move(to) => return @move_to(to)
+    :slot(name, area) => @add_slot(name, area)
+    :labware(name, slot, height) => return @place_labware(slot, name, height)
+    :lid(slot, height) => return @place_lid(slot, height)
+    :remove_lid(slot) => @remove_lid(slot)
+    :remove_lids(slot) => @remove_lids(slot)
     :pick(labware) | :dispense(labware) => _ = @check_reach(labware)
     :pick_tips(labware, length) => @pick_up(Tips { length, line_number }, labware)
-    :drop(labware) => {
-      if @tips is none { fail PlanError { message: "the head has no tips to drop" } }
-      _ = @check_reach(labware)
-      @tips = none
-    }
-    :margin(margin) => {
-      if @margin is not none { fail PlanError { message: "the margin is already set" } }
-      @margin = margin
-    }
-    :head(footprint) => {
-      if @footprint is not none { fail PlanError { message: "the head already has a size" } }
-      if @position is not none {
-        fail PlanError { message: "the head's size has to come before the start" }
-      }
-
-      @footprint = footprint
-    }
-    :ceiling(height) => {
-      if @ceiling is not none { fail PlanError { message: "the ceiling is already set" } }
-      if @position is not none {
-        fail PlanError { message: "the ceiling has to come before the start" }
-      }
-
-      @ceiling = height
-    }
-    :start(point) => {
-      @check_ceiling(point)
-      if @position is not none { fail PlanError { message: "the head already has a start" } }
-      if @margin is none {
-        fail PlanError { message: "a margin has to come before the start" }
-      }
-
-      @position = point
-      return :start(try @check_standing(@deck.stacks()))
-    }
-    :slot(name, area) => {
-      @deck.add_slot(name, area) catch e { fail refusal(e, name) }
-      @has_slot = true
-    }
-    :labware(name, slot, height) => {
-      stack = @deck.place_labware(slot, name, height) catch e { fail refusal(e, slot) }
-      return :placement(try @check_standing([stack]))
-    }
-    :lid(slot, height) => {
-      stack = @deck.place_lid(slot, height) catch e { fail refusal(e, slot) }
-      return :placement(try @check_standing([stack]))
-    }
-    :remove_lid(slot) => @deck.remove_top_lid(slot) catch e { fail refusal(e, slot) }
-    :remove_lids(slot) => @deck.remove_all_lids(slot) catch e { fail refusal(e, slot) }
+    :drop(labware) => @drop_tips(labware)
   }
 
   none
 }
 
-fn Replay.check_ceiling(self, point: Point) {
-  if @ceiling is some(ceiling) and point.z > ceiling {
-    fail PlanError {
-      message: "Z is {millimeters(point.z)} mm, above the ceiling of {millimeters(ceiling)} mm",
-    }
-  }
+fn Replay.set_margin(edit self, margin: Length) {
+  if @margin is not none { fail PlanError { message: "the margin is already set" } }
+  @margin = margin
 }
 
-// A height that's too high can't be cut down to the ceiling, since no lower one is safe.
-fn Replay.advise(self, lowest_safe: Height) -> Advice {
-  if @ceiling is some(ceiling) and lowest_safe > ceiling { return :out_of_reach(ceiling) }
-  :go_to(lowest_safe)
+fn Replay.set_footprint(edit self, footprint: Footprint) {
+  if @footprint is not none { fail PlanError { message: "the head already has a size" } }
+  if @position is not none {
+    fail PlanError { message: "the head's size has to come before the start" }
+  }
+
+  @footprint = footprint
+}
+
+fn Replay.set_ceiling(edit self, height: Length) {
+  if @ceiling is not none { fail PlanError { message: "the ceiling is already set" } }
+  if @position is not none {
+    fail PlanError { message: "the ceiling has to come before the start" }
+  }
+
+  @ceiling = height
+}
+
+fn Replay.start_at(edit self, point: Point) -> Collision? {
+  @check_ceiling(point)
+  if @position is not none { fail PlanError { message: "the head already has a start" } }
+  if @margin is none {
+    fail PlanError { message: "a margin has to come before the start" }
+  }
+
+  @position = point
+  :start(try @check_standing(@deck.stacks()))
 }
 
 fn Replay.move_to(edit self, to: Point) -> Collision? {
@@ -292,6 +273,20 @@ fn Replay.move_to(edit self, to: Point) -> Collision? {
   })
 }
 
+fn Replay.check_ceiling(self, point: Point) {
+  if @ceiling is some(ceiling) and point.z > ceiling {
+    fail PlanError {
+      message: "Z is {millimeters(point.z)} mm, above the ceiling of {millimeters(ceiling)} mm",
+    }
+  }
+}
+
+// A height that's too high can't be cut down to the ceiling, since no lower one is safe.
+fn Replay.advise(self, lowest_safe: Height) -> Advice {
+  if @ceiling is some(ceiling) and lowest_safe > ceiling { return :out_of_reach(ceiling) }
+  :go_to(lowest_safe)
+}
+
 // Judges the head where it stands, against just these stacks.
 fn Replay.check_standing(self, stacks: [Stack]) -> StandingCollision? {
   position = try @position  // Before the start there's no head.
@@ -299,6 +294,43 @@ fn Replay.check_standing(self, stacks: [Stack]) -> StandingCollision? {
   hits = clearance.standing_hits(position, @head(), stacks, margin)
   if hits.is_empty() { return none }
   StandingCollision { position, tips: @tips, hits }
+}
+
+fn Replay.add_slot(edit self, name: Str, area: Area) {
+  @deck.add_slot(name, area) catch e { fail refusal(e, name) }
+  @has_slot = true
+}
+
+fn Replay.place_labware(edit self, slot: Str, name: Str, height: Length) -> Collision? {
+  stack = @deck.place_labware(slot, name, height) catch e { fail refusal(e, slot) }
+  :placement(try @check_standing([stack]))
+}
+
+fn Replay.place_lid(edit self, slot: Str, height: Length) -> Collision? {
+  stack = @deck.place_lid(slot, height) catch e { fail refusal(e, slot) }
+  :placement(try @check_standing([stack]))
+}
+
+fn Replay.remove_lid(edit self, slot: Str) {
+  @deck.remove_top_lid(slot) catch e { fail refusal(e, slot) }
+}
+
+fn Replay.remove_lids(edit self, slot: Str) {
+  @deck.remove_all_lids(slot) catch e { fail refusal(e, slot) }
+}
+
+fn refusal(error: DeckError, slot: Str) -> PlanError {
+  message = match error {
+    :slot_name_taken => "there's already a slot called {slot}"
+    :overlaps_slot(other) => "slot {slot} overlaps slot {other}"
+    :no_such_slot => "there's no slot called {slot}"
+    :slot_occupied => "slot {slot} isn't empty"
+    :labware_name_taken => "other labware already has that name"
+    :too_tall => "the stack in slot {slot} would be over {millimeters(max_length)} mm tall"
+    :no_lid => "there's no lid in slot {slot}"
+  }
+
+  PlanError { message }
 }
 
 fn Replay.pick_up(edit self, tips: Tips, labware: Str) {
@@ -313,6 +345,12 @@ fn Replay.pick_up(edit self, tips: Tips, labware: Str) {
   }
 
   @tips = tips
+}
+
+fn Replay.drop_tips(edit self, labware: Str) {
+  if @tips is none { fail PlanError { message: "the head has no tips to drop" } }
+  _ = @check_reach(labware)
+  @tips = none
 }
 
 // A pick, a dispense or a drop goes straight down into its labware and back, so it leaves the
@@ -335,18 +373,4 @@ fn Replay.check_reach(self, labware: Str) -> Stack {
   // An edge that two slots share is over both of them.
   place = if neighbor.area.is_beneath(position) { "on the edge of" } else { "partly over" }
   fail PlanError { message: "the head is {place} slot {neighbor.slot}, which isn't empty" }
-}
-
-fn refusal(error: DeckError, slot: Str) -> PlanError {
-  message = match error {
-    :slot_name_taken => "there's already a slot called {slot}"
-    :overlaps_slot(other) => "slot {slot} overlaps slot {other}"
-    :no_such_slot => "there's no slot called {slot}"
-    :slot_occupied => "slot {slot} isn't empty"
-    :labware_name_taken => "other labware already has that name"
-    :too_tall => "the stack in slot {slot} would be over {millimeters(max_length)} mm tall"
-    :no_lid => "there's no lid in slot {slot}"
-  }
-
-  PlanError { message }
 }
