@@ -140,6 +140,13 @@ pub spec fn are_the_hits(
 
 pub fn hits(move: Move, head: Head, stacks: [Stack], margin: Length) -> List<Hit> {
   claim are_the_hits(result, move, head, stacks, margin)
+  claim if result.is_empty() {
+    min(move.from.z, move.to.z) >= needed_over(head, :deck, margin)
+  } by {
+    // The deck is under both ends.
+    prove move.is_over(head.footprint, everywhere, Progress { part: 0, whole: 1 })
+    prove move.is_over(head.footprint, everywhere, Progress { part: 1, whole: 1 })
+  }
 
   var found = stacks.filter_map(stack => hit_on(move, head, :stack(stack), margin))
 
@@ -169,6 +176,7 @@ pub fn hits(move: Move, head: Head, stacks: [Stack], margin: Length) -> List<Hit
 // Returns the lowest height at which the head can cross level between the ends of the move. That
 // also counts the obstacles that a sloping move passes over without hitting them.
 pub fn travel_height(move: Move, head: Head, stacks: [Stack], margin: Length) -> Height {
+  claim result >= needed_over(head, :deck, margin)
   claim every obstacle in with_the_deck(stacks) {
     clears_level(move, result, head, obstacle, margin)
   }
@@ -262,6 +270,7 @@ pub spec fn is_the_raise(
 // raise such a point to, or none if it's clear where it is.
 pub fn raised_height(point: Point, head: Head, stacks: [Stack], margin: Length) -> Height? {
   claim is_the_raise(result, point, head, stacks, margin)
+  claim if result is some(height) { height >= needed_over(head, :deck, margin) }
 
   clears_the_stacks = stacks.all(stack => clears_at(point, head, :stack(stack), margin))
   if clears_the_stacks and clears_at(point, head, :deck, margin) { return none }

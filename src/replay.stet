@@ -57,7 +57,7 @@ pub fn Replay.new() -> Replay {
   Replay { deck: Deck.new(max_length) }
 }
 
-// The claims below use this too, so it has its own.
+// The claims use this too, so it has its own.
 fn Replay.head(self) -> Head {
   claim result.footprint == (@footprint else Footprint { left: 0, right: 0, front: 0, back: 0 })
   claim result.tip_length == if @tips is some(tips) { tips.length } else { 0 }
@@ -66,134 +66,50 @@ fn Replay.head(self) -> Head {
 }
 
 // Returns the collision if the step is a start, a move or a placement that has one. The replay can
-// go on after that, as if the step had gone as planned.
+// go on after that, as if the step had gone as planned. replay_rules.stet spells out the claims'
+// terms, in the same order.
 pub fn Replay.apply(edit self, step: Step, line_number: Int) -> Collision? {
-  // Every move is judged, from where the last one ended, by the deck and the stacks that the model
-  // has now.
+  // The margin, the head's size and the ceiling are the plan's own, and each is given once.
+  claim are_the_settings(self, old self, step, succeeds)
+
+  // A start is judged by the stacks that the model has now.
+  claim if step is :start(point) { succeeds == (old self).allows_start(point) }
+  claim if succeeds and step is :start(point) { @position == point and @is_right_for_start(result) }
+
+  // So is a move, from where the last one ended.
+  claim if step is :move(to) { succeeds == (old self).allows_move(to) }
   claim if succeeds and step is :move(to) {
     old @position is some(from)
       and @position == to
-      and @margin is some(margin)
-      and last Deck.stacks returned stacks
-      and is_right_for_move(result, Move { from, to }, @head(), stacks, margin, @ceiling)
+      and @is_right_for_move(result, Move { from, to })
   }
 
-  claim if step is :move(to) {
-    succeeds
-      == (old @position is not none
-        and old @margin is not none
-        and @has_slot
-        and can_reach(to.z, @ceiling))
+  // Neither a move nor its advice takes the head above the ceiling, or drags tips along the deck.
+  claim if succeeds and step is :move(to) and old @position is some(from) {
+    @stays_under_the_ceiling(result, Move { from, to })
+      and @keeps_tips_off_the_deck(result, Move { from, to })
   }
 
-  claim @has_slot == (old @has_slot or (succeeds and step is :slot(_, _)))
+  // A placement is judged by the stack that it made.
+  claim if succeeds { @is_right_for_placements(result) }
 
+  // No other step moves the head, or collides.
+  claim if fails or step is not :start(_) | :move(_) { @position == old @position }
   claim if succeeds and step is not :start(_) | :move(_) | :labware(_, _, _) | :lid(_, _) {
     result is none
   }
 
-  // A start collides just if the head doesn't clear some stack that the model has now.
-  claim if succeeds and step is :start(_) {
-    last Deck.stacks returned stacks and @is_right_for_start(result, stacks)
-  }
-
-  // Whatever is put on the deck collides just if the head then doesn't clear the stack that it
-  // made.
-  claim if succeeds {
-    every Deck.place_labware returned stack { @is_right_for_placement(result, stack) }
-      and every Deck.place_lid returned stack { @is_right_for_placement(result, stack) }
-  }
-
-  // The start and the margin are the plan's own. Nothing else moves the head, and the margin never
-  // changes.
-  claim if succeeds and step is :start(point) { @position == point }
-  claim if succeeds and step is :margin(margin) { @margin == margin }
-  claim if step is not :start(_) | :move(_) { @position == old @position }
-  claim if step is not :margin(_) { @margin == old @margin }
-  claim if old @position is not none and step is not :move(_) { @position == old @position }
-  claim if old @margin is not none { @margin == old @margin }
-
-  // So is the head's size, which can't change once it's given or the head has started.
-  claim if succeeds and step is :head(footprint) { @footprint == footprint }
-  claim if step is not :head(_) or old @footprint is not none or old @position is not none {
-    @footprint == old @footprint
-  }
-
-  // So is the ceiling. A start is only refused if it's a second one, it comes before the margin, or
-  // it's above the ceiling.
-  claim if succeeds and step is :ceiling(height) { @ceiling == height }
-  claim if step is :ceiling(_) { succeeds == (old @ceiling is none and old @position is none) }
-  claim if fails or step is not :ceiling(_) { @ceiling == old @ceiling }
-  claim if step is :start(point) {
-    succeeds == (old @position is none and @margin is not none and can_reach(point.z, @ceiling))
-  }
-
-  // The harms to rule out: the robot halts partway through a move that was accepted, or through one
-  // that the report advised.
-  claim if succeeds
-      and step is :move(to)
-      and old @position is some(from)
-      and @ceiling is some(top) {
-    every t: Progress {
-      if t.is_on_move() { not Move { from, to }.is_above(top, t) }
-    }
-  }
-
-  claim if succeeds and result is some(:move(collision)) and @ceiling is some(top) {
-    every advice in [some(collision.travel_height), collision.raised_start, collision.raised_end] {
-      if advice is some(:go_to(height)) { height <= top }
-    }
-  }
-
-  // Another harm: tips are dragged along the deck, by a move that passed or at an advised height.
-  claim if succeeds and step is :move(to) and @tips is some(tips) and @margin is some(margin) {
-    if result is some(:move(found)) {
-      every advice in [some(found.travel_height), found.raised_start, found.raised_end] {
-        if advice is some(:go_to(height)) { height - tips.length >= margin }
-      }
-    } else {
-      old @position is some(from) and min(from.z, to.z) - tips.length >= margin
-    }
-  }
-
-  // Tips count from their pick to their drop, and a collision names the ones that are on the head.
-  claim if succeeds and step is :pick_tips(_, length) {
-    old @tips is none and @tips == Tips { length, line_number }
-  }
-
-  claim if succeeds and step is :drop(_) { old @tips is not none and @tips is none }
-  claim if fails or step is not :pick_tips(_, _) | :drop(_) { @tips == old @tips }
+  // The head only dips into open labware. Tips count from their pick to their drop, and a collision
+  // names the ones that are on the head.
+  claim if succeeds and dips_into(step) is some(labware) { @dips_only_into(labware) }
+  claim are_the_tips(@tips, old @tips, step, line_number, succeeds)
   claim if succeeds and result is some(collision) { collision.tips() == @tips }
 
   // The model is told of each change to the deck, once, by the step that makes it, and of no other.
   claim if succeeds { is_passed_on(step) }
-  claim changes_to_the_deck() <= 1
-  claim if step is :margin(_) | :head(_) | :ceiling(_) | :start(_) | :move(_)
-      or dips_into(step) is not none {
-    changes_to_the_deck() == 0
-  }
-
+  claim changes_to_the_deck() <= if changes_the_deck(step) { 1 } else { 0 }
   claim Deck.new never called
-
-  // The head never dips through a lid, and no part of it dips into anything but the labware that
-  // the step names.
-  claim if succeeds and dips_into(step) is some(labware) {
-    @position is some(position)
-      and last Deck.stacks returned stacks
-      and any stack in stacks { stack.area.is_beneath(position) }
-      and every stack in stacks {
-        if @head().footprint.is_over(stack.area, position) {
-          stack.labware == labware and stack.lids == 0
-        }
-      }
-  }
-
-  // Tips are no longer than their labware is tall.
-  claim if succeeds and step is :pick_tips(labware, length) {
-    last Deck.stacks returned stacks and any stack in stacks {
-      stack.labware == labware and stack.lids == 0 and length <= stack.top
-    }
-  }
+  claim @has_slot == (old @has_slot or (succeeds and step is :slot(_, _)))
 
   match step {
     :margin(margin) => @set_margin(margin)
