@@ -12,17 +12,23 @@ const setup = """
   start 0 5 20
   """
 
+// Replays a plan that has one step on each line, and returns each step with its collision.
+pub fn replayed(lines: [Str]) -> List<(Step, Collision?)> {
+  var replay = Replay.new(), outcomes = List<(Step, Collision?)>()
+  for index, line in lines {
+    step = plan.step_on(line) else panic("each line is a step")
+    outcomes.push((step, replay.apply(step, index + 1)))
+  }
+
+  outcomes
+}
+
 // Returns each move's verdict, such as "clear", or "B=26 over 26" for a hit and a travel height. A
 // placement or a start only has one if it collides, such as "placed B=26" or "started B=19".
 fn verdicts(lines: [Str]) -> List<Text> {
-  var replay = Replay.new(), found = List<Text>()
-  for index, line in lines {
-    step = plan.step_on(line) else panic("each line is a step")
-    collision = replay.apply(step, index + 1)
-    if step is :move(_) or collision is not none { found.push(collision.map(verdict) else "clear") }
-  }
-
-  found
+  replayed(lines)
+    .filter(((step, collision)) => step is :move(_) or collision is not none)
+    .map(((_, collision)) => collision.map(verdict) else "clear")
 }
 
 fn slot_hit(hit: Hit) -> Text {
@@ -47,8 +53,11 @@ fn verdict(collision: Collision) -> Text {
   }
 }
 
-fn after_setup(steps: Str) -> Text {
-  verdicts(setup.lines() + steps.split(';').list()).join("; ") catch e { e.message }
+// Returns the verdicts, or else the mistake. `head` is the head's size, if the plan gives one.
+fn after_setup(steps: Str, head: Str? = none) -> Text {
+  sizing = if head is some(size) { "head {size}\n" } else { "" }
+  lines = "{sizing}{setup}\n{steps.replace(";", "\n")}"
+  verdicts(lines.lines()).join("; ") catch e { e.message }
 }
 
 test "a lid blocks the moves after it, and not those before" {
@@ -132,12 +141,6 @@ test "a pick or a dispense on an edge doesn't go through the stack next door" {
   expect after_setup("{on_the_edge}; lid D 60; remove_lid D; {use} plate") == "clear; clear"
 }
 
-// The setup's last line is its start.
-fn with_head(size: Str, steps: Str) -> Text {
-  lines = setup.replace("start", "head {size}\nstart")
-  verdicts(lines.lines() + steps.split(';').list()).join("; ") catch e { e.message }
-}
-
 test "the head's size is given once, before the start" {
   expect after_setup("head 0 0 0 0") == "the head's size has to come before the start"
   expect verdicts(["head 0 0 0 0", "head 0 0 0 0"]) fails PlanError {
@@ -158,20 +161,20 @@ test "a start isn't blocked by an empty slot, or by lids that are already gone" 
 }
 
 test "a placement under any part of the head collides" {
-  expect with_head("0 10 0 0", "lid A 16") == "placed A=21"
-  expect with_head("10 9.999 10 10", "lid A 16") == ""
+  expect after_setup("lid A 16", head: "0 10 0 0") == "placed A=21"
+  expect after_setup("lid A 16", head: "10 9.999 10 10") == ""
 }
 
 test "a wide head may overhang the deck or an empty slot as it dips, but no other stack" {
   use = each("pick", "dispense")
-  expect with_head("15 15 9 9", "move 35 5 20; {use} plate") == "clear"
-  expect with_head("14.999 0 0 0", "lid A 0; move 35 5 20; {use} plate") == "clear"
-  expect with_head("15 0 0 0", "lid A 0; move 35 5 20; {use} plate")
+  expect after_setup("move 35 5 20; {use} plate", head: "15 15 9 9") == "clear"
+  expect after_setup("lid A 0; move 35 5 20; {use} plate", head: "14.999 0 0 0") == "clear"
+  expect after_setup("lid A 0; move 35 5 20; {use} plate", head: "15 0 0 0")
     == "the head is partly over slot A, which isn't empty"
 }
 
 test "a wide head's own position has to be over the labware that it dips into" {
-  expect with_head("0 9 0 0", "move 29.999 5 20; {each("pick", "dispense")} plate")
+  expect after_setup("move 29.999 5 20; {each("pick", "dispense")} plate", head: "0 9 0 0")
     == "the head isn't over plate"
 }
 
@@ -206,7 +209,7 @@ test "picking up or dropping tips needs open labware under the head" {
   expect after_setup("move 35 5 50; lid B 7; pick plate 20") == "plate has a lid on it"
   expect after_setup("{with_tips}; move 70 5 50; drop plate") == "the head isn't over plate"
   expect after_setup("{with_tips}; lid B 7; drop plate") == "plate has a lid on it"
-  expect with_head("15 0 0 0", "{with_tips}; lid A 0; drop plate")
+  expect after_setup("{with_tips}; lid A 0; drop plate", head: "15 0 0 0")
     == "the head is partly over slot A, which isn't empty"
 }
 

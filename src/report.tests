@@ -1,5 +1,4 @@
-import ./plan
-import ./replay { Replay }
+import ./replay
 
 const row = [
   "margin 5",
@@ -10,15 +9,11 @@ const row = [
   "labware rack B 30",
 ]
 
-// Returns the lines of the reports for a plan that begins with the row above. Many of these
-// plans start too low, to shape their move's report, so the start's own is left out.
+// Returns the lines of the report for a plan that begins with the row above.
 fn reported(steps: Str) -> List<Text> {
-  var replay = Replay.new(), text = ""
-  for index, line in "{row.join(";")};{steps}".split(';').list() {
-    step = plan.step_on(line) else panic("each line is a step")
-    if replay.apply(step, index + 1) is some(collision) and collision is not :start(_) {
-      text.add(collision_text(index + 1, collision))
-    }
+  var text = ""
+  for index, (_, collision) in replay.replayed("{row.join(";")};{steps}".split(';').list()) {
+    if collision is some(found) { text.add(collision_text(index + 1, found)) }
   }
 
   text.lines().map(line => Text(line))
@@ -50,7 +45,10 @@ test "a move straight down on an edge meets the taller stack first" {
 
 test "a falling move along an edge meets a stack where it's first too low over it" {
   beside = "slot D 0 10 100 10; labware tray D 5"
-  expect reported("{beside}; lid C 7; start 40 10 9; move 70 10 3")[1..=2] == [
+  expect reported("{beside}; lid C 7; start 40 10 9; move 70 10 3")[..=4] == [
+    "line 10: the start collides",
+    "  hits tray in slot D at (40, 10, 9): needs 10 mm",
+    "line 11: the move from (40, 10, 9) to (70, 10, 3) collides",
     "  hits tray in slot D at (70, 10, 3): needs 10 mm",
     "  hits 1 lid in slot C at (60, 10, 5): needs 12 mm",
   ]
@@ -75,8 +73,15 @@ test "the height on the longest move is still rounded down" {
 }
 
 test "an end that's too low itself is pointed out" {
-  expect reported("start 15 5 19; move 40 5 90")[3..]
-    == ["  safe travel height: 35 mm", "  the move's start is too low as well: raise it to 19.4 mm"]
+  expect reported("start 15 5 19; move 40 5 90") == [
+    "line 7: the start collides",
+    "  hits plate in slot A at (15, 5, 19): needs 19.4 mm",
+    "line 8: the move from (15, 5, 19) to (40, 5, 90) collides",
+    "  hits plate in slot A at (15, 5, 19): needs 19.4 mm",
+    "  hits rack in slot B at (20, 5, 33.2): needs 35 mm",
+    "  safe travel height: 35 mm",
+    "  the move's start is too low as well: raise it to 19.4 mm",
+  ]
 
   // This one ends on the edge between two slots, so the taller one counts.
   expect reported("start 0 5 90; move 20 5 1")[3..]
@@ -84,7 +89,10 @@ test "an end that's too low itself is pointed out" {
 }
 
 test "an end is still raised if only the rest of the path is out of reach" {
-  expect reported("ceiling 34.999; start 15 5 19; move 25 5 34.999")[1..] == [
+  expect reported("ceiling 34.999; start 15 5 19; move 25 5 34.999") == [
+    "line 8: the start collides",
+    "  hits plate in slot A at (15, 5, 19): needs 19.4 mm",
+    "line 9: the move from (15, 5, 19) to (25, 5, 34.999) collides",
     "  hits plate in slot A at (15, 5, 19): needs 19.4 mm",
     "  hits rack in slot B at (20, 5, 26.999): needs 35 mm",
     "  no height up to the ceiling of 34.999 mm clears this path",
@@ -94,7 +102,11 @@ test "an end is still raised if only the rest of the path is out of reach" {
 }
 
 test "tips that are longer than the ceiling is high can't clear the deck" {
-  expect reported("ceiling 20; start 25 5 20; pick rack 30; move 40 5 20")[2..] == [
+  expect reported("ceiling 20; start 25 5 20; pick rack 30; move 40 5 20") == [
+    "line 8: the start collides",
+    "  hits rack in slot B at (25, 5, 20): needs 35 mm",
+    "line 10: the move from (25, 5, 20) to (40, 5, 20) collides",
+    "  carrying 30 mm tips from line 9",
     "  hits rack in slot B at (25, 5, 20): needs 65 mm",
     "  hits the deck at (25, 5, 20): needs 35 mm",
     "  no height up to the ceiling of 20 mm clears this path",
