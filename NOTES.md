@@ -32,6 +32,9 @@ Reviews raised these, and no ticket has decided them. The rules below say what h
   a kilometer tall.
 - Placing or removing a lid doesn't move the head. The path of whatever carries it isn't checked.
 - Only what the head really sweeps counts, so a diagonal move may pass a corner.
+- A start is judged at its own line, against each stack that's then under any part of the head. A
+  placement is judged against its own slot alone, and nothing collides before the start.
+- A head with no tips may touch the bare deck. For tips, the deck lies under the slots too.
 - A start, a move or a placement that leaves exactly the margin passes.
 - A pick, a dispense or a drop goes straight down and back up to the same point, and changes no
   stack's height. The head may overhang the bare deck or an empty slot as it dips.
@@ -39,18 +42,23 @@ Reviews raised these, and no ticket has decided them. The rules below say what h
   then can be clear.
 
 ### The report
+- Collisions are reported in plan order, and name the line that picked up any tips. The closing line
+  counts the moves, then any placements that collide, and ends with the start if that does.
 - After a collision the check goes on as if the step had gone as planned, so the next move may hit
   the same stack.
 - A mistake in the plan, including a dip that can't be done, stops the check. The collisions before
   it are still printed, but there's no closing count.
 - A move that can't be cleared at or below the ceiling is a collision, and not a mistake. Its travel
   height and each of its ends are advised apart, so an end may get a height when the path has none.
+- The height that a hit "needs" is a fact, and not advice. So it's given in full even if it's above
+  the ceiling, for a start, a move or a placement.
 - The head meets a stack or the deck where it's first over it and no higher than it needs to be.
   Stacks that it meets at once, as a start does, are listed in the order that their slots were
   added, and the deck comes after them.
 - A stack's top, the margin and the tips can add up to over a kilometer, which is a height that no
   plan can hold. With no ceiling, the report still advises it in full.
-- A hit's position is shown to the micrometer, with Z rounded down.
+- A hit's position is the head's own, so it may lie outside the slot. It's shown to the micrometer,
+  with Z rounded down.
 - Every count is in plain digits, with no commas.
 - If the report can't be written, the exit code is 2.
 

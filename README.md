@@ -1,72 +1,71 @@
 # deckcheck
-Checks a liquid-handling robot's run plan before the run starts. It replays the plan against a model
-of the deck, written in C, and reports each straight-line head move that doesn't clear the labware
-and lids beneath it by the margin. That covers the whole head, and any tips that it carries. It also
-reports a start that's too low, and each lid or labware that's put down on the head.
+deckcheck checks a liquid-handling robot's run plan before the run starts. It replays the plan
+against a model of the deck, and reports each straight-line move in which the head or its tips
+wouldn't clear the labware and lids beneath them by a margin. For each, it gives a safe height to
+use instead. It also reports a head that starts too low, and a lid or labware that's put down on it.
 
-Build it with `stet release -o out/deckcheck`, which needs a C compiler. Keep the files in out/
-together. It reads the plan that you name, or else standard input.
+## Checking a plan
+Build the program with `stet release -o out/deckcheck`, which needs a C compiler, and keep the files
+in out/ together. It reads the plan that you name, or else standard input.
+
+This plan is examples/assay.plan. You can copy it, and put in your own robot's measurements.
+
+    # Fills a plate, and takes the tips back over a pile of lids. Lengths are in millimeters.
+    margin 5
+    head 4.5 4.5 36 36  # Without its size, the head would be checked as one point.
+    ceiling 200
+
+    #    name x   y width  depth
+    slot A1   0   0 127.76 85.48
+    slot A2   140 0 127.76 85.48
+    slot A3   280 0 127.76 85.48
+    labware tips  A1 64.5
+    labware plate A3 14.4
+
+    start 60 40 120
+    pick tips 50  # Without their length, the tips wouldn't be checked at all.
+    move 340 40 120
+    dispense plate
+
+    lid A2 24
+    lid A2 24
+    lid A2 24
+    move 340 40 130  # The head has to rise to clear the lids.
+    move 60 40 130
+    drop tips
+
+All of its moves are clear:
 
     $ out/deckcheck examples/assay.plan
-    line 19: the move from (340, 40, 70) to (60, 40, 70) collides
-      hits 3 lids in slot A2 at (267.76, 40, 70): needs 77 mm
-      safe travel height: 77 mm
+    3 moves checked: all clear
+
+If the head stayed at 120 mm, its tips would come too close to the lids on the way back:
+
+    $ sed 's/130/120/' examples/assay.plan | out/deckcheck
+    line 22: the move from (340, 40, 120) to (60, 40, 120) collides
+      carrying 50 mm tips from line 14
+      hits 3 lids in slot A2 at (272.26, 40, 120): needs 127 mm
+      safe travel height: 127 mm
     3 moves checked: 1 would collide
 
-Each hit shows where the head is lowest over that stack, and the height that it needs there. To use
-the safe travel height, go straight up or down to it, cross level, and go straight to the move's
-end. If the move's start or end is too low itself, the report says how high to raise that too. One
-move's end is the next one's start, so if that point is given two heights, use the higher.
+Each hit shows where the head is lowest over that stack, and the height that it needs there. Here
+that's 72 mm of lids, the 5 mm margin and the 50 mm tips. Tips need the margin over the bare deck
+too. Every height in a report is a Z that you would write in the plan.
 
-A `lid` or a `labware` step is a placement. It collides if any part of the head is over that slot,
-edges included, and is lower than the slot's new top plus the margin and any tips. No other slot is
-judged. Nothing collides before `start`. Placements are reported in plan order among the moves, with
-the head's position, and are counted apart from them:
+To use the safe travel height, go straight up or down to it, cross level, and go straight to the
+move's end. If the move's start or end is too low itself, the report says how high to raise it.
+Raise a move's start in the last `move` or `start` before it, and if one point is given two heights,
+use the higher. If no height up to the plan's ceiling is safe, the report says so. Then keep the
+head away from that stack, or use a lower stack or shorter tips.
 
-    line 7: the placement collides with the head
-      hits plate with 1 lid in slot A1 at (60, 40, 20): needs 28.4 mm
-    1 move checked: 0 would collide; 1 placement would collide with the head
+| Exit code | What it means |
+|-|-|
+| 0 | The start, every move and every placement of a lid or labware are clear. |
+| 1 | At least one of them would collide. |
+| 2 | The plan couldn't be checked to its end, so there's no verdict. A message says why. |
+| 101 | The process that holds the deck model was lost, so there's no verdict. |
 
-A `start` is judged in the same way, at its own line, against each stack that's then under any part
-of the head. The first move is still judged from there, so it may hit the same stack. The start
-comes last in the closing line:
-
-    line 4: the start collides
-      hits 1 lid in slot A at (5, 5, 10): needs 55 mm
-    1 move checked: 0 would collide; the start would collide
-
-Every position is the head's own, so it may lie outside the slot that's hit. Every height is a Z as
-the plan writes it, tips included. With tips on, a report says where they came from. Tips can also
-hit the deck, which lies under every point and needs their length plus the margin. With no tips, the
-deck needs nothing.
-
-    line 10: the move from (200, 40, 70) to (200, 40, 20) collides
-      carrying 50 mm tips from line 7
-      hits plate in slot A2 at (200, 40, 20): needs 69.4 mm
-      hits the deck at (200, 40, 20): needs 55 mm
-      safe travel height: 69.4 mm
-      the move's end is too low as well: raise it to 69.4 mm
-
-The head comes back from a pick to the same Z, and the next move is judged from there with its tips
-on. If that start is too low, raise it in the `move` or `start` that comes before the pick.
-
-If the plan gives a `ceiling`, no travel height or raised end is above it. Where no height that the
-head can reach would do, the report says so and gives none:
-
-    line 10: the move from (60, 40, 70) to (200, 40, 70) collides
-      hits hotel in slot A2 at (140, 40, 70): needs 215 mm
-      no height up to the ceiling of 150 mm clears this path
-      the move's end is too low as well: no height up to the ceiling of 150 mm is clear there
-
-A hit still says what it needs, for a start, a move or a placement. If that's above the ceiling,
-going higher can't mend it: keep the head away from that stack, or use a lower stack or shorter
-tips.
-
-It exits with 0 if the start and every move and placement are clear, and with 1 if any would
-collide. If the plan can't be checked to its end, it says why, and exits with 2. If the C model's
-process is lost while it's still needed, the code is 101, and there's no verdict either.
-
-## Plans
+## Writing a plan
 A plan has one step on each line, and `#` begins a comment. Numbers are millimeters, with at most 3
 decimals, up to a kilometer. Z is the height of the head's underside above the deck. Tips that are
 picked up with a LENGTH hang below that, so don't add their length yourself.
@@ -77,7 +76,7 @@ picked up with a LENGTH hang below that, so don't add their length yourself.
 | `slot NAME X Y WIDTH DEPTH` | Adds a slot that covers X to X + WIDTH, and Y to Y + DEPTH. A plan needs at least one before the first move. |
 | `labware NAME SLOT HEIGHT` | Puts labware in an empty slot. |
 | `head LEFT RIGHT FRONT BACK` | Says that the head's flat underside covers X − LEFT to X + RIGHT, and Y − FRONT to Y + BACK. Each is 0 or more. It may be given once, before `start`. Without it, the head is one point. |
-| `ceiling HEIGHT` | Gives the highest Z that the head can reach, which is 0 or more. A `start` or a `move` above it is a mistake. Tips, the margin and the head's size don't change it, and stacks may be taller. It may be given once, before `start`. |
+| `ceiling HEIGHT` | Gives the highest Z that the head can reach, which is 0 or more. A `start` or a `move` above it is a mistake. Tips, the margin and the head's size don't change it, and stacks may be taller. It may be given once, before `start`. Without it, the head can reach any height. |
 | `start X Y Z` | Says where the head begins. Give it once, after `margin` and before the first move. |
 | `move X Y Z` | Moves the head there in a straight line. |
 | `pick LABWARE`, `dispense LABWARE` | Dips into the labware, and leaves any tips as they are. The head's position has to be over it, with no lid on it and no other stack under any part of the head. |
@@ -95,91 +94,42 @@ the plan may be cut off.
   and can be called clear. The closing count shows how many moves were checked.
 - There's no margin sideways, so add any that you want to the head's size.
 - A `pick` with no length is never taken for tips, whatever its labware holds.
+- A dip into labware isn't checked for collisions, and is never reported as one.
 
-NOTES.md has the others.
+NOTES.md has the other limits, and the rules for special cases.
 
 ## What's proved
-These hold for each move that's replayed, given the stacks that the C model lists at that step:
-- The move passes if, and only if, every part of the head and its tips clears every top beneath it
-  by the margin all the way, and any tips clear the deck by the margin too.
-- Its hits are exactly the stacks that it doesn't clear, and the deck if its tips don't clear that,
-  in the order that the head meets them. A stack needs its top plus the margin plus the tips'
-  length, and the deck needs the margin plus that length. Each hit has that height, and the move's
-  lowest point over it.
-- The safe travel height clears the whole path, for the whole head and its tips, and no lower one
-  does.
-- An end is called too low if, and only if, it's too low itself, and it's raised by just enough.
-  Raising an end never makes a clear move collide.
-- With the ends raised as advised, going straight to the travel height, across, and straight to the
-  end is clear all the way, if those heights are no more than a kilometer.
-- No travel height or raised end leaves tips less than the margin above the deck.
-- No travel height or raised end is above the ceiling. A path or an end is only said to have no safe
-  height if the plan has a ceiling, and the head wouldn't be clear even at that.
-- Once the plan has given its start, its margin and a slot, each move begins at that start or where
-  the last move ended, and is judged by that margin. It's then refused only if it ends above the
-  ceiling. A move before all three are given is refused.
-
-These hold for each placement that's replayed, given the stack that the C model says it made:
-- It collides if, and only if, some part of the head is over that stack, and the head or its tips
-  don't clear it by the plan's margin.
-- Its collision has that stack, the head's position, and the top plus the margin plus the tips'
-  length as the height that it needs. The head stays where it is.
-
-These hold for the start, given the stacks that the C model lists at that step:
-- It collides if, and only if, some part of the head is over a stack that it doesn't clear by the
-  plan's margin.
-- Its hits are exactly those stacks, in the model's order. Each needs its top plus the margin.
-
-These hold for the run, given the step that each line is read as:
-- The C model is told of each slot, labware, lid and removal once, at its own step, with the plan's
-  names and numbers. No other step changes the deck.
-- A start before the margin is refused, and the margin never changes.
-- The head is one point until the plan gives its size, and that can't change afterward, or once the
-  head has a start.
-- There's no ceiling until the plan gives one, which is refused if it's a second one or comes after
-  the start. A start or a move above it is refused, and no point of an accepted move is above it.
-- Tips count from their pick to their drop, and at no other step. A collision has their length and
-  the line of their pick. A pick of tips is refused if the head has some or they're longer than
-  their labware is tall, and a drop is refused if it has none.
-- A pick, a dispense or a drop is refused if the model lists a lid, or any labware but the one that
-  it names, under any part of the head. That the head also has to be over that labware is only
-  tested. The dip itself isn't checked for collisions, and is never reported as one.
-- No step is replayed from a line that was found to have no ending. Finding that is only tested.
-- A check only exits with 0 or 1 if the input was read to its end, each step was replayed once and
-  in order, and nothing failed on the way. It's 0 if no start, move or placement collided, and
-  otherwise 1. The counts of moves and of each kind of collision are right, and there's at least one
-  move.
-
-The proofs stop at the C model, at the plan's file and the reading of a line, and at the text of the
-report.
+The deck model is written in C, and keeps track of what's stacked in each slot. The proofs take its
+stacks as given, and also the step that each line is read as. From there, these hold for every plan:
+- A move passes if, and only if, every part of the head and its tips clears every top beneath it by
+  the margin all the way, and any tips clear the deck by the margin too. Its hits are exactly what
+  it doesn't clear, in the order that the head meets them, each with the height that it needs.
+- The safe travel height is the lowest that clears the whole path. An end of a move is raised if,
+  and only if, it's too low itself, and by just enough. That never makes a clear move collide.
+- Following all of a move's advice is clear all the way, if its heights are no more than a
+  kilometer.
+- No accepted move and no advice goes above the ceiling. A path or an end is only said to have no
+  safe height if the head wouldn't be clear even at the ceiling.
+- A start collides if, and only if, the head doesn't clear some stack by the margin. A placement
+  collides if, and only if, the head or its tips don't clear the stack that it made.
+- The margin, the head's size and the ceiling are the plan's own, and never change. Each move begins
+  where the last one ended, or at the start. Tips count from their pick to their drop.
+- The deck model is told of each slot, labware, lid and removal once, at its own step.
+- A pick, a dispense or a drop is refused if a lid or other labware is under any part of the head.
+- A check only exits with 0 or 1 if the input was read to its end, it had a move, and each step was
+  replayed once and in order. The code is 0 only if nothing collided, and the counts are right.
 
 ## What's only tested
-The C model isn't proved. So it's only tested that it gives the right stacks, for a start, a move
-and a placement: that a lid counts from the step that places it, and stops counting once it's
-removed, and that stacks come in the order that their slots were added. The ranges of its answers
-are checked on every call.
+These parts have tests, but no proof:
+- The deck model gives the right stacks, so that a lid counts from the step that places it until
+  it's removed. The ranges of its answers are checked on every call.
+- Each line is read as the right step. A plan that's cut off inside a step gets no verdict, and a
+  file that changes during its check gets either a verdict on one whole version or none.
+- Valid slots, labware, lids, removals and dips are accepted. A dip is refused if the head isn't
+  over its labware.
+- The printed report has the right words, positions and closing line, and hits that are met at once
+  are in the right order.
 
-These are only tested too:
-- Reading a line.
-- That valid steps aren't refused, other than moves, starts and ceilings, for which it's proved.
-- Printing the report: its wording, its closing line, the positions as they're shown, and the order
-  of hits that are met at once.
-
-Generated runs add slots and labware, and pick up and drop tips, between moves in any direction.
-Their decks and heads are from micrometers to kilometers wide, and some have a ceiling. The tests
-use them and a plain version of the checker, in src/model.tests, to see that:
-- Each step is accepted or refused as it should be, and each line of the report is right.
-- A plan whose moves are all clear exits with 1 if its start or a placement collides, and otherwise
-  with 0.
-- A plan that's mended by following the printed report is then all clear, up to the first step that
-  needs a height that the plan can't hold or the head can't reach.
-- A ceiling takes away the advice that's above it, and changes nothing else in a report. A plan that
-  goes a micrometer above it gets no verdict.
-- A mistake stops the check at its line, with no verdict.
-
-A small plan is also damaged, and cut off, at each of its bytes. If what's left is a valid plan, its
-verdict has to count every move in it. Otherwise it has to get none. A generated plan that's cut
-off at any byte of a step has to stop there, with no verdict.
-
-A plan's file is saved over at each point of its check. The verdict has to be on one whole version
-of the plan, or there has to be none.
+The tests also compare the checker with a slow, plain version of it on generated plans, and check
+that a plan is clear once it's mended as its report says. `stet prove --thorough` runs the proofs,
+and `stet test --thorough --scripts` runs the tests.

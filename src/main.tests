@@ -78,17 +78,24 @@ test "a plan may have a byte-order mark, CR LF, tabs and comments that aren't AS
   expect check_file(input) == collides(expected)
 }
 
-const assay_plan: [u8] = embed "../examples/assay.plan"
+const assay_plan: Str = embed "../examples/assay.plan"
+const readme: Str = embed "../README.md"
 
-test "the example plan gets the report that README.md shows" with scenarios {
-  expected = """
-    line 19: the move from (340, 40, 70) to (60, 40, 70) collides
-      hits 3 lids in slot A2 at (267.76, 40, 70): needs 77 mm
-      safe travel height: 77 mm
-    3 moves checked: 1 would collide
+fn is_shown_in_readme(text: Str) -> Bool {
+  indented = text.lines().map(line => if line.is_empty() { "\n" } else { "    {line}\n" })
+  readme.contains("\n{indented.join("")}\n")
+}
 
-    """
-  expect check(assay_plan) == collides(expected)
+test "the example plan gets the reports that README.md shows" with scenarios {
+  expect is_shown_in_readme(assay_plan)
+
+  clear = check_file(assay_plan)
+  expect clear == all_clear(moves: 3)
+  expect is_shown_in_readme("$ out/deckcheck examples/assay.plan\n{clear.stdout}")
+
+  lowered = check(assay_plan.replace("130", "120"))
+  command = "sed 's/130/120/' examples/assay.plan | out/deckcheck"
+  expect lowered.exit_code == 1 and is_shown_in_readme("$ {command}\n{lowered.stdout}")
 }
 
 test "a collision exits with 1, even if the moves after it are clear" with scenarios {

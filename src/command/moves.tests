@@ -35,6 +35,38 @@ test "a move is judged by the lids that are there at its own line" with scenario
   expect check_file(input) == collides(expected)
 }
 
+test "lids on the bare deck block a path only while they're there" with scenarios {
+  input = """
+    margin 5
+    slot A1 0 0 127.76 85.48
+    slot A2 140 0 127.76 85.48
+    slot A3 280 0 127.76 85.48
+    labware tips A1 64.5
+    labware plate A3 14.4
+    start 60 40 70
+    pick tips
+    move 340 40 70
+    dispense plate
+    lid A2 24
+    lid A2 24
+    lid A2 24
+    move 60 40 70
+    pick tips
+    remove_lids A2
+    move 340 40 70
+    dispense plate
+
+    """
+  expected = """
+    line 14: the move from (340, 40, 70) to (60, 40, 70) collides
+      hits 3 lids in slot A2 at (267.76, 40, 70): needs 77 mm
+      safe travel height: 77 mm
+    3 moves checked: 1 would collide
+
+    """
+  expect check(input) == collides(expected)
+}
+
 test "the travel height also clears a stack that the move passed over" with scenarios {
   input = """
     margin 5
