@@ -29,8 +29,6 @@ pub proof fn a_clear_move_strikes_nothing(move: Move, head: Head, stacks: [Stack
 
   claim every t: Progress {
     if t.is_on_move() and head.tip_length > 0 { room_below(move, head, t) >= margin * t.whole }
-  } by {
-    prove clears(move, head, :deck, margin)
   }
 
   claim every stack in stacks {
@@ -112,10 +110,13 @@ proof fn upright_moves_are_clear(
   claim clears(Move { from: end, to: above }, head, obstacle, margin)
   claim clears(Move { from: above, to: end }, head, obstacle, margin)
 
-  // Both ends are on the path, so the height clears what's beneath them.
   spec area = area_of(obstacle)
+
+  // The move's start is on the path, so the height clears what's beneath it.
   prove move.is_over(head.footprint, area, Progress { part: 0, whole: 1 })
     == head.footprint.is_over(area, move.from)
+
+  // So is its end.
   prove move.is_over(head.footprint, area, Progress { part: 1, whole: 1 })
     == head.footprint.is_over(area, move.to)
 
