@@ -19,19 +19,17 @@ pub fn Tally.is_clear(self) -> Bool {
 }
 
 pub fn collision_text(line_number: Int, collision: Collision) -> Text {
-  text = match collision {
-    :move(moved) => move_text(moved)
-    :placement(placed) => "the placement collides with the head\n{standing_text(placed)}"
-    :start(started) => "the start collides\n{standing_text(started)}"
+  match collision {
+    :move(moved) => move_text(line_number, moved)
+    :placement(placed) => standing_text(line_number, "the placement collides with the head", placed)
+    :start(started) => standing_text(line_number, "the start collides", started)
   }
-
-  "line {line_number}: {text}"
 }
 
-fn move_text(collision: MoveCollision) -> Text {
+fn move_text(line_number: Int, collision: MoveCollision) -> Text {
   move = collision.move
   ends = "from {position_text(position(move.from))} to {position_text(position(move.to))}"
-  var text = "the move {ends} collides\n{tips_text(collision.tips)}"
+  var text = "line {line_number}: the move {ends} collides\n{tips_text(collision.tips)}"
   for hit in collision.hits {
     text.add(hit_text(hit.obstacle, position_along(move, hit.lowest), hit.needed_height))
   }
@@ -63,8 +61,8 @@ fn raise_text(advice: Advice) -> Text {
   }
 }
 
-fn standing_text(collision: StandingCollision) -> Text {
-  var text = tips_text(collision.tips)
+fn standing_text(line_number: Int, heading: Str, collision: StandingCollision) -> Text {
+  var text = "line {line_number}: {heading}\n{tips_text(collision.tips)}"
   for hit in collision.hits {
     text.add(hit_text(:stack(hit.stack), position(collision.position), hit.needed_height))
   }
